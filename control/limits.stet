@@ -27,3 +27,29 @@ pub fn Limits.through_range(self, range: Range, value: F64) -> Limits {
   if value <= range.low { return @with_floor(range.low) }
   self
 }
+
+// The same limits at another point in the wiring, where convert translates a level. If the signal
+// there moves the opposite way, a ceiling becomes a floor.
+pub fn Limits.mapped(self, is_reversed: Bool, convert: fn(F64) -> F64) -> Limits {
+  ceiling = @ceiling.map(convert)
+  floor = @floor.map(convert)
+  if is_reversed { Limits { ceiling: floor, floor: ceiling } } else { Limits { ceiling, floor } }
+}
+
+// The limits on a signal that goes two ways. It's free in a direction if either way is.
+pub fn Limits.merged(self, other: Limits) -> Limits {
+  claim result.can_rise() == (@can_rise() or other.can_rise())
+  claim result.can_fall() == (@can_fall() or other.can_fall())
+
+  Limits {
+    ceiling: combined(@ceiling, other.ceiling, max),
+    floor: combined(@floor, other.floor, min),
+  }
+}
+
+fn combined(first: F64?, second: F64?, choose: fn(F64, F64) -> F64) -> F64? {
+  choose(try first, try second)
+}
+
+// The limits on a signal that goes nowhere. Merging others with these leaves them as they are.
+pub const dead_end = Limits { ceiling: -F64.infinity(), floor: F64.infinity() }

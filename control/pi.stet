@@ -9,7 +9,8 @@ import ./range { Finite, Range }
 pub data Tuning { gain: Finite, integral_time: Duration, range: Range }
   where gain != 0.0 and integral_time > 0s
 
-pub data Loop { tuning: Tuning, integral: Finite }
+// `measurement` names the one that the loop controls.
+pub data Loop { measurement: Text, tuning: Tuning, integral: Finite }
 
 // A loop's output for one tick, and the two terms that it came from.
 pub data Response { output: Finite, proportional: Finite, integral: Finite }
@@ -22,6 +23,15 @@ pub fn Loop.respond(self, setpoint: Finite, measurement: Finite) -> Response? {
   proportional = try Finite.of(@tuning.gain * (setpoint - measurement))
   output = @tuning.range.nearest(@integral + proportional)
   Response { output, proportional, integral: @integral }
+}
+
+// The limits on a loop's setpoint, given those on its output. While the output is stuck, the
+// measurement is as far as the setpoint can usefully go.
+pub fn Loop.setpoint_limits(self, limits: Limits, measurement: Finite) -> Limits {
+  claim result.can_rise() == if @tuning.gain > 0.0 { limits.can_rise() } else { limits.can_fall() }
+  claim result.can_fall() == if @tuning.gain > 0.0 { limits.can_fall() } else { limits.can_rise() }
+
+  limits.mapped(is_reversed: @tuning.gain < 0.0, _ => measurement)
 }
 
 // The loop as it is after a tick, where limits includes those of its own range.

@@ -1,6 +1,6 @@
 fn loop_at(integral: Finite, gain: Finite = 2.0) -> Loop {
   range = Range { low: 0.0, high: 100.0 }
-  Loop { tuning: Tuning { gain, integral_time: 4s, range }, integral }
+  Loop { measurement: "level", tuning: Tuning { gain, integral_time: 4s, range }, integral }
 }
 
 fn Loop.output_for(self, error: Finite) -> F64? { @respond(error, 0.0)?.output }

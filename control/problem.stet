@@ -1,19 +1,33 @@
 // Why a call was refused. Each case holds the name of the block at fault, unless it says otherwise.
 pub type Problem =
+  | bad_gain(Text)
+  | bad_integral_time(Text)
+  | bad_range(Text)
+  | out_of_range(Text)
   | not_finite(Text)
   | duplicate_name(Text)
   | unknown_block(Text)
   | unused_block(Text)
-  | circular(List<Text>)  // Each of these blocks feeds the next, and the last feeds the first.
+  | circular(List<Text>)   // Each of these blocks feeds the next, and the last feeds the first.
+  | bad_measurement(Text)  // This holds the measurement's name.
+  | negative_time
+  | overflow(Text)
 
 pub Problem is Shown {
   fn text(self) -> Text {
     match self {
+      :bad_gain(name) => "the gain of '{name}' has to be a finite number other than 0"
+      :bad_integral_time(name) => "the integral time of '{name}' has to be more than 0"
+      :bad_range(name) => "the range of '{name}' has to be finite, with low below high"
+      :out_of_range(name) => "'{name}' was given an output that's outside its range"
       :not_finite(name) => "'{name}' was given a number that isn't finite"
       :duplicate_name(name) => "two blocks are named '{name}'"
       :unknown_block(name) => "no block is named '{name}'"
       :unused_block(name) => "'{name}' leads to no output"
       :circular(names) => "these blocks are wired in a circle: {names.join(", ")}"
+      :bad_measurement(name) => "the measurement '{name}' is missing, or isn't finite"
+      :negative_time => "a tick can't last less than no time"
+      :overflow(name) => "a number in '{name}' has grown too large to hold"
     }
   }
 }

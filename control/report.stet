@@ -1,0 +1,40 @@
+// What a tick tells its caller.
+import ./block { LoopRun, Run }
+import ./limits { Limits }
+import ./wiring { Node }
+
+// Each map is keyed by the names of the blocks.
+pub data Report { outputs: Map<Text, Output>, loops: Map<Text, LoopStatus> }
+
+pub data Output { value: F64 }
+
+pub data LoopStatus {
+  setpoint: F64,
+  output: F64,
+  integral: F64,   // This is the part of `output` that was accumulated in earlier ticks.
+  can_rise: Bool,  // This is false if a higher output would be overridden or meet a limit.
+  can_fall: Bool,
+}
+
+pub fn summary(nodes: [Node], runs: [Run], limits: [Limits]) -> Report {
+  var report = Report { outputs: Map(), loops: Map() }
+  for at, node in nodes {
+    match runs[at] {
+      :pi(run) => report.loops[node.name] = status(run, limits[at])
+      :output(_) => report.outputs[node.name] = Output { value: runs[at].value() }
+    }
+  }
+
+  report
+}
+
+fn status(run: LoopRun, downstream: Limits) -> LoopStatus {
+  limits = run.limits(downstream)
+  LoopStatus {
+    setpoint: run.setpoint,
+    output: run.response.output,
+    integral: run.response.integral,
+    can_rise: limits.can_rise(),
+    can_fall: limits.can_fall(),
+  }
+}

@@ -1,0 +1,18 @@
+import cascade { Block, Controller, Report, Source, output, pi_loop }
+
+// A loop from 0 to 100 whose measurement has the loop's own name. In each tick of a second, its
+// integral moves by a quarter of the proportional term.
+pub fn regulator(name: Str, setpoint: Source, gain: F64 = 1.0, bias: F64 = 50.0) -> Block {
+  pi_loop(name, name, setpoint, gain, integral_time: 4s, low: 0.0, high: 100.0, bias: bias)
+}
+
+pub fn valve(feeder: Str, low: F64 = 0.0, high: F64 = 100.0, name: Str = "valve") -> Block {
+  output(name, :from(feeder), low, high)
+}
+
+// Runs some ticks of a second with the same measurements, and returns the last one's report.
+pub fn hold(edit controller: Controller, ticks: Int, readings: List<(Text, F64)>) -> Report {
+  measurements = Map.of_pairs(readings)
+  for _ in 1..ticks { _ = controller.tick(1s, measurements) }
+  controller.tick(1s, measurements)
+}
