@@ -11,6 +11,7 @@ import ./control/pi { Loop, Tuning }
 import ./control/problem
 import ./control/range { Range }
 import ./control/report
+import ./control/selector { Side }
 import ./control/wiring { Node }
 
 pub type Source = wiring.Source
@@ -45,6 +46,21 @@ pub fn pi_loop(
 
   control = Loop { measurement, tuning: Tuning { gain, integral_time, range }, integral }
   Block { definition: wiring.Block { name, kind: :pi(control), sources: [setpoint] } }
+}
+
+// A selector that passes on the lowest of its inputs. The others can't wind up while they lose.
+pub fn lowest(name: Str, inputs: [Source]) -> Block fails Problem {
+  selector(name, :lowest, inputs)
+}
+
+// A selector that passes on the highest of its inputs. The others can't wind down while they lose.
+pub fn highest(name: Str, inputs: [Source]) -> Block fails Problem {
+  selector(name, :highest, inputs)
+}
+
+fn selector(name: Str, side: Side, inputs: [Source]) -> Block {
+  if inputs.is_empty() { fail Problem.no_inputs(name) }
+  Block { definition: wiring.Block { name, kind: :selector(side), sources: inputs } }
 }
 
 // A valve, a heater or anything else that the controller drives, with the limits of its travel.

@@ -3,12 +3,15 @@ import ./limits { Limits }
 import ./pi { Loop, Response }
 import ./problem { Problem }
 import ./range { Finite, Range }
+import ./selector { Selection, Side, select }
+import ./signal { Signal }
 
-pub type Kind = pi(Loop) | output(Range)
+pub type Kind = pi(Loop) | selector(Side) | output(Range)
 
 pub fn Kind.takes(self, input_count: Size) -> Bool {
   match self {
     :pi(_) | :output(_) => input_count == 1
+    :selector(_) => input_count > 0
   }
 }
 
@@ -20,38 +23,50 @@ pub fn measured(measurements: Measurements, name: Str) -> Finite {
 }
 
 // What a block did in one tick.
-pub type Run = pi(LoopRun) | output(OutputRun)
+pub type Run = pi(LoopRun) | selector(Selection) | output(OutputRun)
 
-pub data LoopRun { control: Loop, setpoint: Finite, measurement: Finite, response: Response }
-pub data OutputRun { range: Range, demand: Finite }
+pub data LoopRun {
+  control: Loop,
+  setpoint: Finite,
+  measurement: Finite,
+  response: Response,
+  commander: Text,
+}
 
-pub fn Kind.run(self, name: Str, inputs: [Finite], measurements: Measurements) -> Run {
+pub data OutputRun { range: Range, demand: Signal }
+
+pub fn Kind.run(self, name: Str, inputs: [Signal], measurements: Measurements) -> Run {
   require @takes(inputs.size)
 
   match self {
-    :pi(control) => {
-      setpoint = inputs[0]
-      measurement = measured(measurements, control.measurement)
-      response = control.respond(setpoint, measurement) else fail Problem.overflow(name)
-      :pi(LoopRun { control, setpoint, measurement, response })
-    }
+    :pi(control) => :pi(run_loop(control, name, inputs[0], measurements))
+    :selector(side) => :selector(select(side, inputs))
     :output(range) => :output(OutputRun { range, demand: inputs[0] })
   }
 }
 
-pub fn Run.value(self) -> Finite {
+fn run_loop(control: Loop, name: Str, setpoint: Signal, measurements: Measurements) -> LoopRun {
+  measurement = measured(measurements, control.measurement)
+  response = control.respond(setpoint.value, measurement) else fail Problem.overflow(name)
+  commander: Text = setpoint.commander else name
+  LoopRun { control, setpoint: setpoint.value, measurement, response, commander }
+}
+
+pub fn Run.signal(self) -> Signal {
   match self {
-    :pi(run) => run.response.output
-    :output(run) => run.range.nearest(run.demand)
+    :pi(run) => Signal { value: run.response.output, commander: run.commander }
+    :selector(selection) => selection.signal
+    :output(run) => Signal { ..run.demand, value: run.range.nearest(run.demand.value) }
   }
 }
 
-// The limits on a block's input, given those that its readers put on its value.
-pub fn Run.input_limits(self, downstream: Limits) -> Limits {
+// The limits on one of a block's inputs, given those that its readers put on its value.
+pub fn Run.input_limits(self, position: Size, downstream: Limits) -> Limits {
   match self {
     :pi(run) => run.control.setpoint_limits(run.limits(downstream), run.measurement)
+    :selector(selection) => selection.input_limits(position, downstream)
     // The plant reads an output too, so no other reader can block it.
-    :output(run) => Limits {}.through_range(run.range, run.demand)
+    :output(run) => Limits {}.through_range(run.range, run.demand.value)
   }
 }
 

@@ -2,7 +2,7 @@
 // Neither pass changes anything, so a tick that fails has no effect.
 import ./block { Measurements, Run, measured }
 import ./limits { Limits, dead_end }
-import ./range { Finite }
+import ./signal { Signal }
 import ./wiring { Node, Wire }
 
 pub fn run_forward(nodes: [Node], measurements: Measurements) -> List<Run> {
@@ -15,11 +15,11 @@ pub fn run_forward(nodes: [Node], measurements: Measurements) -> List<Run> {
   runs
 }
 
-fn carried(wire: Wire, runs: [Run], measurements: Measurements) -> Finite {
+fn carried(wire: Wire, runs: [Run], measurements: Measurements) -> Signal {
   match wire {
-    :fixed(value) => value
-    :measured(name) => measured(measurements, name)
-    :from(feeder) => runs[feeder].value()
+    :fixed(value) => Signal { value }
+    :measured(name) => Signal { value: measured(measurements, name) }
+    :from(feeder) => runs[feeder].signal()
   }
 }
 
@@ -28,9 +28,9 @@ fn carried(wire: Wire, runs: [Run], measurements: Measurements) -> Finite {
 pub fn limits_backward(nodes: [Node], runs: [Run]) -> List<Limits> {
   var limits = List.filled(nodes.size, dead_end)
   for reader, node in reverse nodes {
-    for wire in node.wires {
+    for position, wire in node.wires {
       :from(feeder) = wire else continue
-      limits[feeder] = limits[feeder].merged(runs[reader].input_limits(limits[reader]))
+      limits[feeder] = limits[feeder].merged(runs[reader].input_limits(position, limits[reader]))
     }
   }
 

@@ -5,6 +5,7 @@ pub type Problem =
   | bad_range(Text)
   | out_of_range(Text)
   | not_finite(Text)
+  | no_inputs(Text)
   | duplicate_name(Text)
   | unknown_block(Text)
   | unused_block(Text)
@@ -21,6 +22,7 @@ pub Problem is Shown {
       :bad_range(name) => "the range of '{name}' has to be finite, with low below high"
       :out_of_range(name) => "'{name}' was given an output that's outside its range"
       :not_finite(name) => "'{name}' was given a number that isn't finite"
+      :no_inputs(name) => "the selector '{name}' has no inputs"
       :duplicate_name(name) => "two blocks are named '{name}'"
       :unknown_block(name) => "no block is named '{name}'"
       :unused_block(name) => "'{name}' leads to no output"

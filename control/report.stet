@@ -6,7 +6,9 @@ import ./wiring { Node }
 // Each map is keyed by the names of the blocks.
 pub data Report { outputs: Map<Text, Output>, loops: Map<Text, LoopStatus> }
 
-pub data Output { value: F64 }
+// `in_command` names the loop whose target the output is serving: the winner at each selector, and
+// the outermost loop of a cascade. It's none if a fixed or measured value drives the output alone.
+pub data Output { value: F64, in_command: Text? }
 
 pub data LoopStatus {
   setpoint: F64,
@@ -21,7 +23,11 @@ pub fn summary(nodes: [Node], runs: [Run], limits: [Limits]) -> Report {
   for at, node in nodes {
     match runs[at] {
       :pi(run) => report.loops[node.name] = status(run, limits[at])
-      :output(_) => report.outputs[node.name] = Output { value: runs[at].value() }
+      :selector(_) => {}
+      :output(_) => {
+        signal = runs[at].signal()
+        report.outputs[node.name] = Output { value: signal.value, in_command: signal.commander }
+      }
     }
   }
 
