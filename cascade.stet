@@ -48,6 +48,12 @@ pub fn pi_loop(
   Block { definition: wiring.Block { name, kind: :pi(control), sources: [setpoint] } }
 }
 
+// Multiplies `input` by `factor`, as when one flow's setpoint is kept in proportion to another
+// flow.
+pub fn ratio(name: Str, input: Source, factor: Source) -> Block {
+  Block { definition: wiring.Block { name, kind: :ratio, sources: [input, factor] } }
+}
+
 // A selector that passes on the lowest of its inputs. The others can't wind up while they lose.
 pub fn lowest(name: Str, inputs: [Source]) -> Block fails Problem {
   selector(name, :lowest, inputs)

@@ -3,14 +3,16 @@ import ./limits { Limits }
 import ./pi { Loop, Response }
 import ./problem { Problem }
 import ./range { Finite, Range }
+import ./ratio { Product, multiply }
 import ./selector { Selection, Side, select }
 import ./signal { Signal }
 
-pub type Kind = pi(Loop) | selector(Side) | output(Range)
+pub type Kind = pi(Loop) | ratio | selector(Side) | output(Range)
 
 pub fn Kind.takes(self, input_count: Size) -> Bool {
   match self {
     :pi(_) | :output(_) => input_count == 1
+    :ratio => input_count == 2
     :selector(_) => input_count > 0
   }
 }
@@ -23,7 +25,7 @@ pub fn measured(measurements: Measurements, name: Str) -> Finite {
 }
 
 // What a block did in one tick.
-pub type Run = pi(LoopRun) | selector(Selection) | output(OutputRun)
+pub type Run = pi(LoopRun) | ratio(Product) | selector(Selection) | output(OutputRun)
 
 pub data LoopRun {
   control: Loop,
@@ -40,6 +42,7 @@ pub fn Kind.run(self, name: Str, inputs: [Signal], measurements: Measurements) -
 
   match self {
     :pi(control) => :pi(run_loop(control, name, inputs[0], measurements))
+    :ratio => :ratio(multiply(inputs[0], inputs[1]) else fail Problem.overflow(name))
     :selector(side) => :selector(select(side, inputs))
     :output(range) => :output(OutputRun { range, demand: inputs[0] })
   }
@@ -55,6 +58,7 @@ fn run_loop(control: Loop, name: Str, setpoint: Signal, measurements: Measuremen
 pub fn Run.signal(self) -> Signal {
   match self {
     :pi(run) => Signal { value: run.response.output, commander: run.commander }
+    :ratio(product) => product.signal()
     :selector(selection) => selection.signal
     :output(run) => Signal { ..run.demand, value: run.range.nearest(run.demand.value) }
   }
@@ -64,6 +68,8 @@ pub fn Run.signal(self) -> Signal {
 pub fn Run.input_limits(self, position: Size, downstream: Limits) -> Limits {
   match self {
     :pi(run) => run.control.setpoint_limits(run.limits(downstream), run.measurement)
+    :ratio(product) if position == 0 => product.input_limits(downstream)
+    :ratio(product) => product.factor_limits(downstream)
     :selector(selection) => selection.input_limits(position, downstream)
     // The plant reads an output too, so no other reader can block it.
     :output(run) => Limits {}.through_range(run.range, run.demand.value)

@@ -23,7 +23,7 @@ pub fn summary(nodes: [Node], runs: [Run], limits: [Limits]) -> Report {
   for at, node in nodes {
     match runs[at] {
       :pi(run) => report.loops[node.name] = status(run, limits[at])
-      :selector(_) => {}
+      :ratio(_) | :selector(_) => {}
       :output(_) => {
         signal = runs[at].signal()
         report.outputs[node.name] = Output { value: signal.value, in_command: signal.commander }
