@@ -18,6 +18,7 @@ pub type Source = wiring.Source
 pub type Problem = problem.Problem
 pub type Report = report.Report
 pub type Output = report.Output
+pub type Mode = report.Mode
 pub type LoopStatus = report.LoopStatus
 
 // One part of a controller. The functions below make each kind.
@@ -44,7 +45,8 @@ pub fn pi_loop(
   integral = bias else range.nearest(0.0)
   if not range.has(integral) { fail Problem.out_of_range(name) }
 
-  control = Loop { measurement, tuning: Tuning { gain, integral_time, range }, integral }
+  tuning = Tuning { gain, integral_time, range }
+  control = Loop { measurement, tuning, state: :running(integral), output: integral }
   Block { definition: wiring.Block { name, kind: :pi(control), sources: [setpoint] } }
 }
 
@@ -97,4 +99,31 @@ pub fn Controller.tick(edit self, elapsed: Duration, measurements: Map<Text, F64
   }
 
   report.summary(@nodes, runs, limits)
+}
+
+// Holds a loop's output where it is. It still has to pass any selectors and limits downstream.
+pub fn Controller.set_manual(edit self, name: Str) fails Problem {
+  (at, control) = @find_loop(name)
+  @nodes[at].kind = :pi(control.in_manual())
+}
+
+// Moves the output of a loop that's in manual.
+pub fn Controller.set_output(edit self, name: Str, value: F64) fails Problem {
+  (at, control) = @find_loop(name)
+  if control.state is not :manual { fail Problem.not_in_manual(name) }
+  if not control.tuning.range.has(value) { fail Problem.out_of_range(name) }
+  @nodes[at].kind = :pi(Loop { ..control, output: value })
+}
+
+// Hands a loop back. Its next output is the one it has now, whatever its error, and it carries on
+// from there.
+pub fn Controller.set_automatic(edit self, name: Str) fails Problem {
+  (at, control) = @find_loop(name)
+  @nodes[at].kind = :pi(control.in_automatic())
+}
+
+fn Controller.find_loop(self, name: Str) -> (Size, Loop) {
+  at = @nodes.find_where(node => node.name == name) else fail Problem.unknown_block(name)
+  :pi(control) = @nodes[at].kind else fail Problem.not_a_loop(name)
+  (at, control)
 }

@@ -19,9 +19,9 @@ pub fn Kind.takes(self, input_count: Size) -> Bool {
 
 pub type Measurements = Map<Text, F64>
 
-pub fn measured(measurements: Measurements, name: Str) -> Finite {
-  measurement = measurements.get(name) else fail Problem.bad_measurement(name)
-  Finite.of(measurement) else fail Problem.bad_measurement(name)
+// Returns none if the measurement is missing, or isn't finite.
+pub fn measured(measurements: Measurements, name: Str) -> Finite? {
+  Finite.of(try measurements.get(name))
 }
 
 // What a block did in one tick.
@@ -30,7 +30,7 @@ pub type Run = pi(LoopRun) | ratio(Product) | selector(Selection) | output(Outpu
 pub data LoopRun {
   control: Loop,
   setpoint: Finite,
-  measurement: Finite,
+  measurement: Finite?,
   response: Response,
   commander: Text,
 }
@@ -51,7 +51,7 @@ pub fn Kind.run(self, name: Str, inputs: [Signal], measurements: Measurements) -
 fn run_loop(control: Loop, name: Str, setpoint: Signal, measurements: Measurements) -> LoopRun {
   measurement = measured(measurements, control.measurement)
   response = control.respond(setpoint.value, measurement) else fail Problem.overflow(name)
-  commander: Text = setpoint.commander else name
+  commander: Text = if control.state is :manual { name } else { setpoint.commander else name }
   LoopRun { control, setpoint: setpoint.value, measurement, response, commander }
 }
 

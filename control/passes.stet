@@ -2,6 +2,7 @@
 // Neither pass changes anything, so a tick that fails has no effect.
 import ./block { Measurements, Run, measured }
 import ./limits { Limits, dead_end }
+import ./problem { Problem }
 import ./signal { Signal }
 import ./wiring { Node, Wire }
 
@@ -18,7 +19,9 @@ pub fn run_forward(nodes: [Node], measurements: Measurements) -> List<Run> {
 fn carried(wire: Wire, runs: [Run], measurements: Measurements) -> Signal {
   match wire {
     :fixed(value) => Signal { value }
-    :measured(name) => Signal { value: measured(measurements, name) }
+    :measured(name) => Signal {
+      value: measured(measurements, name) else fail Problem.bad_measurement(name),
+    }
     :from(feeder) => runs[feeder].signal()
   }
 }

@@ -3,56 +3,100 @@
 // A tick has two halves. `respond` works out the output, and `advance` accumulates the error once
 // the blocks downstream have said what became of that output. So a limit holds the integral on the
 // very tick that it's met.
-import ./limits { Limits }
+import ./limits { Limits, dead_end }
+import ./problem { Problem }
 import ./range { Finite, Range }
 
 pub data Tuning { gain: Finite, integral_time: Duration, range: Range }
   where gain != 0.0 and integral_time > 0s
 
-// `measurement` names the one that the loop controls.
-pub data Loop { measurement: Text, tuning: Tuning, integral: Finite }
+pub type State =
+  | manual
+  | starting(Finite)  // The next tick gives this output, and picks the integral that leads to it.
+  | running(Finite)   // This holds the integral.
 
-// A loop's output for one tick, and the two terms that it came from.
-pub data Response { output: Finite, proportional: Finite, integral: Finite }
+// `measurement` names the one that the loop controls. `output` is the latest, whether it came from
+// a tick or from the operator.
+pub data Loop { measurement: Text, tuning: Tuning, state: State, output: Finite }
+  where tuning.range.has(output)
 
-// Returns none if a term is too large for an F64.
-pub fn Loop.respond(self, setpoint: Finite, measurement: Finite) -> Response? {
-  claim if result is some(response) { @tuning.range.has(response.output) }
-  claim if result is some(response) { response.integral == @integral }
+pub fn Loop.in_manual(self) -> Loop { Loop { ..self, state: :manual } }
 
-  proportional = try Finite.of(@tuning.gain * (setpoint - measurement))
-  output = @tuning.range.nearest(@integral + proportional)
-  Response { output, proportional, integral: @integral }
+pub fn Loop.in_automatic(self) -> Loop {
+  if @state is :manual { Loop { ..self, state: :starting(@output) } } else { self }
+}
+
+pub data Terms { proportional: Finite, integral: Finite }
+
+// A loop's output for one tick. In manual, it has no terms.
+pub data Response { output: Finite, terms: Terms? }
+
+// Fails if it needs the measurement and has none, and returns none if a term is too large for an
+// F64. A loop in manual needs no measurement, since a failed sensor is a reason to go there.
+pub fn Loop.respond(self, setpoint: Finite, measurement: Finite?) -> Response? {
+  claim if succeeds and result is some(response) { @tuning.range.has(response.output) }
+
+  match @state {
+    :manual => Response { output: @output, terms: none }
+    :starting(output) => {
+      proportional = try @proportional_term(setpoint, measurement)
+      integral = try Finite.of(output - proportional)
+      Response { output: @tuning.range.nearest(output), terms: Terms { proportional, integral } }
+    }
+    :running(integral) => {
+      proportional = try @proportional_term(setpoint, measurement)
+      output = @tuning.range.nearest(integral + proportional)
+      Response { output, terms: Terms { proportional, integral } }
+    }
+  }
+}
+
+fn Loop.proportional_term(self, setpoint: Finite, measurement: Finite?) -> Finite? {
+  actual = measurement else fail Problem.bad_measurement(@measurement)
+  Finite.of(@tuning.gain * (setpoint - actual))
 }
 
 // The limits on a loop's setpoint, given those on its output. While the output is stuck, the
 // measurement is as far as the setpoint can usefully go.
-pub fn Loop.setpoint_limits(self, limits: Limits, measurement: Finite) -> Limits {
-  claim result.can_rise() == if @tuning.gain > 0.0 { limits.can_rise() } else { limits.can_fall() }
-  claim result.can_fall() == if @tuning.gain > 0.0 { limits.can_fall() } else { limits.can_rise() }
+pub fn Loop.setpoint_limits(self, limits: Limits, measurement: Finite?) -> Limits {
+  claim if @state is :manual or measurement is none {
+    not result.can_rise() and not result.can_fall()
+  } else if @tuning.gain > 0.0 {
+    result.can_rise() == limits.can_rise() and result.can_fall() == limits.can_fall()
+  } else {
+    result.can_rise() == limits.can_fall() and result.can_fall() == limits.can_rise()
+  }
 
-  limits.mapped(is_reversed: @tuning.gain < 0.0, _ => measurement)
+  actual = measurement else return dead_end
+  if @state is :manual { return dead_end }
+  limits.mapped(is_reversed: @tuning.gain < 0.0, _ => actual)
 }
 
 // The loop as it is after a tick, where limits includes those of its own range.
 pub fn Loop.advanced(self, response: Response, limits: Limits, elapsed: Duration) -> Loop {
-  claim if not limits.can_rise() { result.integral <= response.integral }
-  claim if not limits.can_fall() { result.integral >= response.integral }
+  require @tuning.range.has(response.output)
 
-  Loop { ..self, integral: next_integral(@tuning, response, limits, elapsed) }
+  claim if response.terms is some(terms) and result.state is :running(integral) {
+    (limits.can_rise() or integral <= terms.integral)
+      and (limits.can_fall() or integral >= terms.integral)
+  }
+
+  terms = response.terms else return self
+  state = State.running(next_integral(@tuning, terms, limits, elapsed))
+  Loop { ..self, state, output: response.output }
 }
 
-fn next_integral(tuning: Tuning, response: Response, limits: Limits, elapsed: Duration) -> Finite {
-  claim if not limits.can_rise() { result <= response.integral }
-  claim if not limits.can_fall() { result >= response.integral }
+fn next_integral(tuning: Tuning, terms: Terms, limits: Limits, elapsed: Duration) -> Finite {
+  claim if not limits.can_rise() { result <= terms.integral }
+  claim if not limits.can_fall() { result >= terms.integral }
 
   // However long the tick, the integral is never carried further out of the output's range.
-  claim min(response.integral, tuning.range.low) <= result
-  claim result <= max(response.integral, tuning.range.high)
+  claim min(terms.integral, tuning.range.low) <= result
+  claim result <= max(terms.integral, tuning.range.high)
 
-  integral = response.integral
+  integral = terms.integral
   share = elapsed.float_seconds() / tuning.integral_time.float_seconds()
-  wanted = unwound(integral + response.proportional * share, integral, limits, share)
+  wanted = unwound(integral + terms.proportional * share, integral, limits, share)
   bounded = tuning.range.nearest(wanted)
   if wanted > integral and bounded > integral and limits.can_rise() { return min(wanted, bounded) }
   if wanted < integral and bounded < integral and limits.can_fall() { return max(wanted, bounded) }

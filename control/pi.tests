@@ -1,12 +1,14 @@
 fn loop_at(integral: Finite, gain: Finite = 2.0) -> Loop {
   range = Range { low: 0.0, high: 100.0 }
-  Loop { measurement: "level", tuning: Tuning { gain, integral_time: 4s, range }, integral }
+  tuning = Tuning { gain, integral_time: 4s, range }
+  Loop { measurement: "level", tuning, state: :running(integral), output: integral }
 }
 
 fn Loop.output_for(self, error: Finite) -> F64? { @respond(error, 0.0)?.output }
 
 fn Loop.integral_after(self, error: Finite, limits: Limits, elapsed: Duration = 1s) -> F64? {
-  @advanced(try @respond(error, 0.0), limits, elapsed).integral
+  :running(integral) = @advanced(try @respond(error, 0.0), limits, elapsed).state else return none
+  integral
 }
 
 test "the output is the integral plus the gain times the error, within the range" {

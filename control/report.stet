@@ -7,13 +7,17 @@ import ./wiring { Node }
 pub data Report { outputs: Map<Text, Output>, loops: Map<Text, LoopStatus> }
 
 // `in_command` names the loop whose target the output is serving: the winner at each selector, and
-// the outermost loop of a cascade. It's none if a fixed or measured value drives the output alone.
+// the outermost loop of a cascade, as far as any that's in manual. It's none if a fixed or measured
+// value drives the output alone.
 pub data Output { value: F64, in_command: Text? }
 
+pub type Mode = manual | automatic
+
 pub data LoopStatus {
+  mode: Mode,
   setpoint: F64,
   output: F64,
-  integral: F64,   // This is the part of `output` that was accumulated in earlier ticks.
+  integral: F64?,  // This is the accumulated part of `output`. There is none in manual.
   can_rise: Bool,  // This is false if a higher output would be overridden or meet a limit.
   can_fall: Bool,
 }
@@ -37,9 +41,10 @@ pub fn summary(nodes: [Node], runs: [Run], limits: [Limits]) -> Report {
 fn status(run: LoopRun, downstream: Limits) -> LoopStatus {
   limits = run.limits(downstream)
   LoopStatus {
+    mode: if run.control.state is :manual { :manual } else { :automatic },
     setpoint: run.setpoint,
     output: run.response.output,
-    integral: run.response.integral,
+    integral: run.response.terms?.integral,
     can_rise: limits.can_rise(),
     can_fall: limits.can_fall(),
   }

@@ -9,7 +9,8 @@ fn valve(name: Str, source: Source) -> Block {
 
 fn regulator(name: Str, setpoint: Source) -> Block {
   tuning = Tuning { gain: 1.0, integral_time: 1s, range: percent }
-  Block { name, kind: :pi(Loop { measurement: name, tuning, integral: 0.0 }), sources: [setpoint] }
+  control = Loop { measurement: name, tuning, state: :manual, output: 0.0 }
+  Block { name, kind: :pi(control), sources: [setpoint] }
 }
 
 test "each block comes after the one that feeds it, whatever order they're given in" {

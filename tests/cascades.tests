@@ -1,5 +1,5 @@
 import cascade { Controller, Problem, output, pi_loop }
-import ./helpers { hold, regulator, valve }
+import ./helpers { hold, is_about, regulator, valve }
 
 test "an outer loop's output is the inner loop's setpoint in the same tick" {
   var controller = Controller.new([
@@ -53,7 +53,7 @@ test "an outer loop drains to what a stuck inner loop achieves" {
   ])
 
   report = hold(edit controller, 200, [("outer", 70.0), ("inner", 30.0)])
-  expect report.loops["outer"].integral.is_near(30.0, 1e-9)
+  expect is_about(report.loops["outer"].integral, 30.0)
 }
 
 test "a loop that feeds two valves is held only when both are at their limits" {

@@ -16,3 +16,7 @@ pub fn hold(edit controller: Controller, ticks: Int, readings: List<(Text, F64)>
   for _ in 1..ticks { _ = controller.tick(1s, measurements) }
   controller.tick(1s, measurements)
 }
+
+pub fn is_about(value: F64?, expected: F64) -> Bool {
+  value is some(number) and number.is_near(expected, 1e-9)
+}

@@ -1,5 +1,5 @@
 import cascade { Controller, Problem, highest, lowest, ratio }
-import ./helpers { hold, regulator, valve }
+import ./helpers { hold, is_about, regulator, valve }
 
 fn scaled_loop() -> Controller {
   Controller.new([
@@ -27,7 +27,7 @@ test "a limit passes back through a ratio, in the loop's own units" {
   report = hold(edit controller, 200, [("level", 40.0), ("factor", factor)])
   level = report.loops["level"]
   expect report.outputs["valve"].value == 40.0 * factor
-  expect level.integral.is_near(40.0, 1e-9) and level.can_fall and not level.can_rise
+  expect is_about(level.integral, 40.0) and level.can_fall and not level.can_rise
 }
 
 test "a factor of zero blocks a loop in both directions" {

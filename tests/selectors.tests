@@ -1,5 +1,5 @@
 import cascade { Controller, Problem, highest, lowest }
-import ./helpers { hold, regulator, valve }
+import ./helpers { hold, is_about, regulator, valve }
 
 fn flow_with_pressure_override() -> Controller {
   Controller.new([
@@ -24,7 +24,7 @@ test "an overridden loop drains to the winner's value, and resumes from there" {
   var controller = flow_with_pressure_override()
   _ = hold(edit controller, 20, [("flow", 30.0), ("pressure", 94.0)])
   held = hold(edit controller, 200, [("flow", 30.0), ("pressure", 90.0)])
-  expect held.outputs["valve"].value == 30.0 and held.loops["flow"].integral.is_near(30.0, 1e-9)
+  expect held.outputs["valve"].value == 30.0 and is_about(held.loops["flow"].integral, 30.0)
 
   released = hold(edit controller, 1, [("flow", 30.0), ("pressure", 50.0)]).outputs["valve"]
   expect released.in_command == "flow" and released.value.is_near(40.0, 1e-9)
