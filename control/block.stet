@@ -57,7 +57,7 @@ fn run_loop(control: Loop, name: Str, setpoint: Signal, measurements: Measuremen
 
 pub fn Run.signal(self) -> Signal {
   match self {
-    :pi(run) => Signal { value: run.response.output, commander: run.commander }
+    :pi(run) => Signal { value: run.response.output, commander: run.commander, has_loop: true }
     :ratio(product) => product.signal()
     :selector(selection) => selection.signal
     :output(run) => Signal { ..run.demand, value: run.range.nearest(run.demand.value) }

@@ -3,7 +3,11 @@ import ./range { Range }
 
 // A ceiling says that raising a signal would move no output, and a floor says the same of lowering
 // it. Each holds the level at which the signal would begin to matter again.
-pub data Limits { ceiling: F64? = none, floor: F64? = none }
+//
+// `tracking` says that a loop in manual ignores the signal. It holds the value that would match
+// what the plant is doing, so that the loop's return to automatic would leave the plant
+// undisturbed.
+pub data Limits { ceiling: F64? = none, floor: F64? = none, tracking: F64? = none }
 
 pub fn Limits.can_rise(self) -> Bool { @ceiling is none }
 pub fn Limits.can_fall(self) -> Bool { @floor is none }
@@ -33,10 +37,13 @@ pub fn Limits.through_range(self, range: Range, value: F64) -> Limits {
 pub fn Limits.mapped(self, is_reversed: Bool, convert: fn(F64) -> F64) -> Limits {
   ceiling = @ceiling.map(convert)
   floor = @floor.map(convert)
-  if is_reversed { Limits { ceiling: floor, floor: ceiling } } else { Limits { ceiling, floor } }
+  tracking = @tracking.map(convert)
+  if is_reversed { return Limits { ceiling: floor, floor: ceiling, tracking } }
+  Limits { ceiling, floor, tracking }
 }
 
-// The limits on a signal that goes two ways. It's free in a direction if either way is.
+// The limits on a signal that goes two ways. It's free in a direction if either way is, and
+// it only tracks if both ask it to.
 pub fn Limits.merged(self, other: Limits) -> Limits {
   claim result.can_rise() == (@can_rise() or other.can_rise())
   claim result.can_fall() == (@can_fall() or other.can_fall())
@@ -44,6 +51,7 @@ pub fn Limits.merged(self, other: Limits) -> Limits {
   Limits {
     ceiling: combined(@ceiling, other.ceiling, max),
     floor: combined(@floor, other.floor, min),
+    tracking: combined(@tracking, other.tracking, min),
   }
 }
 
@@ -51,5 +59,10 @@ fn combined(first: F64?, second: F64?, choose: fn(F64, F64) -> F64) -> F64? {
   choose(try first, try second)
 }
 
-// The limits on a signal that goes nowhere. Merging others with these leaves them as they are.
+pub fn Limits.without_tracking(self) -> Limits { Limits { ..self, tracking: none } }
+
+// The limits on a signal that has no effect at any level.
 pub const dead_end = Limits { ceiling: -F64.infinity(), floor: F64.infinity() }
+
+// Where merging starts, since merging other limits with these leaves them as they are.
+pub const unread = Limits { ..dead_end, tracking: F64.infinity() }

@@ -1,7 +1,7 @@
 // The two passes of a tick. Values flow forward through the blocks, and then limits flow backward.
 // Neither pass changes anything, so a tick that fails has no effect.
 import ./block { Measurements, Run, measured }
-import ./limits { Limits, dead_end }
+import ./limits { Limits, unread }
 import ./problem { Problem }
 import ./signal { Signal }
 import ./wiring { Node, Wire }
@@ -29,7 +29,7 @@ fn carried(wire: Wire, runs: [Run], measurements: Measurements) -> Signal {
 // Returns the limits that each block's readers put on it. Its readers all come after it, so they've
 // all had their say by the time that it's reached.
 pub fn limits_backward(nodes: [Node], runs: [Run]) -> List<Limits> {
-  var limits = List.filled(nodes.size, dead_end)
+  var limits = List.filled(nodes.size, unread)
   for reader, node in reverse nodes {
     for position, wire in node.wires {
       :from(feeder) = wire else continue

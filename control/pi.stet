@@ -59,7 +59,7 @@ fn Loop.proportional_term(self, setpoint: Finite, measurement: Finite?) -> Finit
 // The limits on a loop's setpoint, given those on its output. While the output is stuck, the
 // measurement is as far as the setpoint can usefully go.
 pub fn Loop.setpoint_limits(self, limits: Limits, measurement: Finite?) -> Limits {
-  claim if @state is :manual or measurement is none {
+  claim if @state is :manual or measurement is none or limits.tracking is not none {
     not result.can_rise() and not result.can_fall()
   } else if @tuning.gain > 0.0 {
     result.can_rise() == limits.can_rise() and result.can_fall() == limits.can_fall()
@@ -68,7 +68,10 @@ pub fn Loop.setpoint_limits(self, limits: Limits, measurement: Finite?) -> Limit
   }
 
   actual = measurement else return dead_end
-  if @state is :manual { return dead_end }
+  if @state is :manual or limits.tracking is not none {
+    return Limits { ..dead_end, tracking: actual }
+  }
+
   limits.mapped(is_reversed: @tuning.gain < 0.0, _ => actual)
 }
 
@@ -82,7 +85,11 @@ pub fn Loop.advanced(self, response: Response, limits: Limits, elapsed: Duration
   }
 
   terms = response.terms else return self
-  state = State.running(next_integral(@tuning, terms, limits, elapsed))
+  state: State = match limits.tracking {
+    some(target) => :starting(@tuning.range.nearest(target))
+    none => :running(next_integral(@tuning, terms, limits, elapsed))
+  }
+
   Loop { ..self, state, output: response.output }
 }
 

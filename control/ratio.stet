@@ -1,5 +1,5 @@
 // Ratio blocks, which multiply an input by a factor. A loop may drive either of the two.
-import ./limits { Limits }
+import ./limits { Limits, dead_end }
 import ./range { Finite }
 import ./signal { Signal }
 
@@ -12,24 +12,31 @@ pub fn multiply(input: Signal, factor: Signal) -> Product? {
 
 // A loop that only trims the factor is in command when no loop drives the input.
 pub fn Product.signal(self) -> Signal {
-  Signal { value: @value, commander: @input.commander else @factor.commander }
+  Signal {
+    value: @value,
+    commander: @input.commander else @factor.commander,
+    has_loop: @input.has_loop or @factor.has_loop,
+  }
 }
 
 pub fn Product.input_limits(self, downstream: Limits) -> Limits {
-  operand_limits(@input.value, @factor.value, downstream)
+  operand_limits(@factor.value, downstream)
 }
 
 pub fn Product.factor_limits(self, downstream: Limits) -> Limits {
-  operand_limits(@factor.value, @input.value, downstream)
+  // If both operands tracked, each would make the whole correction, and they'd never settle.
+  limits = if @input.has_loop { downstream.without_tracking() } else { downstream }
+  operand_limits(@input.value, limits)
 }
 
-fn operand_limits(operand: Finite, other: Finite, downstream: Limits) -> Limits {
+// The limits on one operand, given the value of the other.
+fn operand_limits(other: Finite, downstream: Limits) -> Limits {
   claim result.can_rise()
     == (other > 0.0 and downstream.can_rise() or other < 0.0 and downstream.can_fall())
   claim result.can_fall()
     == (other > 0.0 and downstream.can_fall() or other < 0.0 and downstream.can_rise())
 
   // Nothing that this operand does can move a product of zero.
-  if other == 0.0 { return Limits { ceiling: operand, floor: operand } }
+  if other == 0.0 { return dead_end }
   downstream.mapped(is_reversed: other < 0.0, level => level / other)
 }

@@ -1,6 +1,7 @@
 // What a tick tells its caller.
 import ./block { LoopRun, Run }
 import ./limits { Limits }
+import ./pi { State }
 import ./wiring { Node }
 
 // Each map is keyed by the names of the blocks.
@@ -11,13 +12,15 @@ pub data Report { outputs: Map<Text, Output>, loops: Map<Text, LoopStatus> }
 // value drives the output alone.
 pub data Output { value: F64, in_command: Text? }
 
-pub type Mode = manual | automatic
+// A loop is tracking while a loop that it feeds is in manual. Its output then follows that loop's
+// measurement, so that the cascade can be closed again with no error to work off.
+pub type Mode = manual | automatic | tracking
 
 pub data LoopStatus {
   mode: Mode,
   setpoint: F64,
   output: F64,
-  integral: F64?,  // This is the accumulated part of `output`. There is none in manual.
+  integral: F64?,  // This is the accumulated part of `output`. Only :automatic has one.
   can_rise: Bool,  // This is false if a higher output would be overridden or meet a limit.
   can_fall: Bool,
 }
@@ -40,12 +43,17 @@ pub fn summary(nodes: [Node], runs: [Run], limits: [Limits]) -> Report {
 
 fn status(run: LoopRun, downstream: Limits) -> LoopStatus {
   limits = run.limits(downstream)
+  mode = mode_of(run.control.state, limits)
   LoopStatus {
-    mode: if run.control.state is :manual { :manual } else { :automatic },
+    mode,
     setpoint: run.setpoint,
     output: run.response.output,
-    integral: run.response.terms?.integral,
+    integral: if mode == :automatic { run.response.terms?.integral } else { none },
     can_rise: limits.can_rise(),
     can_fall: limits.can_fall(),
   }
+}
+
+fn mode_of(state: State, limits: Limits) -> Mode {
+  if state is :manual { :manual } else if limits.tracking is none { :automatic } else { :tracking }
 }

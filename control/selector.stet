@@ -4,13 +4,16 @@ import ./signal { Signal }
 
 pub type Side = lowest | highest
 
-pub data Selection { side: Side, winner: Size, signal: Signal }
+// `tracker` is the leading input among those that have a loop. It alone is asked to track, since an
+// idle override that did so would lose its margin.
+pub data Selection { side: Side, winner: Size, tracker: Size?, signal: Signal }
 
 pub fn select(side: Side, inputs: [Signal]) -> Selection {
   require inputs.size > 0
 
   claim result.side == side and result.winner < inputs.size
-  claim identical(result.signal, inputs[result.winner])
+  claim result.signal.value == inputs[result.winner].value
+  claim result.signal.commander == inputs[result.winner].commander
   claim every input in inputs {
     match side {
       :lowest => result.signal.value <= input.value
@@ -18,12 +21,15 @@ pub fn select(side: Side, inputs: [Signal]) -> Selection {
     }
   }
 
-  var winner: Size = 0
+  var winner: Size = 0, tracker: Size? = none
   for position, input in inputs {
     if beats(side, input, inputs[winner]) { winner = position }
+    is_ahead = tracker.map(leader => beats(side, input, inputs[leader])) else true
+    if input.has_loop and is_ahead { tracker = position }
   }
 
-  Selection { side, winner, signal: inputs[winner] }
+  signal = Signal { ..inputs[winner], has_loop: tracker is not none }
+  Selection { side, winner, tracker, signal }
 }
 
 // A loop that ties with a plain limit can't get past it, so the limit wins. When loops tie, one has
@@ -44,9 +50,10 @@ pub fn Selection.input_limits(self, position: Size, downstream: Limits) -> Limit
   claim result.can_rise() == (downstream.can_rise() and (position == @winner or @side == :highest))
   claim result.can_fall() == (downstream.can_fall() and (position == @winner or @side == :lowest))
 
-  if position == @winner { return downstream }
+  limits = if @tracker == position { downstream } else { downstream.without_tracking() }
+  if position == @winner { return limits }
   match @side {
-    :lowest => downstream.with_ceiling(@signal.value)
-    :highest => downstream.with_floor(@signal.value)
+    :lowest => limits.with_ceiling(@signal.value)
+    :highest => limits.with_floor(@signal.value)
   }
 }

@@ -1,0 +1,83 @@
+import cascade { Controller, lowest, ratio }
+import ./helpers { hold, regulator, valve }
+
+test "a cascade that's closed again carries on from where the operator left the plant" {
+  var controller = Controller.new([
+    regulator("outer", :fixed(80.0)),
+    regulator("middle", :from("outer")),
+    regulator("inner", :from("middle")),
+    valve("inner"),
+  ])
+
+  readings: List<(Text, F64)> = [("outer", 80.0), ("middle", 65.0), ("inner", 70.0)]
+  controller.set_manual("inner")
+  controller.set_output("inner", 90.0)
+  open = hold(edit controller, 2, readings)
+  expect open.loops["outer"].mode == :tracking and open.loops["outer"].output == 65.0
+  expect open.loops["middle"].mode == :tracking and open.loops["middle"].output == 70.0
+
+  controller.set_automatic("inner")
+  closed = hold(edit controller, each(1, 100), readings)
+  expect closed.outputs["valve"].value == 90.0 and closed.outputs["valve"].in_command == "outer"
+  expect closed.loops["outer"].mode == :automatic
+}
+
+test "only one operand of a ratio tracks" {
+  var controller = Controller.new([
+    regulator("demand", :fixed(0.0)),
+    regulator("trim", :fixed(0.0), bias: 2.0),
+    ratio("target", :from("demand"), :from("trim")),
+    regulator("air", :from("target")),
+    valve("air"),
+  ])
+
+  controller.set_manual("air")
+  report = hold(edit controller, each(2, 3), [("demand", 0.0), ("trim", 0.0), ("air", 60.0)])
+  expect report.loops["demand"].output == 30.0 and report.loops["trim"].output == 2.0
+}
+
+test "a trim tracks if no loop drives the ratio's input" {
+  var controller = Controller.new([
+    regulator("trim", :fixed(0.0)),
+    ratio("target", :measured("fuel"), :from("trim")),
+    regulator("air", :from("target")),
+    valve("air"),
+  ])
+
+  controller.set_manual("air")
+  report = hold(edit controller, 2, [("trim", 5.0), ("fuel", 20.0), ("air", 60.0)])
+  expect report.loops["trim"].output == 3.0
+}
+
+test "a loop tracks from behind a plain limit, and an idle override keeps its margin" {
+  var controller = Controller.new([
+    regulator("level", :fixed(50.0)),
+    regulator("pressure", :fixed(90.0)),
+    lowest("capped", [:from("level"), :fixed(40.0)]),
+    lowest("target", [:from("capped"), :from("pressure")]),
+    regulator("flow", :from("target")),
+    valve("flow"),
+  ])
+
+  controller.set_manual("flow")
+  report = hold(edit controller, 5, [("level", 50.0), ("pressure", 70.0), ("flow", 10.0)])
+  expect report.loops["flow"].setpoint == 10.0
+  expect report.loops["pressure"].output == 70.0
+}
+
+test "a loop doesn't track while it still drives something else" {
+  var controller = Controller.new([
+    regulator("level", :fixed(54.0)),
+    regulator("first", :from("level")),
+    regulator("second", :from("level")),
+    valve("first"),
+    valve("second", name: "other valve"),
+  ])
+
+  readings: List<(Text, F64)> = [("level", 50.0), ("first", 10.0), ("second", 54.0)]
+  controller.set_manual("first")
+  level = hold(edit controller, 3, readings).loops["level"]
+  expect level.mode == :automatic and level.integral == 52.0
+  controller.set_manual("second")
+  expect hold(edit controller, 2, readings).loops["level"].output == 10.0
+}
