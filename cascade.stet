@@ -122,8 +122,25 @@ pub fn Controller.set_automatic(edit self, name: Str) fails Problem {
   @nodes[at].kind = :pi(control.in_automatic())
 }
 
+// Changes a loop's :fixed setpoint.
+pub fn Controller.set_setpoint(edit self, name: Str, value: F64) fails Problem {
+  (at, _) = @find_loop(name)
+  @nodes[at].set_fixed(0, value)
+}
+
+// Changes a ratio block's :fixed factor.
+pub fn Controller.set_factor(edit self, name: Str, value: F64) fails Problem {
+  at = @find(name)
+  if @nodes[at].kind is not :ratio { fail Problem.not_a_ratio(name) }
+  @nodes[at].set_fixed(1, value)
+}
+
+fn Controller.find(self, name: Str) -> Size {
+  @nodes.find_where(node => node.name == name) else fail Problem.unknown_block(name)
+}
+
 fn Controller.find_loop(self, name: Str) -> (Size, Loop) {
-  at = @nodes.find_where(node => node.name == name) else fail Problem.unknown_block(name)
+  at = @find(name)
   :pi(control) = @nodes[at].kind else fail Problem.not_a_loop(name)
   (at, control)
 }

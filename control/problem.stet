@@ -12,6 +12,8 @@ pub type Problem =
   | circular(List<Text>)   // Each of these blocks feeds the next, and the last feeds the first.
   | bad_measurement(Text)  // This holds the measurement's name.
   | not_a_loop(Text)
+  | not_a_ratio(Text)
+  | not_fixed(Text)
   | not_in_manual(Text)
   | negative_time
   | overflow(Text)
@@ -31,6 +33,8 @@ pub Problem is Shown {
       :circular(names) => "these blocks are wired in a circle: {names.join(", ")}"
       :bad_measurement(name) => "the measurement '{name}' is missing, or isn't finite"
       :not_a_loop(name) => "'{name}' isn't a loop"
+      :not_a_ratio(name) => "'{name}' isn't a ratio block"
+      :not_fixed(name) => "that input of '{name}' comes from a block or a measurement"
       :not_in_manual(name) => "'{name}' has to be in manual for its output to be set"
       :negative_time => "a tick can't last less than no time"
       :overflow(name) => "a number in '{name}' has grown too large to hold"

@@ -14,6 +14,13 @@ pub type Wire = fixed(Finite) | measured(Text) | from(Size)
 
 pub data Node { name: Text, kind: Kind, wires: List<Wire> } where kind.takes(wires.size)
 
+pub fn Node.set_fixed(edit self, position: Size, value: F64) {
+  require position < @wires.size
+
+  if @wires[position] is not :fixed(_) { fail Problem.not_fixed(@name) }
+  @wires[position] = :fixed(Finite.of(value) else fail Problem.not_finite(@name))
+}
+
 pub fn connect(blocks: [Block]) -> List<Node> {
   links = links_between(blocks)
   order = running_order(blocks, links)
