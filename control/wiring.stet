@@ -21,13 +21,55 @@ pub fn Node.set_fixed(edit self, position: Size, value: F64) {
   @wires[position] = :fixed(Finite.of(value) else fail Problem.not_finite(@name))
 }
 
+// Every wire comes from an earlier node, so there's no circle.
+pub spec fn is_in_order(nodes: [Node]) -> Bool {
+  every at, node in nodes {
+    every wire in node.wires {
+      if wire is :from(feeder) { feeder < at }
+    }
+  }
+}
+
+pub spec fn has_distinct_names(nodes: [Node]) -> Bool {
+  every at in 0..nodes.size {
+    every earlier in 0..at { nodes[earlier].name != nodes[at].name }
+  }
+}
+
+spec fn is_wired_as(node: Node, block: Block, nodes: [Node]) -> Bool {
+  node.name == block.name
+    and identical(node.kind, block.kind)
+    and node.wires.size == block.sources.size
+    and every position, source in block.sources { leads_to(node.wires[position], source, nodes) }
+}
+
+spec fn leads_to(wire: Wire, source: Source, nodes: [Node]) -> Bool {
+  match wire {
+    :fixed(value) => source is :fixed(given) and value == given
+    :measured(name) => source == :measured(name)
+    :from(feeder) => feeder < nodes.size and source == :from(nodes[feeder].name)
+  }
+}
+
 pub fn connect(blocks: [Block]) -> List<Node> {
+  claim if succeeds { is_in_order(result) and has_distinct_names(result) }
+
+  // Each block becomes exactly one node.
+  claim if succeeds {
+    result.size == blocks.size
+      and every block in blocks { any node in result { is_wired_as(node, block, result) } }
+  }
+
   links = links_between(blocks)
   order = running_order(blocks, links)
   refuse_unused(blocks, links)
 
   var nodes = List<Node>(), positions = Map<Text, Size>()
-  for index in order {
+  for done, index in order {
+    invariant nodes.size == done and is_in_order(nodes)
+    invariant every name, at in positions { at < nodes.size and nodes[at].name == name }
+    invariant every at in 0..done { is_wired_as(nodes[at], blocks[order[at]], nodes) }
+
     block = blocks[index]
     wires = block.sources.map(source => wire_for(block.name, source, positions))
     positions[block.name] = nodes.size
@@ -39,6 +81,12 @@ pub fn connect(blocks: [Block]) -> List<Node> {
 
 // Returns a pair of indexes for each wire between blocks: the reader, and then the one it reads.
 fn links_between(blocks: [Block]) -> List<(Int, Int)> {
+  claim if succeeds {
+    every at in 0..blocks.size {
+      every earlier in 0..at { blocks[earlier].name != blocks[at].name }
+    }
+  }
+
   var indexes = Map<Text, Size>()
   for index, block in blocks {
     if indexes.has(block.name) { fail Problem.duplicate_name(block.name) }
@@ -58,10 +106,25 @@ fn links_between(blocks: [Block]) -> List<(Int, Int)> {
 }
 
 fn running_order(blocks: [Block], links: [(Int, Int)]) -> List<u32> {
+  claim if succeeds { result.size == blocks.size and every index in result { index < blocks.size } }
+  claim if succeeds { every index in 0..blocks.size { any listed in result { listed == index } } }
+  claim if succeeds {
+    every at in 0..result.size {
+      every earlier in 0..at { result[earlier] != result[at] }
+    }
+  }
+
   needs = graph.Graph.from_edges(blocks.size, links) else panic("over 2^30 blocks or wires")
-  needs.reverse_toposort() catch cycle {
+  order = needs.reverse_toposort() catch cycle {
     fail Problem.circular(cycle.nodes.reversed().map(index => blocks[index].name))
   }
+
+  // The order has room for each block only once.
+  spec listed = order.map(index => Int(index))
+  prove every index in 0..blocks.size { listed.has(index) }
+  proof pigeonhole(range_list(0, blocks.size), index => index, listed)
+  prove every at in 0..order.size { listed[at] == order[at] }
+  order
 }
 
 // An override that was left out of its selector would otherwise seem to run, and protect nothing.
@@ -75,6 +138,8 @@ fn refuse_unused(blocks: [Block], links: [(Int, Int)]) {
 }
 
 fn wire_for(reader: Str, source: Source, earlier: Map<Text, Size>) -> Wire {
+  claim if succeeds and result is :from(at) { source is :from(name) and earlier.get(name) == at }
+
   match source {
     :fixed(value) => :fixed(Finite.of(value) else fail Problem.not_finite(reader))
     :measured(name) => :measured(name)
