@@ -56,8 +56,9 @@ pub fn connect(blocks: [Block]) -> List<Node> {
 
   // Each block becomes exactly one node.
   claim if succeeds {
-    result.size == blocks.size
-      and every block in blocks { any node in result { is_wired_as(node, block, result) } }
+    result.size == blocks.size and every block in blocks {
+      any node in result { is_wired_as(node, block, result) }
+    }
   }
 
   links = links_between(blocks)
@@ -69,8 +70,10 @@ pub fn connect(blocks: [Block]) -> List<Node> {
     invariant nodes.size == done and is_in_order(nodes)
     invariant every name, at in positions { at < nodes.size and nodes[at].name == name }
     invariant every at in 0..done { is_wired_as(nodes[at], blocks[order[at]], nodes) }
+    invariant every at in 0..done { positions.has(blocks[order[at]].name) }
 
     block = blocks[index]
+    prove every source in block.sources { is_linked(index, source, blocks, links) }
     wires = block.sources.map(source => wire_for(block.name, source, positions))
     positions[block.name] = nodes.size
     nodes.push(Node { name: block.name, kind: block.kind, wires })
@@ -87,15 +90,33 @@ fn links_between(blocks: [Block]) -> List<(Int, Int)> {
     }
   }
 
+  claim if succeeds {
+    every reader, block in blocks {
+      every source in block.sources { is_linked(reader, source, blocks, result) }
+    }
+  }
+
   var indexes = Map<Text, Size>()
   for index, block in blocks {
+    invariant every name, at in indexes { at < index and blocks[at].name == name }
+
     if indexes.has(block.name) { fail Problem.duplicate_name(block.name) }
     indexes[block.name] = index
   }
 
   var links = List<(Int, Int)>()
   for reader, block in blocks {
-    for source in block.sources {
+    invariant every at in 0..reader {
+      every source in blocks[at].sources { is_linked(at, source, blocks, links) }
+    }
+
+    for position, source in block.sources {
+      invariant every at in 0..reader {
+        every other in blocks[at].sources { is_linked(at, other, blocks, links) }
+      }
+
+      invariant every at in 0..position { is_linked(reader, block.sources[at], blocks, links) }
+
       :from(name) = source else continue
       feeder = indexes.get(name) else fail Problem.unknown_block(name)
       links.push((reader, feeder))
@@ -105,9 +126,34 @@ fn links_between(blocks: [Block]) -> List<(Int, Int)> {
   links
 }
 
+spec fn is_linked(reader: Int, source: Source, blocks: [Block], links: [(Int, Int)]) -> Bool {
+  :from(name) = source else return true
+  any link in links {
+    link.0 == reader and 0 <= link.1 < blocks.size and blocks[link.1].name == name
+  }
+}
+
 fn running_order(blocks: [Block], links: [(Int, Int)]) -> List<u32> {
-  claim if succeeds { result.size == blocks.size and every index in result { index < blocks.size } }
-  claim if succeeds { every index in 0..blocks.size { any listed in result { listed == index } } }
+  claim if succeeds {
+    every link in links {
+      every at in 0..result.size {
+        if result[at] == link.0 {
+          any earlier in 0..at { result[earlier] == link.1 }
+        }
+      }
+    }
+  }
+
+  claim if succeeds {
+    result.size == blocks.size and every index in result { index < blocks.size }
+  }
+
+  claim if succeeds {
+    every index in 0..blocks.size {
+      any listed in result { listed == index }
+    }
+  }
+
   claim if succeeds {
     every at in 0..result.size {
       every earlier in 0..at { result[earlier] != result[at] }
@@ -138,11 +184,13 @@ fn refuse_unused(blocks: [Block], links: [(Int, Int)]) {
 }
 
 fn wire_for(reader: Str, source: Source, earlier: Map<Text, Size>) -> Wire {
+  proved require if source is :from(name) { earlier.has(name) }
+
   claim if succeeds and result is :from(at) { source is :from(name) and earlier.get(name) == at }
 
   match source {
     :fixed(value) => :fixed(Finite.of(value) else fail Problem.not_finite(reader))
     :measured(name) => :measured(name)
-    :from(name) => :from(earlier.get(name) else panic("a block comes after those that feed it"))
+    :from(name) => :from(earlier[name])
   }
 }
