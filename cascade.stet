@@ -12,7 +12,7 @@ import ./control/problem
 import ./control/range { Range }
 import ./control/report
 import ./control/selector { Side }
-import ./control/wiring { Node }
+import ./control/wiring { Node, has_distinct_names, is_in_order }
 
 pub type Source = wiring.Source
 pub type Problem = problem.Problem
@@ -78,6 +78,7 @@ pub fn output(name: Str, input: Source, low: F64, high: F64) -> Block fails Prob
 }
 
 pub type Controller { nodes: List<Node> }
+  claim is_in_order(@nodes) and has_distinct_names(@nodes)
 
 // Fails if the wiring is circular, if a name is unknown or repeated, or if a block leads to no
 // output.

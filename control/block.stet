@@ -1,5 +1,6 @@
 // The kinds of block: what each makes of its inputs, and what limits it passes back to them.
-import ./limits { Limits }
+import ./freedom { lets_through, opposite }
+import ./limits { Direction, Limits }
 import ./pi { Loop, Response }
 import ./problem { Problem }
 import ./range { Finite, Range }
@@ -33,12 +34,25 @@ pub data LoopRun {
   measurement: Finite?,
   response: Response,
   commander: Text,
-}
+} where control.state is :manual or measurement is not none
 
 pub data OutputRun { range: Range, demand: Signal }
 
+// What a run has in common with the block that made it.
+pub spec fn Run.is_of(self, kind: Kind) -> Bool {
+  match self {
+    :pi(run) =>
+      kind is :pi(control) and identical(run.control, control) and control.allows(run.response)
+    :ratio(_) => kind is :ratio
+    :selector(_) => kind is :selector(_)
+    :output(run) => kind is :output(range) and identical(run.range, range)
+  }
+}
+
 pub fn Kind.run(self, name: Str, inputs: [Signal], measurements: Measurements) -> Run {
   require @takes(inputs.size)
+
+  claim if succeeds { result.is_of(self) }
 
   match self {
     :pi(control) => :pi(run_loop(control, name, inputs[0], measurements))
@@ -66,6 +80,16 @@ pub fn Run.signal(self) -> Signal {
 
 // The limits on one of a block's inputs, given those that its readers put on its value.
 pub fn Run.input_limits(self, position: Size, downstream: Limits) -> Limits {
+  claim every direction: Direction {
+    result.allows(direction) == lets_through(
+      self,
+      position,
+      direction,
+      downstream.allows(direction),
+      downstream.allows(opposite(direction)),
+    )
+  }
+
   match self {
     :pi(run) => run.control.setpoint_limits(run.limits(downstream), run.measurement)
     :ratio(product) if position == 0 => product.input_limits(downstream)

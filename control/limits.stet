@@ -8,9 +8,16 @@ import ./range { Range }
 // what the plant is doing, so that the loop's return to automatic would leave the plant
 // undisturbed.
 pub data Limits { ceiling: F64? = none, floor: F64? = none, tracking: F64? = none }
+  where tracking is none or (ceiling is not none and floor is not none)
 
 pub fn Limits.can_rise(self) -> Bool { @ceiling is none }
 pub fn Limits.can_fall(self) -> Bool { @floor is none }
+
+pub type Direction = up | down
+
+pub spec fn Limits.allows(self, direction: Direction) -> Bool {
+  if direction == :up { @can_rise() } else { @can_fall() }
+}
 
 // Adds a ceiling, unless there's a lower one already.
 pub fn Limits.with_ceiling(self, level: F64) -> Limits {

@@ -1,19 +1,36 @@
 // The two passes of a tick. Values flow forward through the blocks, and then limits flow backward.
 // Neither pass changes anything, so a tick that fails has no effect.
 import ./block { Measurements, Run, measured }
-import ./limits { Limits, unread }
+import ./freedom { earlier_blocks_free_nothing, is_free, is_free_from, is_free_through }
+import ./limits { Direction, Limits, unread }
 import ./problem { Problem }
 import ./signal { Signal }
-import ./wiring { Node, Wire }
+import ./wiring { Node, Wire, is_in_order }
 
 pub fn run_forward(nodes: [Node], measurements: Measurements) -> List<Run> {
-  var runs = List<Run>()
-  for node in nodes {
-    inputs = node.wires.map(wire => carried(wire, runs, measurements))
-    runs.push(node.kind.run(node.name, inputs, measurements))
+  proved require is_in_order(nodes)
+
+  // Each block has one run, which is made from this tick's runs of the blocks before it.
+  claim if succeeds {
+    result.size == nodes.size and every at, node in nodes {
+      identical(result[at], run_node(node, result[..at], measurements))
+    }
   }
 
+  claim if succeeds {
+    every at, node in nodes { result[at].is_of(node.kind) }
+  }
+
+  var runs = List<Run>()
+  for node in nodes { runs.push(run_node(node, runs, measurements)) }
   runs
+}
+
+fn run_node(node: Node, earlier: [Run], measurements: Measurements) -> Run {
+  claim if succeeds { result.is_of(node.kind) }
+
+  inputs = node.wires.map(wire => carried(wire, earlier, measurements))
+  node.kind.run(node.name, inputs, measurements)
 }
 
 fn carried(wire: Wire, runs: [Run], measurements: Measurements) -> Signal {
@@ -29,12 +46,50 @@ fn carried(wire: Wire, runs: [Run], measurements: Measurements) -> Signal {
 // Returns the limits that each block's readers put on it. Its readers all come after it, so they've
 // all had their say by the time that it's reached.
 pub fn limits_backward(nodes: [Node], runs: [Run]) -> List<Limits> {
+  proved require is_in_order(nodes) and runs.size == nodes.size
+
+  claim result.size == nodes.size
+  claim every at in 0..nodes.size {
+    every direction: Direction {
+      result[at].allows(direction) == is_free(nodes, runs, at, direction)
+    }
+  }
+
   var limits = List.filled(nodes.size, unread)
   for reader, node in reverse nodes {
-    for position, wire in node.wires {
-      :from(feeder) = wire else continue
-      limits[feeder] = limits[feeder].merged(runs[reader].input_limits(position, limits[reader]))
+    invariant limits.size == nodes.size
+    invariant every at in 0..nodes.size {
+      every direction: Direction {
+        limits[at].allows(direction) == is_free_from(nodes, runs, at, direction, reader)
+      }
     }
+
+    downstream = limits[reader]
+    prove every direction: Direction {
+      downstream.allows(direction) == is_free(nodes, runs, reader, direction)
+    }
+
+    for position, wire in node.wires {
+      invariant limits.size == nodes.size
+      invariant every at in 0..nodes.size {
+        every direction: Direction {
+          limits[at].allows(direction)
+            == (is_free_from(nodes, runs, at, direction, reader + 1)
+              or is_free_through(nodes, runs, at, direction, reader, position))
+        }
+      }
+
+      :from(feeder) = wire else continue
+      limits[feeder] = limits[feeder].merged(runs[reader].input_limits(position, downstream))
+    }
+  }
+
+  prove every at in 0..nodes.size {
+    is_free_from(nodes, runs, at, :up, 0) == is_free(nodes, runs, at, :up)
+      and is_free_from(nodes, runs, at, :down, 0) == is_free(nodes, runs, at, :down)
+  } by {
+    earlier_blocks_free_nothing(nodes, runs, at, :up, 0)
+    earlier_blocks_free_nothing(nodes, runs, at, :down, 0)
   }
 
   limits

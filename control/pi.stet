@@ -18,7 +18,8 @@ pub type State =
 // `measurement` names the one that the loop controls. `output` is the latest, whether it came from
 // a tick or from the operator.
 pub data Loop { measurement: Text, tuning: Tuning, state: State, output: Finite }
-  where tuning.range.has(output)
+  where tuning.range.has(output),
+    if state is :starting(next) { tuning.range.has(next) } else { true }
 
 pub fn Loop.in_manual(self) -> Loop { Loop { ..self, state: :manual } }
 
@@ -31,17 +32,26 @@ pub data Terms { proportional: Finite, integral: Finite }
 // A loop's output for one tick. In manual, it has no terms.
 pub data Response { output: Finite, terms: Terms? }
 
+// Whatever the error, the output is in range, and it doesn't move in or just out of manual.
+pub spec fn Loop.allows(self, response: Response) -> Bool {
+  @tuning.range.has(response.output) and match @state {
+    :manual => response.output == @output and response.terms is none
+    :starting(output) => response.output == output and response.terms is not none
+    :running(integral) => response.terms is some(terms) and terms.integral == integral
+  }
+}
+
 // Fails if it needs the measurement and has none, and returns none if a term is too large for an
 // F64. A loop in manual needs no measurement, since a failed sensor is a reason to go there.
 pub fn Loop.respond(self, setpoint: Finite, measurement: Finite?) -> Response? {
-  claim if succeeds and result is some(response) { @tuning.range.has(response.output) }
+  claim if succeeds and result is some(response) { @allows(response) }
 
   match @state {
     :manual => Response { output: @output, terms: none }
     :starting(output) => {
       proportional = try @proportional_term(setpoint, measurement)
       integral = try Finite.of(output - proportional)
-      Response { output: @tuning.range.nearest(output), terms: Terms { proportional, integral } }
+      Response { output, terms: Terms { proportional, integral } }
     }
     :running(integral) => {
       proportional = try @proportional_term(setpoint, measurement)

@@ -1,0 +1,132 @@
+// Says what it means for a block to be blocked, without using Limits. Only claims use these
+// definitions, and the backward pass is proved to agree with them.
+import ./block { LoopRun, Run }
+import ./limits { Direction }
+import ./range { Range }
+import ./wiring { Node, is_in_order }
+
+// Whether a move in a block's value can get through some reader, and on to an output.
+pub spec fn is_free(nodes: [Node], runs: [Run], at: Int, direction: Direction) -> Bool {
+  decreases (nodes.size - at, 2, 0)
+
+  is_free_from(nodes, runs, at, direction, at + 1)
+}
+
+// The same, counting only the readers from `first` on.
+pub spec fn is_free_from(
+  nodes: [Node],
+  runs: [Run],
+  at: Int,
+  direction: Direction,
+  first: Int,
+) -> Bool {
+  decreases (nodes.size - first + 1, 1, 0)
+
+  if not 0 <= first < nodes.size { return false }
+  is_free_through(nodes, runs, at, direction, first, nodes[first].wires.size)
+    or is_free_from(nodes, runs, at, direction, first + 1)
+}
+
+// The same, counting only the first few wires of one reader.
+pub spec fn is_free_through(
+  nodes: [Node],
+  runs: [Run],
+  at: Int,
+  direction: Direction,
+  reader: Int,
+  count: Int,
+) -> Bool {
+  decreases (nodes.size - reader + 1, 0, count)
+
+  if not (0 <= reader < min(nodes.size, runs.size) and 0 < count <= nodes[reader].wires.size) {
+    return false
+  }
+
+  position = count - 1
+  if is_free_through(nodes, runs, at, direction, reader, position) { return true }
+  :from(feeder) = nodes[reader].wires[position] else return false
+  along = is_free(nodes, runs, reader, direction)
+  against = is_free(nodes, runs, reader, opposite(direction))
+  feeder == at and lets_through(runs[reader], position, direction, along, against)
+}
+
+// Whether a block lets a move in one of its inputs through, given whether the block itself is free
+// in the same direction, and in the other.
+pub spec fn lets_through(
+  run: Run,
+  position: Int,
+  direction: Direction,
+  is_free_along: Bool,
+  is_free_against: Bool,
+) -> Bool {
+  match run {
+    :pi(loop_run) => {
+      if loop_run.control.state is :manual { return false }
+      if loop_run.control.tuning.gain > 0.0 {
+        return is_free_along and can_move(loop_run, direction)
+      }
+
+      is_free_against and can_move(loop_run, opposite(direction))
+    }
+    :ratio(product) => {
+      other = if position == 0 { product.factor.value } else { product.input.value }
+      other > 0.0 and is_free_along or other < 0.0 and is_free_against
+    }
+    :selector(selection) => {
+      is_toward_winning = (selection.side == :lowest) == (direction == :down)
+      is_free_along and (position == selection.winner or is_toward_winning)
+    }
+    :output(output) => has_room(output.range, output.demand.value, direction)
+  }
+}
+
+pub spec fn can_move(run: LoopRun, direction: Direction) -> Bool {
+  has_room(run.control.tuning.range, run.response.output, direction)
+}
+
+spec fn has_room(range: Range, value: F64, direction: Direction) -> Bool {
+  if direction == :up { value < range.high } else { value > range.low }
+}
+
+pub spec fn opposite(direction: Direction) -> Direction {
+  if direction == :up { :down } else { :up }
+}
+
+// Only the blocks after a block can read it.
+pub proof fn earlier_blocks_free_nothing(
+  nodes: [Node],
+  runs: [Run],
+  at: Int,
+  direction: Direction,
+  first: Int,
+) {
+  require is_in_order(nodes), 0 <= first <= at + 1
+  decreases at + 1 - first
+
+  claim is_free_from(nodes, runs, at, direction, first) == is_free(nodes, runs, at, direction)
+
+  if first <= at {
+    earlier_blocks_free_nothing(nodes, runs, at, direction, first + 1)
+    if first < nodes.size {
+      earlier_wires_free_nothing(nodes, runs, at, direction, first, nodes[first].wires.size)
+    }
+  }
+}
+
+proof fn earlier_wires_free_nothing(
+  nodes: [Node],
+  runs: [Run],
+  at: Int,
+  direction: Direction,
+  reader: Int,
+  count: Int,
+) {
+  require is_in_order(nodes), reader <= at
+  decreases count
+
+  claim not is_free_through(nodes, runs, at, direction, reader, count)
+
+  if count > 0 {
+    earlier_wires_free_nothing(nodes, runs, at, direction, reader, count - 1)
+  }
+}
