@@ -6,7 +6,8 @@
 
 pub module
 
-import ./control/passes { limits_backward, run_forward }
+import ./control/freedom { does_not_wind_up }
+import ./control/passes { advance, limits_backward, run_forward }
 import ./control/pi { Loop, Tuning }
 import ./control/problem
 import ./control/range { Range }
@@ -90,26 +91,57 @@ pub fn Controller.new(blocks: [Block]) -> Controller fails Problem {
 // sampling period. It fails, and changes nothing, if a measurement is missing or isn't finite.
 pub fn Controller.tick(edit self, elapsed: Duration, measurements: Map<Text, F64>) -> Report
     fails Problem {
+  claim if fails { identical(self, old self) }
+  claim @nodes.size == (old @nodes).size
+
+  claim if succeeds {
+    run_forward(old @nodes, measurements) returns ran
+      and every at, node in @nodes { does_not_wind_up(old @nodes, ran, at, node.kind) }
+  }
+
+  claim if succeeds {
+    every at, node in @nodes { is_fair_tick((old @nodes)[at], node, result) }
+  }
+
   if elapsed < 0s { fail Problem.negative_time }
   runs = run_forward(@nodes, measurements)
   limits = limits_backward(@nodes, runs)
-  for at, run in runs {
-    if run is :pi(loop_run) {
-      @nodes[at].kind = :pi(loop_run.advanced(limits[at], elapsed))
-    }
-  }
-
+  advance(edit @nodes, runs, limits, elapsed)
   report.summary(@nodes, runs, limits)
+}
+
+// An output is reported within its range. A loop in or just out of manual is reported with the
+// output that it was holding, and every loop remembers the output that was reported.
+spec fn is_fair_tick(before: Node, after: Node, shown: Report) -> Bool {
+  after.name == before.name and match before.kind {
+    :output(range) => after.kind is :output(_)
+      and shown.outputs.get(before.name) is some(sent)
+      and range.has(sent.value)
+    :ratio | :selector(_) => after.kind is not :pi(_)
+    :pi(control) => after.kind is :pi(next)
+      and shown.loops.get(before.name) is some(status)
+      and status.output == next.output
+      and (status.mode == :manual) == (next.state is :manual)
+      and match control.state {
+        :manual => next.state is :manual and status.output == control.output
+        :starting(held) => next.state is not :manual and status.output == held
+        :running(_) => next.state is not :manual
+      }
+  }
 }
 
 // Holds a loop's output where it is. It still has to pass any selectors and limits downstream.
 pub fn Controller.set_manual(edit self, name: Str) fails Problem {
+  claim if fails { identical(self, old self) }
+
   (at, control) = @find_loop(name)
   @nodes[at].kind = :pi(control.in_manual())
 }
 
 // Moves the output of a loop that's in manual.
 pub fn Controller.set_output(edit self, name: Str, value: F64) fails Problem {
+  claim if fails { identical(self, old self) }
+
   (at, control) = @find_loop(name)
   if control.state is not :manual { fail Problem.not_in_manual(name) }
   if not control.tuning.range.has(value) { fail Problem.out_of_range(name) }
@@ -119,18 +151,24 @@ pub fn Controller.set_output(edit self, name: Str, value: F64) fails Problem {
 // Hands a loop back. Its next output is the one it has now, whatever its error, and it carries on
 // from there.
 pub fn Controller.set_automatic(edit self, name: Str) fails Problem {
+  claim if fails { identical(self, old self) }
+
   (at, control) = @find_loop(name)
   @nodes[at].kind = :pi(control.in_automatic())
 }
 
 // Changes a loop's :fixed setpoint.
 pub fn Controller.set_setpoint(edit self, name: Str, value: F64) fails Problem {
+  claim if fails { identical(self, old self) }
+
   (at, _) = @find_loop(name)
   @nodes[at].set_fixed(0, value)
 }
 
 // Changes a ratio block's :fixed factor.
 pub fn Controller.set_factor(edit self, name: Str, value: F64) fails Problem {
+  claim if fails { identical(self, old self) }
+
   at = @find(name)
   if @nodes[at].kind is not :ratio { fail Problem.not_a_ratio(name) }
   @nodes[at].set_fixed(1, value)

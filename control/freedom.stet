@@ -1,6 +1,6 @@
 // Says what it means for a block to be blocked, without using Limits. Only claims use these
 // definitions, and the backward pass is proved to agree with them.
-import ./block { LoopRun, Run }
+import ./block { Kind, LoopRun, Run }
 import ./limits { Direction }
 import ./range { Range }
 import ./wiring { Node, is_in_order }
@@ -90,6 +90,18 @@ spec fn has_room(range: Range, value: F64, direction: Direction) -> Bool {
 
 pub spec fn opposite(direction: Direction) -> Direction {
   if direction == :up { :down } else { :up }
+}
+
+// A loop that's blocked in a direction, whether downstream or by its own range, ends the tick with
+// an integral that hasn't moved that way.
+pub spec fn does_not_wind_up(nodes: [Node], runs: [Run], at: Int, after: Kind) -> Bool {
+  if not 0 <= at < runs.size { return false }
+  :pi(run) = runs[at] else return true
+  terms = run.response.terms else return true
+  :pi(control) = after else return false
+  :running(integral) = control.state else return true
+  (integral <= terms.integral or is_free(nodes, runs, at, :up) and can_move(run, :up))
+    and (integral >= terms.integral or is_free(nodes, runs, at, :down) and can_move(run, :down))
 }
 
 // Only the blocks after a block can read it.

@@ -1,5 +1,5 @@
 // The two passes of a tick. Values flow forward through the blocks, and then limits flow backward.
-// Neither pass changes anything, so a tick that fails has no effect.
+// Neither pass changes anything, and what follows them can't fail, so a refused tick has no effect.
 import ./block { Measurements, Run, measured }
 import ./freedom { earlier_blocks_free_nothing, is_free, is_free_from, is_free_through }
 import ./limits { Direction, Limits, unread }
@@ -93,4 +93,40 @@ pub fn limits_backward(nodes: [Node], runs: [Run]) -> List<Limits> {
   }
 
   limits
+}
+
+// Lets each loop accumulate its error, now that its limits are known.
+pub fn advance(edit nodes: List<Node>, runs: [Run], limits: [Limits], elapsed: Duration) {
+  proved require runs.size == nodes.size == limits.size
+  proved require every at, node in nodes { runs[at].is_of(node.kind) }
+
+  claim nodes.size == (old nodes).size
+  claim every at, node in nodes {
+    is_advanced(node, (old nodes)[at], runs[at], limits[at], elapsed)
+  }
+
+  for at, run in runs {
+    invariant nodes.size == (old nodes).size
+    invariant every done in 0..at {
+      is_advanced(nodes[done], (old nodes)[done], runs[done], limits[done], elapsed)
+    }
+
+    invariant every left in at..nodes.size { identical(nodes[left], (old nodes)[left]) }
+
+    if run is :pi(loop_run) { nodes[at].kind = :pi(loop_run.advanced(limits[at], elapsed)) }
+  }
+}
+
+pub spec fn is_advanced(
+  after: Node,
+  before: Node,
+  run: Run,
+  limits: Limits,
+  elapsed: Duration,
+) -> Bool {
+  :pi(loop_run) = run else return identical(after, before)
+  after.name == before.name
+    and identical(after.wires, before.wires)
+    and after.kind is :pi(control)
+    and identical(control, loop_run.advanced(limits, elapsed))
 }

@@ -2,7 +2,7 @@
 import ./block { LoopRun, Run }
 import ./limits { Limits }
 import ./pi { State }
-import ./wiring { Node }
+import ./wiring { Node, has_distinct_names }
 
 // Each map is keyed by the names of the blocks.
 pub data Report { outputs: Map<Text, Output>, loops: Map<Text, LoopStatus> }
@@ -26,8 +26,14 @@ pub data LoopStatus {
 }
 
 pub fn summary(nodes: [Node], runs: [Run], limits: [Limits]) -> Report {
+  proved require runs.size == nodes.size == limits.size and has_distinct_names(nodes)
+
+  claim every at, node in nodes { shows(result, node.name, runs[at]) }
+
   var report = Report { outputs: Map(), loops: Map() }
   for at, node in nodes {
+    invariant every done in 0..at { shows(report, nodes[done].name, runs[done]) }
+
     match runs[at] {
       :pi(run) => report.loops[node.name] = status(run, limits[at])
       :ratio(_) | :selector(_) => {}
@@ -39,6 +45,17 @@ pub fn summary(nodes: [Node], runs: [Run], limits: [Limits]) -> Report {
   }
 
   report
+}
+
+pub spec fn shows(report: Report, name: Str, run: Run) -> Bool {
+  match run {
+    :pi(loop_run) => report.loops.get(name) is some(shown)
+      and shown.output == loop_run.response.output
+      and (shown.mode == :manual) == (loop_run.control.state is :manual)
+    :ratio(_) | :selector(_) => true
+    :output(output) => report.outputs.get(name) is some(shown)
+      and shown.value == output.range.nearest(output.demand.value)
+  }
 }
 
 fn status(run: LoopRun, downstream: Limits) -> LoopStatus {
