@@ -6,6 +6,9 @@
 
 pub module
 
+// A panic would leave a plant without control, so every index and conversion has to be proved.
+must only panic explicitly
+
 import ./control/freedom { does_not_wind_up }
 import ./control/passes { advance, limits_backward, run_forward }
 import ./control/pi { Loop, Tuning }

@@ -34,7 +34,9 @@ pub data LoopRun {
   measurement: Finite?,
   response: Response,
   commander: Text,
-} where control.state is :manual or measurement is not none
+}
+  where control.state is :manual or measurement is not none,
+    control.tuning.range.has(response.output)
 
 pub data OutputRun { range: Range, demand: Signal }
 

@@ -27,6 +27,10 @@ pub fn run_forward(nodes: [Node], measurements: Measurements) -> List<Run> {
 }
 
 fn run_node(node: Node, earlier: [Run], measurements: Measurements) -> Run {
+  proved require every wire in node.wires {
+    if wire is :from(feeder) { feeder < earlier.size }
+  }
+
   claim if succeeds { result.is_of(node.kind) }
 
   inputs = node.wires.map(wire => carried(wire, earlier, measurements))
@@ -34,6 +38,8 @@ fn run_node(node: Node, earlier: [Run], measurements: Measurements) -> Run {
 }
 
 fn carried(wire: Wire, runs: [Run], measurements: Measurements) -> Signal {
+  proved require if wire is :from(feeder) { feeder < runs.size }
+
   match wire {
     :fixed(value) => Signal { value }
     :measured(name) => Signal {

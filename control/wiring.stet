@@ -162,7 +162,8 @@ fn running_order(blocks: [Block], links: [(Int, Int)]) -> List<u32> {
 
   needs = graph.Graph.from_edges(blocks.size, links) else panic("over 2^30 blocks or wires")
   order = needs.reverse_toposort() catch cycle {
-    fail Problem.circular(cycle.nodes.reversed().map(index => blocks[index].name))
+    members = cycle.nodes.map(index => (blocks.get(index) else panic("a cycle is of blocks")).name)
+    fail Problem.circular(members.reversed())
   }
 
   // The order has room for each block only once.
