@@ -1,0 +1,25 @@
+fn run(edit heater: Heater, edit controller: Controller, seconds: Int) -> Report {
+  for _ in 1..seconds { _ = heater.run_second(edit controller) }
+  heater.run_second(edit controller)
+}
+
+test "the heater settles at its target" {
+  var heater = Heater {}, controller = new_controller()
+  report = run(edit heater, edit controller, 600)
+  expect heater.temperature.is_near(target_temperature, 0.01)
+  expect report.outputs["valve"].in_command == "temperature"
+}
+
+test "a long overload takes no longer to recover from than a short one" {
+  var heater = Heater {}, controller = new_controller()
+  _ = run(edit heater, edit controller, 600)
+  heater.load = 1.8
+  report = run(edit heater, edit controller, each(600, 36_000))
+  expect report.outputs["valve"].in_command == "pressure"
+  expect heater.pressure.is_near(pressure_limit, 0.01)
+
+  heater.load = 1.0
+  expect run(edit heater, edit controller, 30).outputs["valve"].in_command == "temperature"
+  _ = run(edit heater, edit controller, 200)
+  expect heater.temperature.is_near(target_temperature, 0.5)
+}
