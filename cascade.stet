@@ -103,7 +103,7 @@ pub fn Controller.tick(edit self, elapsed: Duration, measurements: Map<Text, F64
   }
 
   claim if succeeds {
-    every at, node in @nodes { is_fair_tick((old @nodes)[at], node, result) }
+    every at, node in @nodes { is_reported_truly((old @nodes)[at], node, result) }
   }
 
   if elapsed < 0s { fail Problem.negative_time }
@@ -115,7 +115,7 @@ pub fn Controller.tick(edit self, elapsed: Duration, measurements: Map<Text, F64
 
 // An output is reported within its range. A loop in or just out of manual is reported with the
 // output that it was holding, and every loop remembers the output that was reported.
-spec fn is_fair_tick(before: Node, after: Node, shown: Report) -> Bool {
+spec fn is_reported_truly(before: Node, after: Node, shown: Report) -> Bool {
   after.name == before.name and match before.kind {
     :output(range) => after.kind is :output(_)
       and shown.outputs.get(before.name) is some(sent)

@@ -22,7 +22,17 @@ pub fn run_forward(nodes: [Node], measurements: Measurements) -> List<Run> {
   }
 
   var runs = List<Run>()
-  for node in nodes { runs.push(run_node(node, runs, measurements)) }
+  for at, node in nodes {
+    invariant runs.size == at
+    invariant every done in 0..at {
+      identical(runs[done], run_node(nodes[done], runs[..done], measurements))
+    }
+
+    spec before = runs
+    runs.push(run_node(node, runs, measurements))
+    prove every done in 0..=at { identical(runs[..done], before[..done]) }
+  }
+
   runs
 }
 

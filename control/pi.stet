@@ -1,6 +1,6 @@
 // One proportional-integral loop, which knows nothing of how it's wired.
 //
-// A tick has two halves. `respond` works out the output, and `advance` accumulates the error once
+// A tick has two halves. `respond` works out the output, and `advanced` accumulates the error once
 // the blocks downstream have said what became of that output. So a limit holds the integral on the
 // very tick that it's met.
 import ./limits { Limits, dead_end }
