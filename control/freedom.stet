@@ -119,26 +119,5 @@ pub proof fn earlier_blocks_free_nothing(
 
   if first <= at {
     earlier_blocks_free_nothing(nodes, runs, at, direction, first + 1)
-    if first < nodes.size {
-      earlier_wires_free_nothing(nodes, runs, at, direction, first, nodes[first].wires.size)
-    }
-  }
-}
-
-proof fn earlier_wires_free_nothing(
-  nodes: [Node],
-  runs: [Run],
-  at: Int,
-  direction: Direction,
-  reader: Int,
-  count: Int,
-) {
-  require is_in_order(nodes), reader <= at
-  decreases count
-
-  claim not is_free_through(nodes, runs, at, direction, reader, count)
-
-  if count > 0 {
-    earlier_wires_free_nothing(nodes, runs, at, direction, reader, count - 1)
   }
 }

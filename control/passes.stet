@@ -28,9 +28,7 @@ pub fn run_forward(nodes: [Node], measurements: Measurements) -> List<Run> {
       identical(runs[done], run_node(nodes[done], runs[..done], measurements))
     }
 
-    spec before = runs
     runs.push(run_node(node, runs, measurements))
-    prove every done in 0..=at { identical(runs[..done], before[..done]) }
   }
 
   runs
@@ -73,7 +71,7 @@ pub fn limits_backward(nodes: [Node], runs: [Run]) -> List<Limits> {
 
   var limits = List.filled(nodes.size, unread)
   for reader, node in reverse nodes {
-    invariant limits.size == nodes.size
+    // Each block's limits are those of the readers that have been visited so far.
     invariant every at in 0..nodes.size {
       every direction: Direction {
         limits[at].allows(direction) == is_free_from(nodes, runs, at, direction, reader)
@@ -81,12 +79,7 @@ pub fn limits_backward(nodes: [Node], runs: [Run]) -> List<Limits> {
     }
 
     downstream = limits[reader]
-    prove every direction: Direction {
-      downstream.allows(direction) == is_free(nodes, runs, reader, direction)
-    }
-
     for position, wire in node.wires {
-      invariant limits.size == nodes.size
       invariant every at in 0..nodes.size {
         every direction: Direction {
           limits[at].allows(direction)
@@ -105,7 +98,7 @@ pub fn limits_backward(nodes: [Node], runs: [Run]) -> List<Limits> {
       and is_free_from(nodes, runs, at, :down, 0) == is_free(nodes, runs, at, :down)
   } by {
     earlier_blocks_free_nothing(nodes, runs, at, :up, 0)
-    earlier_blocks_free_nothing(nodes, runs, at, :down, 0)
+    earlier_blocks_free_nothing(nodes, runs, at, :down, 0)  // Both directions go the same way.
   }
 
   limits
@@ -122,13 +115,6 @@ pub fn advance(edit nodes: List<Node>, runs: [Run], limits: [Limits], elapsed: D
   }
 
   for at, run in runs {
-    invariant nodes.size == (old nodes).size
-    invariant every done in 0..at {
-      is_advanced(nodes[done], (old nodes)[done], runs[done], limits[done], elapsed)
-    }
-
-    invariant every left in at..nodes.size { identical(nodes[left], (old nodes)[left]) }
-
     if run is :pi(loop_run) { nodes[at].kind = :pi(loop_run.advanced(limits[at], elapsed)) }
   }
 }

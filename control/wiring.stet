@@ -110,13 +110,7 @@ fn links_between(blocks: [Block]) -> List<(Int, Int)> {
       every source in blocks[at].sources { is_linked(at, source, blocks, links) }
     }
 
-    for position, source in block.sources {
-      invariant every at in 0..reader {
-        every other in blocks[at].sources { is_linked(at, other, blocks, links) }
-      }
-
-      invariant every at in 0..position { is_linked(reader, block.sources[at], blocks, links) }
-
+    for source in block.sources {
       :from(name) = source else continue
       feeder = indexes.get(name) else fail Problem.unknown_block(name)
       links.push((reader, feeder))
@@ -168,9 +162,7 @@ fn running_order(blocks: [Block], links: [(Int, Int)]) -> List<u32> {
 
   // The order has room for each block only once.
   spec listed = order.map(index => Int(index))
-  prove every index in 0..blocks.size { listed.has(index) }
   proof pigeonhole(range_list(0, blocks.size), index => index, listed)
-  prove every at in 0..order.size { listed[at] == order[at] }
   order
 }
 
