@@ -126,6 +126,14 @@ fn Tick.passes(self, reader: Part, position: Int, direction: F64) -> Bool {
   }
 }
 
+// Whether every way from a part to an output goes through a loop that's in manual.
+fn Tick.is_cut_off(self, part: Part) -> Bool {
+  readers = @parts.filter(reader => reader.sources.has(:from(part.name)))
+  readers.all(
+    reader => reader.shape is not :output and (@manual.has(reader.name) or @is_cut_off(reader))
+  )
+}
+
 fn Tick.proportional(self, part: Part, gain: F64) -> F64 {
   gain * (@value(part.sources[0]) - @measurements[part.name])
 }
@@ -143,7 +151,7 @@ fn check_values(tick: Tick) {
     expect (status.mode == :manual) == tick.manual.has(part.name)
     expect status.can_rise == tick.gets_through(part, 1.0)
     expect status.can_fall == tick.gets_through(part, -1.0)
-    if status.mode == :tracking { expect not status.can_rise and not status.can_fall }
+    if status.mode == :tracking { expect tick.is_cut_off(part) }
     if status.integral is some(integral) {
       unlimited = integral + tick.proportional(part, gain)
       expect status.output.is_near(unlimited.clamp(-loop_limit, loop_limit), 1e-6)
