@@ -20,3 +20,24 @@
 5. Circular wiring is refused.
 6. An output is always a number within its range.
 7. A call that's refused changes nothing.
+
+## Other rules
+- A tie at a selector goes to an input that no loop drives, and otherwise to the first one listed.
+- A loop in manual is in command of whatever it drives, even if an outer loop feeds it.
+- Through a ratio, the loop behind the input is in command, or failing that the one behind the factor.
+- An output that a fixed or measured value drives alone has no loop in command.
+- A tick's error is accumulated after its output is worked out, so it first shows in the next tick.
+- A tick may last no time, but not less. However long it lasts, it doesn't carry an integral further
+  out of the loop's range.
+- An integral drains at the pace of the loop's integral time. Behind a stuck inner loop, it drains
+  to that loop's measurement.
+- An overridden loop that goes to manual holds its own output, and not the winner's.
+- A loop tracks only if all its readers ask it to. If they ask for different values, it takes the
+  lowest. It follows the measurement one tick late, and within its own range.
+- At a selector, only the leading input that has a loop behind it tracks. At a ratio, the input
+  tracks if it has a loop behind it, and otherwise the factor does.
+- An outer loop that returns from manual while its inner loop is still in manual holds its output
+  for one tick, and then tracks.
+- If an inner loop in manual has no measurement, the outer loop keeps its integral and doesn't track.
+- A tick in which a number would overflow is refused. Measurements that nothing reads are ignored.
+- An output may feed other blocks, but their limits don't pass back through it.
