@@ -79,4 +79,40 @@ test "loops that tie don't wait for each other" {
   expect hold(edit controller, 100, readings).outputs["valve"].value == 100.0
 }
 
+test "the loser of a highest-wins selector drains up to the winner's value" {
+  var controller = Controller.new([
+    regulator("level", :fixed(50.0), bias: 70.0),
+    regulator("minimum flow", :fixed(10.0), bias: 30.0),
+    highest("most", [:from("level"), :from("minimum flow")]),
+    valve("most"),
+  ])
+
+  readings: List<(Text, F64)> = [("level", 50.0), ("minimum flow", 30.0)]
+  expect hold(edit controller, 2, readings).loops["minimum flow"].integral == 40.0
+  expect is_about(hold(edit controller, 200, readings).loops["minimum flow"].integral, 70.0)
+}
+
+test "a loop under two ceilings drains to the lower, whichever it meets first" {
+  (cap, travel) = each((20.0, 30.0), (30.0, 20.0))
+  var controller = Controller.new([
+    regulator("flow", :fixed(100.0)),
+    lowest("capped", [:from("flow"), :fixed(cap)]),
+    valve("capped", high: travel),
+  ])
+
+  // With this error, the loop's output stays at the top of its own range, which is a third ceiling.
+  expect is_about(hold(edit controller, 200, [("flow", 0.0)]).loops["flow"].integral, 20.0)
+}
+
+test "a loop over two floors drains to the higher, whichever it meets first" {
+  (least, travel) = each((70.0, 80.0), (80.0, 70.0))
+  var controller = Controller.new([
+    regulator("flow", :fixed(0.0)),
+    highest("propped", [:from("flow"), :fixed(least)]),
+    valve("propped", low: travel),
+  ])
+
+  expect is_about(hold(edit controller, 200, [("flow", 100.0)]).loops["flow"].integral, 80.0)
+}
+
 expect lowest("empty", []) fails Problem.no_inputs("empty")

@@ -31,3 +31,15 @@ test "only a fixed input can be changed, and only to a finite number" {
   expect controller.set_factor("share", F64.nan()) fails Problem.not_finite("share")
   expect syrup_target(edit controller) == 25.0
 }
+
+test "a loop stays in manual when its setpoint is changed, and uses it once it's handed back" {
+  var controller = blender()
+  controller.set_manual("level")
+  controller.set_output("level", 20.0)
+  controller.set_setpoint("level", 58.0)
+  level = hold(edit controller, 5, [("level", 50.0), ("syrup", 10.0)]).loops["level"]
+  expect level.mode == :manual and level.output == 20.0 and level.setpoint == 58.0
+
+  controller.set_automatic("level")
+  expect hold(edit controller, 2, [("level", 50.0), ("syrup", 10.0)]).loops["level"].output == 22.0
+}

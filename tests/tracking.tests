@@ -1,4 +1,4 @@
-import cascade { Controller, lowest, ratio }
+import cascade { Controller, Source, highest, lowest, ratio }
 import ./helpers { hold, regulator, valve }
 
 test "a cascade that's closed again carries on from where the operator left the plant" {
@@ -80,4 +80,23 @@ test "a loop doesn't track while it still drives something else" {
   expect level.mode == :automatic and level.integral == 52.0
   controller.set_manual("second")
   expect hold(edit controller, 2, readings).loops["level"].output == 10.0
+}
+
+test "the loop that leads at a selector tracks, wherever it's listed" {
+  var inputs: List<Source> = [:from("idle"), :from("leader")]
+  if each(false, true) { inputs.reverse() }
+  is_lowest = each(false, true)
+  margin = if is_lowest { 20.0 } else { -20.0 }
+  var controller = Controller.new([
+    regulator("idle", :fixed(50.0 + margin)),
+    regulator("leader", :fixed(50.0)),
+    if is_lowest { lowest("target", inputs) } else { highest("target", inputs) },
+    regulator("flow", :from("target")),
+    valve("flow"),
+  ])
+
+  controller.set_manual("flow")
+  loops = hold(edit controller, 5, [("idle", 50.0), ("leader", 50.0), ("flow", 45.0)]).loops
+  expect loops["leader"].mode == :tracking and loops["leader"].output == 45.0
+  expect loops["idle"].mode == :automatic and loops["idle"].output == 50.0 + margin
 }
