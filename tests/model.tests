@@ -9,6 +9,8 @@ data Part { name: Text, shape: Shape, sources: List<Source> }
 // There are few numbers, so that ties, zeros and limits all come up often.
 const numbers = [-6.0, -2.0, -1.0, 0.0, 0.5, 1.0, 2.0, 3.0, 6.0]
 const sensors: List<Text> = ["a", "b", "c"]
+const tick_lengths = [0s, 100ms, 1s, 2500ms, 10s]
+const integral_time = 4s
 const loop_limit = 8.0
 const output_limit = 5.0
 
@@ -48,7 +50,7 @@ fn any_wiring(edit rng: Rng) -> List<Part> {
 fn Part.block(self) -> Block {
   match @shape {
     :regulator(gain) =>
-      cascade.pi_loop(@name, @name, @sources[0], gain, 4s, -loop_limit, loop_limit)
+      cascade.pi_loop(@name, @name, @sources[0], gain, integral_time, -loop_limit, loop_limit)
     :ratio => cascade.ratio(@name, @sources[0], @sources[1])
     :lowest => cascade.lowest(@name, @sources)
     :highest => cascade.highest(@name, @sources)
@@ -57,7 +59,13 @@ fn Part.block(self) -> Block {
 }
 
 // One tick. The loops' outputs are read from the report, and all else is worked out from those.
-data Tick { parts: List<Part>, measurements: Map<Text, F64>, manual: Set<Text>, report: Report }
+data Tick {
+  parts: List<Part>,
+  elapsed: Duration,
+  measurements: Map<Text, F64>,
+  manual: Set<Text>,
+  report: Report,
+}
 
 fn Tick.part(self, name: Str) -> Part {
   @parts.first_where(part => part.name == name) else panic("every source is a part")
@@ -78,12 +86,16 @@ fn Tick.value(self, source: Source) -> F64 {
   }
 }
 
-fn Tick.winner(self, part: Part) -> Int {
-  sign = if part.shape is :lowest { 1.0 } else { -1.0 }
+// An input's place at a selector, where the least comes first.
+fn Tick.rank(self, selector: Part, source: Source) -> (F64, Bool) {
+  sign = if selector.shape is :lowest { 1.0 } else { -1.0 }
 
   // Adding 0 turns -0 into 0, so that the two tie.
-  part.sources.find_min_by(source => (sign * @value(source) + 0.0, @commander(source) is not none))
-    else panic("a selector has inputs")
+  (sign * @value(source) + 0.0, @commander(source) is not none)
+}
+
+fn Tick.winner(self, part: Part) -> Int {
+  part.sources.find_min_by(source => @rank(part, source)) else panic("a selector has inputs")
 }
 
 fn Tick.commander(self, source: Source) -> Text? {
@@ -105,13 +117,7 @@ fn Tick.gets_through(self, part: Part, direction: F64) -> Bool {
     return false
   }
 
-  for reader in @parts {
-    for position, source in reader.sources {
-      if source == :from(part.name) and @passes(reader, position, direction) { return true }
-    }
-  }
-
-  false
+  @readers(part).any(((reader, position)) => @passes(reader, position, direction))
 }
 
 fn Tick.passes(self, reader: Part, position: Int, direction: F64) -> Bool {
@@ -134,8 +140,95 @@ fn Tick.is_cut_off(self, part: Part) -> Bool {
   )
 }
 
+// Every input that a part feeds, as the reader and the input's position.
+fn Tick.readers(self, part: Part) -> List<(Part, Int)> {
+  var readers = List<(Part, Int)>()
+  for reader in @parts {
+    for position, source in reader.sources {
+      if source == :from(part.name) { readers.push((reader, position)) }
+    }
+  }
+
+  readers
+}
+
+fn Tick.has_loop(self, source: Source) -> Bool {
+  :from(name) = source else return false
+  part = @part(name)
+  part.shape is :regulator(_) or part.sources.any(input => @has_loop(input))
+}
+
+// The value that a part should follow, if all its readers ask for one.
+fn Tick.target(self, part: Part) -> F64? {
+  var targets = List<F64>()
+  for (reader, position) in @readers(part) { targets.push(try @asked_by(reader, position)) }
+  targets.min()
+}
+
+fn Tick.asked_by(self, reader: Part, position: Int) -> F64? {
+  match reader.shape {
+    :output => none
+    :regulator(_) => {
+      if not @manual.has(reader.name) and @target(reader) is none { return none }
+      @measurements[reader.name]
+    }
+    :ratio => {
+      other = @value(reader.sources[1 - position])
+      if other == 0.0 or position == 1 and @has_loop(reader.sources[0]) { return none }
+      (try @target(reader)) / other
+    }
+    :lowest | :highest => {
+      leader = reader.sources.find_min_by(source => (not @has_loop(source), @rank(reader, source)))
+      if leader == position { @target(reader) } else { none }
+    }
+  }
+}
+
+// How far a part's value can usefully go in a direction. It's counted along that direction, so a
+// floor of 3 is a reach of -3.
+fn Tick.reach(self, part: Part, direction: F64) -> F64 {
+  reaches = @readers(part).map(((reader, position)) => @reach_into(reader, position, direction))
+  furthest = reaches.max() else panic("only an output goes unread")
+  is_at_limit = part.shape is :regulator(_) and @value(:from(part.name)) * direction >= loop_limit
+  if is_at_limit { min(furthest, loop_limit) } else { furthest }
+}
+
+fn Tick.reach_into(self, reader: Part, position: Int, direction: F64) -> F64 {
+  if @passes(reader, position, direction) { return F64.infinity() }
+  match reader.shape {
+    :output => output_limit
+    :regulator(_) if @manual.has(reader.name) or @target(reader) is not none => -F64.infinity()
+    :regulator(_) => @measurements[reader.name] * direction
+    :ratio => {
+      other = @value(reader.sources[1 - position])
+      if other == 0.0 { return -F64.infinity() }
+      @reach(reader, direction * other.sign()) / other.abs()
+    }
+    :lowest | :highest => {
+      beyond = @reach(reader, direction)
+      is_losing = position != @winner(reader) and (reader.shape is :lowest) == (direction > 0.0)
+      if is_losing { min(beyond, @value(:from(reader.name)) * direction) } else { beyond }
+    }
+  }
+}
+
 fn Tick.proportional(self, part: Part, gain: F64) -> F64 {
   gain * (@value(part.sources[0]) - @measurements[part.name])
+}
+
+// The integral that a loop should end the tick with.
+fn Tick.next_integral(self, part: Part, gain: F64, before: F64) -> F64 {
+  directions = [1.0, -1.0].filter(direction => not @gets_through(part, direction))
+  if directions.size == 2 or @elapsed == 0s { return before }
+
+  share = F64(@elapsed.micros()) / F64(integral_time.micros())
+  var after = before + @proportional(part, gain) * share
+  if directions is [blocked] {
+    excess = max(before * blocked - @reach(part, blocked), 0.0)
+    after = min(after * blocked, before * blocked - excess * min(share, 1.0)) * blocked
+  }
+
+  after.clamp(min(before, -loop_limit), max(before, loop_limit))
 }
 
 fn check_values(tick: Tick) {
@@ -152,6 +245,8 @@ fn check_values(tick: Tick) {
     expect status.can_rise == tick.gets_through(part, 1.0)
     expect status.can_fall == tick.gets_through(part, -1.0)
     if status.mode == :tracking { expect tick.is_cut_off(part) }
+    expect (status.mode == :automatic) == (status.mode != :manual and tick.target(part) is none)
+    expect (status.mode == :automatic) == (status.integral is not none)
     if status.integral is some(integral) {
       unlimited = integral + tick.proportional(part, gain)
       expect status.output.is_near(unlimited.clamp(-loop_limit, loop_limit), 1e-6)
@@ -168,9 +263,14 @@ fn check_integral(tick: Tick, part: Part, next: LoopStatus) {
   can_fall = tick.gets_through(part, -1.0)
   if not can_rise { expect after <= before }
   if not can_fall { expect after >= before }
-  if can_rise and can_fall {
-    expect after.is_near(before + tick.proportional(part, gain) / 4.0, 1e-6)
-  }
+  expect after.is_near(tick.next_integral(part, gain, before), 1e-6)
+}
+
+// A loop that tracked in one tick starts the next from what it was asked to follow.
+fn check_tracking(tick: Tick, part: Part, next: LoopStatus) {
+  if tick.manual.has(part.name) { return }
+  target = tick.target(part) else return
+  expect next.output == target.clamp(-loop_limit, loop_limit)
 }
 
 fn check_random_run(edit rng: Rng) {
@@ -202,15 +302,17 @@ fn check_random_run(edit rng: Rng) {
       }
     }
 
-    report = controller.tick(1s, measurements)
+    elapsed = tick_lengths[rng.below(tick_lengths.size)]
+    report = controller.tick(elapsed, measurements)
     for name, output in held { expect report.loops[name].output == output }
     if previous is some(earlier) {
       for part in loops.filter(part => not held.has(part.name)) {
         check_integral(earlier, part, report.loops[part.name])
+        check_tracking(earlier, part, report.loops[part.name])
       }
     }
 
-    tick = Tick { parts, measurements, manual, report }
+    tick = Tick { parts, elapsed, measurements, manual, report }
     check_values(tick)
     previous = tick
   }
