@@ -43,3 +43,10 @@ test "other mistakes in the wiring are refused" {
   expect connect([open, regulator("spare", :fixed(1.0))]) fails Problem.unused_block("spare")
   expect connect([valve("valve", :fixed(F64.nan()))]) fails Problem.not_finite("valve")
 }
+
+test "any block but an output is refused if nothing reads it" {
+  kind: Kind = each(:ratio, :selector(:lowest), :selector(:highest))
+  spare = Block { name: "spare", kind, sources: [:from("flow"), :fixed(1.0)] }
+  blocks = [regulator("flow", :fixed(1.0)), valve("valve", :from("flow")), spare]
+  expect connect(blocks) fails Problem.unused_block("spare")
+}

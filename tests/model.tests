@@ -1,6 +1,6 @@
 // Checks random wirings against a slow model, which shares no code with the package. It has no
 // passes and no running order, and answers each question by following the wires.
-import cascade { Block, Controller, LoopStatus, Report, Source }
+import cascade { Block, Controller, LoopStatus, Problem, Report, Source }
 import random { Rng }
 
 type Shape = regulator(F64) | ratio | lowest | highest | output
@@ -26,8 +26,8 @@ fn any_wiring(edit rng: Rng) -> List<Part> {
   for n in 0..=rng.below(9) {
     (shape, count): (Shape, Int) = match rng.below(9) {
       0 => (:ratio, 2)
-      1 => (:lowest, 1 + rng.below(3))
-      2 => (:highest, 1 + rng.below(3))
+      1 => (:lowest, 1 + rng.below(4))
+      2 => (:highest, 1 + rng.below(4))
       3 => (:output, 1)
       4 | 5 => (:regulator(-0.5), 1)
       else => (:regulator(1.0), 1)
@@ -47,10 +47,13 @@ fn any_wiring(edit rng: Rng) -> List<Part> {
   parts
 }
 
+// The measurement that a loop controls.
+fn Part.sensor(self) -> Text { "sensor of {@name}" }
+
 fn Part.block(self) -> Block {
   match @shape {
     :regulator(gain) =>
-      cascade.pi_loop(@name, @name, @sources[0], gain, integral_time, -loop_limit, loop_limit)
+      cascade.pi_loop(@name, @sensor(), @sources[0], gain, integral_time, -loop_limit, loop_limit)
     :ratio => cascade.ratio(@name, @sources[0], @sources[1])
     :lowest => cascade.lowest(@name, @sources)
     :highest => cascade.highest(@name, @sources)
@@ -170,7 +173,7 @@ fn Tick.asked_by(self, reader: Part, position: Int) -> F64? {
     :output => none
     :regulator(_) => {
       if not @manual.has(reader.name) and @target(reader) is none { return none }
-      @measurements[reader.name]
+      @measurements.get(reader.sensor())
     }
     :ratio => {
       other = @value(reader.sources[1 - position])
@@ -198,7 +201,7 @@ fn Tick.reach_into(self, reader: Part, position: Int, direction: F64) -> F64 {
   match reader.shape {
     :output => output_limit
     :regulator(_) if @manual.has(reader.name) or @target(reader) is not none => -F64.infinity()
-    :regulator(_) => @measurements[reader.name] * direction
+    :regulator(_) => @measurements[reader.sensor()] * direction
     :ratio => {
       other = @value(reader.sources[1 - position])
       if other == 0.0 { return -F64.infinity() }
@@ -213,7 +216,7 @@ fn Tick.reach_into(self, reader: Part, position: Int, direction: F64) -> F64 {
 }
 
 fn Tick.proportional(self, part: Part, gain: F64) -> F64 {
-  gain * (@value(part.sources[0]) - @measurements[part.name])
+  gain * (@value(part.sources[0]) - @measurements[part.sensor()])
 }
 
 // The integral that a loop should end the tick with.
@@ -273,15 +276,60 @@ fn check_tracking(tick: Tick, part: Part, next: LoopStatus) {
   expect next.output == target.clamp(-loop_limit, loop_limit)
 }
 
+// Tries to change a part's setpoint or factor, which only works if it's a fixed one.
+fn change_setting(edit rng: Rng, edit controller: Controller, edit part: Part) {
+  name = part.name
+  value = any_number(edit rng)
+  match (part.shape, part.sources.last()) {
+    (:regulator(_), some(:fixed(_))) => {
+      controller.set_setpoint(name, value)
+      part.sources[0] = :fixed(value)
+    }
+    (:ratio, some(:fixed(_))) => {
+      controller.set_factor(name, value)
+      part.sources[1] = :fixed(value)
+    }
+    (:regulator(_), _) => expect controller.set_setpoint(name, value) fails Problem.not_fixed(name)
+    (:ratio, _) => expect controller.set_factor(name, value) fails Problem.not_fixed(name)
+    else => {
+      expect controller.set_setpoint(name, value) fails Problem.not_a_loop(name)
+      expect controller.set_factor(name, value) fails Problem.not_a_ratio(name)
+    }
+  }
+}
+
+// Takes one measurement away. If the tick needs it, the tick is refused and it's put back.
+fn lose_sensor(
+  edit rng: Rng,
+  edit controller: Controller,
+  parts: [Part],
+  manual: Set<Text>,
+  edit measurements: Map<Text, F64>,
+) {
+  lost = measurements.keys()[rng.below(measurements.size)]
+  reading = measurements.swap_remove(lost) else panic("it's one of the keys")
+  is_needed = parts.any(part => {
+    part.sources.has(:measured(lost)) or part.sensor() == lost and not manual.has(part.name)
+  })
+
+  if is_needed {
+    expect controller.tick(1s, measurements) fails Problem.bad_measurement(lost)
+    measurements[lost] = reading
+  }
+}
+
 fn check_random_run(edit rng: Rng) {
-  parts = any_wiring(edit rng)
+  var parts = any_wiring(edit rng)
   loops = parts.filter(part => part.shape is :regulator(_))
   var controller = Controller.new(parts.map(part => part.block()))
   var manual = Set<Text>(), previous: Tick? = none
   for _ in 0..30 {
     // These are the outputs that the next tick has to give, for loops in or just out of manual.
     var held = Map<Text, F64>(), measurements = Map<Text, F64>()
-    for name in sensors + loops.map(part => part.name) { measurements[name] = any_number(edit rng) }
+    for name in sensors + loops.map(part => part.sensor()) {
+      measurements[name] = any_number(edit rng)
+    }
+
     for part in loops {
       name = part.name
       if rng.below(12) == 0 {
@@ -302,11 +350,21 @@ fn check_random_run(edit rng: Rng) {
       }
     }
 
+    changed = rng.below(parts.size)
+    if rng.below(2) == 0 {
+      change_setting(edit rng, edit controller, edit parts[changed])
+    }
+
+    if rng.below(3) == 0 {
+      lose_sensor(edit rng, edit controller, parts, manual, edit measurements)
+    }
+
     elapsed = tick_lengths[rng.below(tick_lengths.size)]
     report = controller.tick(elapsed, measurements)
     for name, output in held { expect report.loops[name].output == output }
     if previous is some(earlier) {
-      for part in loops.filter(part => not held.has(part.name)) {
+      for part in earlier.parts.filter(part => part.shape is :regulator(_)) {
+        if held.has(part.name) { continue }
         check_integral(earlier, part, report.loops[part.name])
         check_tracking(earlier, part, report.loops[part.name])
       }
