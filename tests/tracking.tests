@@ -49,6 +49,27 @@ test "a trim tracks if no loop drives the ratio's input" {
   expect report.loops["trim"].output == 3.0
 }
 
+test "a trim is left alone if a loop is anywhere behind the ratio's input" {
+  between = each(
+    ratio("fuel", :fixed(0.5), :from("demand")),
+    lowest("fuel", [:from("demand"), :fixed(10.0)]),
+    valve("demand", name: "fuel"),
+  )
+
+  var controller = Controller.new([
+    regulator("demand", :fixed(0.0)),
+    between,
+    regulator("trim", :fixed(0.0), bias: 2.0),
+    ratio("target", :from("fuel"), :from("trim")),
+    regulator("air", :from("target")),
+    valve("air"),
+  ])
+
+  controller.set_manual("air")
+  trim = hold(edit controller, 3, [("demand", 0.0), ("trim", 0.0), ("air", 60.0)]).loops["trim"]
+  expect trim.mode == :automatic and trim.output == 2.0
+}
+
 test "a loop tracks from behind a plain limit, and an idle override keeps its margin" {
   var controller = Controller.new([
     regulator("level", :fixed(50.0)),
