@@ -9,6 +9,9 @@ pub module
 // A panic would leave a plant without control, so every index and conversion has to be proved.
 must only panic explicitly
 
+import ./control/changes {
+  changes_only_input, changes_only_loop, has_fixed_input, loop_named, node_named,
+}
 import ./control/freedom { does_not_wind_up }
 import ./control/passes { advance, limits_backward, run_forward }
 import ./control/pi { Loop, Tuning }
@@ -136,6 +139,10 @@ spec fn is_reported_truly(before: Node, after: Node, shown: Report) -> Bool {
 // Holds a loop's output where it is. It still has to pass any selectors and limits downstream.
 pub fn Controller.set_manual(edit self, name: Str) fails Problem {
   claim if fails { identical(self, old self) }
+  claim succeeds == (loop_named(old @nodes, name) is not none)
+  claim if loop_named(old @nodes, name) is some(before) {
+    changes_only_loop(old @nodes, @nodes, name, Loop { ..before, state: :manual })
+  }
 
   (at, control) = @find_loop(name)
   @nodes[at].kind = :pi(control.in_manual())
@@ -144,6 +151,13 @@ pub fn Controller.set_manual(edit self, name: Str) fails Problem {
 // Moves the output of a loop that's in manual.
 pub fn Controller.set_output(edit self, name: Str, value: F64) fails Problem {
   claim if fails { identical(self, old self) }
+  claim if loop_named(old @nodes, name) is some(before)
+      and before.state is :manual
+      and before.tuning.range.low <= value <= before.tuning.range.high {
+    succeeds and changes_only_loop(old @nodes, @nodes, name, Loop { ..before, output: value })
+  } else {
+    fails
+  }
 
   (at, control) = @find_loop(name)
   if control.state is not :manual { fail Problem.not_in_manual(name) }
@@ -155,6 +169,12 @@ pub fn Controller.set_output(edit self, name: Str, value: F64) fails Problem {
 // from there.
 pub fn Controller.set_automatic(edit self, name: Str) fails Problem {
   claim if fails { identical(self, old self) }
+  claim succeeds == (loop_named(old @nodes, name) is not none)
+  claim if loop_named(old @nodes, name) is some(before) and before.state is :manual {
+    changes_only_loop(old @nodes, @nodes, name, Loop { ..before, state: :starting(before.output) })
+  } else {
+    identical(self, old self)
+  }
 
   (at, control) = @find_loop(name)
   @nodes[at].kind = :pi(control.in_automatic())
@@ -163,6 +183,12 @@ pub fn Controller.set_automatic(edit self, name: Str) fails Problem {
 // Changes a loop's :fixed setpoint.
 pub fn Controller.set_setpoint(edit self, name: Str, value: F64) fails Problem {
   claim if fails { identical(self, old self) }
+  claim if succeeds { changes_only_input(old @nodes, @nodes, name, 0, value) }
+  claim succeeds
+    == (node_named(old @nodes, name) is some(node)
+      and node.kind is :pi(_)
+      and has_fixed_input(node, 0)
+      and value.is_finite())
 
   (at, _) = @find_loop(name)
   @nodes[at].set_fixed(0, value)
@@ -171,6 +197,12 @@ pub fn Controller.set_setpoint(edit self, name: Str, value: F64) fails Problem {
 // Changes a ratio block's :fixed factor.
 pub fn Controller.set_factor(edit self, name: Str, value: F64) fails Problem {
   claim if fails { identical(self, old self) }
+  claim if succeeds { changes_only_input(old @nodes, @nodes, name, 1, value) }
+  claim succeeds
+    == (node_named(old @nodes, name) is some(node)
+      and node.kind is :ratio
+      and has_fixed_input(node, 1)
+      and value.is_finite())
 
   at = @find(name)
   if @nodes[at].kind is not :ratio { fail Problem.not_a_ratio(name) }
