@@ -19,6 +19,7 @@ import ./control/problem
 import ./control/range { Range }
 import ./control/report
 import ./control/selector { Side }
+import ./control/values { has_true_values }
 import ./control/wiring { Node, has_distinct_names, is_in_order }
 
 pub type Source = wiring.Source
@@ -99,6 +100,7 @@ pub fn Controller.tick(edit self, elapsed: Duration, measurements: Map<Text, F64
     fails Problem {
   claim if fails { identical(self, old self) }
   claim @nodes.size == (old @nodes).size
+  claim if succeeds { has_true_values(result, old @nodes, measurements) }
 
   claim if succeeds {
     run_forward(old @nodes, measurements) returns ran

@@ -7,6 +7,7 @@ import ./range { Finite, Range }
 import ./ratio { Product, multiply }
 import ./selector { Selection, Side, select }
 import ./signal { Signal }
+import ./values { output_of, proportional_of }
 
 pub type Kind = pi(Loop) | ratio | selector(Side) | output(Range)
 
@@ -46,7 +47,7 @@ pub spec fn Run.is_of(self, kind: Kind) -> Bool {
     :pi(run) =>
       kind is :pi(control) and identical(run.control, control) and control.allows(run.response)
     :ratio(_) => kind is :ratio
-    :selector(_) => kind is :selector(_)
+    :selector(selection) => kind is :selector(side) and selection.side == side
     :output(run) => kind is :output(range) and identical(run.range, range)
   }
 }
@@ -65,6 +66,14 @@ pub fn Kind.run(self, name: Str, inputs: [Signal], measurements: Measurements) -
 }
 
 fn run_loop(control: Loop, name: Str, setpoint: Signal, measurements: Measurements) -> LoopRun {
+  claim if succeeds {
+    result.response.output == output_of(control, setpoint.value, measurements)
+  }
+
+  claim if succeeds and result.response.terms is some(terms) {
+    identical(terms.proportional, proportional_of(control, setpoint.value, measurements))
+  }
+
   measurement = measured(measurements, control.measurement)
   response = control.respond(setpoint.value, measurement) else fail Problem.overflow(name)
   commander: Text = if control.state is :manual { name } else { setpoint.commander else name }

@@ -5,6 +5,9 @@ import ./freedom { earlier_blocks_free_nothing, is_free, is_free_from, is_free_t
 import ./limits { Direction, Limits, unread }
 import ./problem { Problem }
 import ./signal { Signal }
+import ./values {
+  equal_products, equal_responses, input_of, is_true_run, unbeaten_is_best, value_of,
+}
 import ./wiring { Node, Wire, is_in_order }
 
 pub fn run_forward(nodes: [Node], measurements: Measurements) -> List<Run> {
@@ -12,8 +15,8 @@ pub fn run_forward(nodes: [Node], measurements: Measurements) -> List<Run> {
 
   // Each block has one run, which is made from this tick's runs of the blocks before it.
   claim if succeeds {
-    result.size == nodes.size and every at, node in nodes {
-      identical(result[at], run_node(node, result[..at], measurements))
+    result.size == nodes.size and every at in 0..nodes.size {
+      identical(result[at], run_node(nodes, at, result[..at], measurements))
     }
   }
 
@@ -21,28 +24,59 @@ pub fn run_forward(nodes: [Node], measurements: Measurements) -> List<Run> {
     every at, node in nodes { result[at].is_of(node.kind) }
   }
 
+  claim if succeeds {
+    every at, run in result { is_true_run(nodes, measurements, at, run) }
+  }
+
   var runs = List<Run>()
-  for at, node in nodes {
+  for at in 0..nodes.size {
     invariant runs.size == at
     invariant every done in 0..at {
-      identical(runs[done], run_node(nodes[done], runs[..done], measurements))
+      identical(runs[done], run_node(nodes, done, runs[..done], measurements))
     }
 
-    runs.push(run_node(node, runs, measurements))
+    invariant every done, run in runs { is_true_run(nodes, measurements, done, run) }
+
+    runs.push(run_node(nodes, at, runs, measurements))
   }
 
   runs
 }
 
-fn run_node(node: Node, earlier: [Run], measurements: Measurements) -> Run {
-  proved require every wire in node.wires {
-    if wire is :from(feeder) { feeder < earlier.size }
+fn run_node(nodes: [Node], at: Size, earlier: [Run], measurements: Measurements) -> Run {
+  proved require is_in_order(nodes) and earlier.size == at < nodes.size
+
+  spec is_true_so_far = every done, run in earlier {
+    run.signal().value == value_of(nodes, measurements, done)
   }
 
-  claim if succeeds { result.is_of(node.kind) }
+  claim if succeeds { result.is_of(nodes[at].kind) }
+  claim if succeeds and is_true_so_far { is_true_run(nodes, measurements, at, result) }
 
+  node = nodes[at]
   inputs = node.wires.map(wire => carried(wire, earlier, measurements))
-  node.kind.run(node.name, inputs, measurements)
+  prove if is_true_so_far {
+    every position, input in inputs { input.value == input_of(nodes, measurements, at, position) }
+  }
+
+  run = node.kind.run(node.name, inputs, measurements)
+  spec first = input_of(nodes, measurements, at, 0)
+  proof if is_true_so_far {
+    match run {
+      :pi(loop_run) => equal_responses(loop_run.control, inputs[0].value, first, measurements)
+      :ratio(_) => equal_products(
+        inputs[0].value,
+        inputs[1].value,
+        first,
+        input_of(nodes, measurements, at, 1),
+      )
+      :selector(selection) =>
+        unbeaten_is_best(nodes, measurements, at, selection.side, inputs.size, selection.winner)
+      :output(_) => {}
+    }
+  }
+
+  run
 }
 
 fn carried(wire: Wire, runs: [Run], measurements: Measurements) -> Signal {

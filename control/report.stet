@@ -50,6 +50,7 @@ pub fn summary(nodes: [Node], runs: [Run], limits: [Limits]) -> Report {
 pub spec fn shows(report: Report, name: Str, run: Run) -> Bool {
   match run {
     :pi(loop_run) => report.loops.get(name) is some(shown)
+      and shown.setpoint == loop_run.setpoint
       and shown.output == loop_run.response.output
       and (shown.mode == :manual) == (loop_run.control.state is :manual)
     :ratio(_) | :selector(_) => true
