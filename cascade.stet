@@ -19,7 +19,7 @@ import ./control/problem
 import ./control/range { Range }
 import ./control/report
 import ./control/selector { Side }
-import ./control/values { has_true_values }
+import ./control/values { can_run, has_true_values }
 import ./control/wiring { Node, has_distinct_names, is_in_order }
 
 pub type Source = wiring.Source
@@ -100,6 +100,8 @@ pub fn Controller.tick(edit self, elapsed: Duration, measurements: Map<Text, F64
     fails Problem {
   claim if fails { identical(self, old self) }
   claim @nodes.size == (old @nodes).size
+  claim succeeds
+    == (elapsed >= 0s and every at in 0..@nodes.size { can_run(old @nodes, measurements, at) })
   claim if succeeds { has_true_values(result, old @nodes, measurements) }
 
   claim if succeeds {

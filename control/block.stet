@@ -7,7 +7,7 @@ import ./range { Finite, Range }
 import ./ratio { Product, multiply }
 import ./selector { Selection, Side, select }
 import ./signal { Signal }
-import ./values { output_of, proportional_of }
+import ./values { can_respond, output_of, proportional_of }
 
 pub type Kind = pi(Loop) | ratio | selector(Side) | output(Range)
 
@@ -66,6 +66,7 @@ pub fn Kind.run(self, name: Str, inputs: [Signal], measurements: Measurements) -
 }
 
 fn run_loop(control: Loop, name: Str, setpoint: Signal, measurements: Measurements) -> LoopRun {
+  claim succeeds == can_respond(control, setpoint.value, measurements)
   claim if succeeds {
     result.response.output == output_of(control, setpoint.value, measurements)
   }

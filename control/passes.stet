@@ -6,12 +6,14 @@ import ./limits { Direction, Limits, unread }
 import ./problem { Problem }
 import ./signal { Signal }
 import ./values {
-  equal_products, equal_responses, input_of, is_true_run, unbeaten_is_best, value_of,
+  can_run, equal_products, equal_responses, input_of, is_true_run, unbeaten_is_best, value_of,
 }
 import ./wiring { Node, Wire, is_in_order }
 
 pub fn run_forward(nodes: [Node], measurements: Measurements) -> List<Run> {
   proved require is_in_order(nodes)
+
+  claim succeeds == every at in 0..nodes.size { can_run(nodes, measurements, at) }
 
   // Each block has one run, which is made from this tick's runs of the blocks before it.
   claim if succeeds {
@@ -36,6 +38,7 @@ pub fn run_forward(nodes: [Node], measurements: Measurements) -> List<Run> {
     }
 
     invariant every done, run in runs { is_true_run(nodes, measurements, done, run) }
+    invariant every done in 0..at { can_run(nodes, measurements, done) }
 
     runs.push(run_node(nodes, at, runs, measurements))
   }
@@ -51,6 +54,7 @@ fn run_node(nodes: [Node], at: Size, earlier: [Run], measurements: Measurements)
   }
 
   claim if succeeds { result.is_of(nodes[at].kind) }
+  claim if is_true_so_far { succeeds == can_run(nodes, measurements, at) }
   claim if succeeds and is_true_so_far { is_true_run(nodes, measurements, at, result) }
 
   node = nodes[at]
@@ -59,21 +63,19 @@ fn run_node(nodes: [Node], at: Size, earlier: [Run], measurements: Measurements)
     every position, input in inputs { input.value == input_of(nodes, measurements, at, position) }
   }
 
-  run = node.kind.run(node.name, inputs, measurements)
   spec first = input_of(nodes, measurements, at, 0)
-  proof if is_true_so_far {
-    match run {
-      :pi(loop_run) => equal_responses(loop_run.control, inputs[0].value, first, measurements)
-      :ratio(_) => equal_products(
-        inputs[0].value,
-        inputs[1].value,
-        first,
-        input_of(nodes, measurements, at, 1),
-      )
-      :selector(selection) =>
-        unbeaten_is_best(nodes, measurements, at, selection.side, inputs.size, selection.winner)
-      :output(_) => {}
-    }
+  spec second = input_of(nodes, measurements, at, 1)
+  proof if is_true_so_far and node.kind is :pi(control) {
+    equal_responses(control, inputs[0].value, first, measurements)
+  }
+
+  proof if is_true_so_far and node.kind is :ratio {
+    equal_products(inputs[0].value, inputs[1].value, first, second)
+  }
+
+  run = node.kind.run(node.name, inputs, measurements)
+  proof if is_true_so_far and run is :selector(selection) {
+    unbeaten_is_best(nodes, measurements, at, selection.side, inputs.size, selection.winner)
   }
 
   run

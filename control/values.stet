@@ -65,6 +65,30 @@ pub spec fn proportional_of(control: Loop, setpoint: F64, measurements: Measurem
   control.tuning.gain * (setpoint - reading(measurements, control.measurement))
 }
 
+// A block has all the measurements that it needs, and none of its numbers overflows.
+pub spec fn can_run(nodes: [Node], measurements: Measurements, at: Int) -> Bool {
+  if not 0 <= at < nodes.size { return false }
+  has_inputs = every position in 0..nodes[at].wires.size {
+    input_of(nodes, measurements, at, position).is_finite()
+  }
+
+  has_inputs and match nodes[at].kind {
+    :pi(control) => can_respond(control, input_of(nodes, measurements, at, 0), measurements)
+    :ratio => value_of(nodes, measurements, at).is_finite()
+    :selector(_) | :output(_) => true
+  }
+}
+
+pub spec fn can_respond(control: Loop, setpoint: F64, measurements: Measurements) -> Bool {
+  proportional = proportional_of(control, setpoint, measurements)
+  has_term = reading(measurements, control.measurement).is_finite() and proportional.is_finite()
+  match control.state {
+    :manual => true
+    :starting(held) => has_term and (held - proportional).is_finite()
+    :running(_) => has_term
+  }
+}
+
 pub spec fn has_true_values(report: Report, nodes: [Node], measurements: Measurements) -> Bool {
   every at, node in nodes {
     match node.kind {
@@ -140,13 +164,17 @@ pub proof fn unbeaten_is_best(
 // 0 and -0 are equal but not identical, and a selector may pass on either. These two lemmas say
 // that it makes no difference to the blocks after it.
 pub proof fn equal_products(input: F64, factor: F64, same_input: F64, same_factor: F64) {
-  claim if input == same_input and factor == same_factor and (input * factor).is_finite() {
-    input * factor == same_input * same_factor
-  }
+  require input == same_input and factor == same_factor
+
+  claim (input * factor).is_finite() == (same_input * same_factor).is_finite()
+  claim if (input * factor).is_finite() { input * factor == same_input * same_factor }
 }
 
 pub proof fn equal_responses(control: Loop, setpoint: F64, same: F64, measurements: Measurements) {
-  claim if setpoint == same and proportional_of(control, setpoint, measurements).is_finite() {
+  require setpoint == same
+
+  claim can_respond(control, setpoint, measurements) == can_respond(control, same, measurements)
+  claim if proportional_of(control, setpoint, measurements).is_finite() {
     proportional_of(control, setpoint, measurements) == proportional_of(control, same, measurements)
       and output_of(control, setpoint, measurements) == output_of(control, same, measurements)
   }
