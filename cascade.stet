@@ -10,9 +10,9 @@ pub module
 must only panic explicitly
 
 import ./control/changes {
-  changes_only_input, changes_only_loop, has_fixed_input, loop_named, node_named,
+  changes_only_input, changes_only_loop, has_fixed_input, keeps_settings, loop_named, node_named,
 }
-import ./control/freedom { does_not_wind_up }
+import ./control/freedom { accumulates_error, does_not_wind_up }
 import ./control/passes { advance, limits_backward, run_forward }
 import ./control/pi { Loop, Tuning }
 import ./control/problem
@@ -99,7 +99,7 @@ pub fn Controller.new(blocks: [Block]) -> Controller fails Problem {
 pub fn Controller.tick(edit self, elapsed: Duration, measurements: Map<Text, F64>) -> Report
     fails Problem {
   claim if fails { identical(self, old self) }
-  claim @nodes.size == (old @nodes).size
+  claim keeps_settings(old @nodes, @nodes)
   claim succeeds
     == (elapsed >= 0s and every at in 0..@nodes.size { can_run(old @nodes, measurements, at) })
   claim if succeeds { has_true_values(result, old @nodes, measurements) }
@@ -107,6 +107,11 @@ pub fn Controller.tick(edit self, elapsed: Duration, measurements: Map<Text, F64
   claim if succeeds {
     run_forward(old @nodes, measurements) returns ran
       and every at, node in @nodes { does_not_wind_up(old @nodes, ran, at, node.kind) }
+  }
+
+  claim if succeeds {
+    run_forward(old @nodes, measurements) returns ran
+      and every at, node in @nodes { accumulates_error(old @nodes, ran, at, elapsed, node.kind) }
   }
 
   claim if succeeds {

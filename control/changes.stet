@@ -1,4 +1,4 @@
-// Says what an operator's call may change. Only claims use these definitions.
+// Says what each call may change. Only claims use these definitions.
 import ./pi { Loop }
 import ./wiring { Node }
 
@@ -53,5 +53,21 @@ pub spec fn changes_only_input(
     } else {
       identical(after[at], node)
     }
+  }
+}
+
+// The blocks, their wires and their settings are as they were. Only a loop's state and output may
+// differ.
+pub spec fn keeps_settings(before: [Node], after: [Node]) -> Bool {
+  after.size == before.size and every at, node in before {
+    after[at].name == node.name
+      and identical(after[at].wires, node.wires)
+      and if node.kind is :pi(control) {
+        after[at].kind is :pi(next)
+          and next.measurement == control.measurement
+          and identical(next.tuning, control.tuning)
+      } else {
+        identical(after[at].kind, node.kind)
+      }
   }
 }

@@ -2,6 +2,7 @@
 // definitions, and the backward pass is proved to agree with them.
 import ./block { Kind, LoopRun, Run }
 import ./limits { Direction }
+import ./pi { accumulated }
 import ./range { Range }
 import ./wiring { Node, is_in_order }
 
@@ -102,6 +103,33 @@ pub spec fn does_not_wind_up(nodes: [Node], runs: [Run], at: Int, after: Kind) -
   :running(integral) = control.state else return true
   (integral <= terms.integral or is_free(nodes, runs, at, :up) and can_move(run, :up))
     and (integral >= terms.integral or is_free(nodes, runs, at, :down) and can_move(run, :down))
+}
+
+// A loop accumulates the whole of a tick's error, unless that would be in a blocked direction. It
+// may move further if it's blocked the other way, since it then drains too.
+pub spec fn accumulates_error(
+  nodes: [Node],
+  runs: [Run],
+  at: Int,
+  elapsed: Duration,
+  after: Kind,
+) -> Bool {
+  if not 0 <= at < runs.size { return false }
+  :pi(run) = runs[at] else return true
+  terms = run.response.terms else return true
+  can_rise = is_free(nodes, runs, at, :up) and can_move(run, :up)
+  can_fall = is_free(nodes, runs, at, :down) and can_move(run, :down)
+  if not can_rise and not can_fall { return true }
+
+  :pi(control) = after else return false
+  :running(integral) = control.state else return false
+  due = accumulated(run.control.tuning, terms, elapsed)
+  if can_rise and can_fall { return integral == due }
+  if can_rise {
+    due <= terms.integral or integral >= due
+  } else {
+    due >= terms.integral or integral <= due
+  }
 }
 
 // Only the blocks after a block can read it.

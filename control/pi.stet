@@ -36,7 +36,9 @@ pub data Response { output: Finite, terms: Terms? }
 pub spec fn Loop.allows(self, response: Response) -> Bool {
   @tuning.range.has(response.output) and match @state {
     :manual => response.output == @output and response.terms is none
-    :starting(output) => response.output == output and response.terms is not none
+    :starting(output) => response.output == output
+      and response.terms is some(terms)
+      and terms.integral == output - terms.proportional
     :running(integral) => response.terms is some(terms) and terms.integral == integral
   }
 }
@@ -103,9 +105,24 @@ pub fn Loop.advanced(self, response: Response, limits: Limits, elapsed: Duration
   Loop { ..self, state, output: response.output }
 }
 
+// The integral of a loop that nothing blocks. It grows by the proportional term in each integral
+// time, but not past the ends of the range.
+pub spec fn accumulated(tuning: Tuning, terms: Terms, elapsed: Duration) -> F64 {
+  repeats = elapsed.float_seconds() / tuning.integral_time.float_seconds()
+  (terms.integral + terms.proportional * repeats).clamp(
+    min(terms.integral, tuning.range.low),
+    max(terms.integral, tuning.range.high),
+  )
+}
+
 fn next_integral(tuning: Tuning, terms: Terms, limits: Limits, elapsed: Duration) -> Finite {
   claim if not limits.can_rise() { result <= terms.integral }
   claim if not limits.can_fall() { result >= terms.integral }
+
+  spec due = accumulated(tuning, terms, elapsed)
+  claim if limits.can_rise() and limits.can_fall() { result == due }
+  claim if limits.can_rise() { due <= terms.integral or result >= due }
+  claim if limits.can_fall() { due >= terms.integral or result <= due }
 
   // However long the tick, the integral is never carried further out of the output's range.
   claim min(terms.integral, tuning.range.low) <= result
