@@ -19,6 +19,7 @@ import ./control/problem
 import ./control/range { Range }
 import ./control/report
 import ./control/selector { Side }
+import ./control/tracking { tracks_its_target }
 import ./control/values { can_run, has_true_values }
 import ./control/wiring { Node, has_distinct_names, is_in_order }
 
@@ -112,6 +113,11 @@ pub fn Controller.tick(edit self, elapsed: Duration, measurements: Map<Text, F64
   claim if succeeds {
     run_forward(old @nodes, measurements) returns ran
       and every at, node in @nodes { accumulates_error(old @nodes, ran, at, elapsed, node.kind) }
+  }
+
+  claim if succeeds {
+    run_forward(old @nodes, measurements) returns ran
+      and every at, node in @nodes { tracks_its_target(old @nodes, ran, at, node.kind) }
   }
 
   claim if succeeds {

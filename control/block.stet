@@ -7,6 +7,7 @@ import ./range { Finite, Range }
 import ./ratio { Product, multiply }
 import ./selector { Selection, Side, select }
 import ./signal { Signal }
+import ./tracking { asked_by }
 import ./values { can_respond, output_of, proportional_of }
 
 pub type Kind = pi(Loop) | ratio | selector(Side) | output(Range)
@@ -101,6 +102,8 @@ pub fn Run.input_limits(self, position: Size, downstream: Limits) -> Limits {
       downstream.allows(opposite(direction)),
     )
   }
+
+  claim identical(result.tracking, asked_by(self, position, downstream.tracking))
 
   match self {
     :pi(run) => run.control.setpoint_limits(run.limits(downstream), run.measurement)

@@ -4,6 +4,7 @@ import ./block { Kind, LoopRun, Run }
 import ./limits { Direction }
 import ./pi { accumulated }
 import ./range { Range }
+import ./tracking { is_cut_off }
 import ./wiring { Node, is_in_order }
 
 // Whether a move in a block's value can get through some reader, and on to an output.
@@ -94,13 +95,14 @@ pub spec fn opposite(direction: Direction) -> Direction {
 }
 
 // A loop that's blocked in a direction, whether downstream or by its own range, ends the tick with
-// an integral that hasn't moved that way.
+// an integral that hasn't moved that way. It may only give up its integral, and track, if loops in
+// manual cut it off from every output.
 pub spec fn does_not_wind_up(nodes: [Node], runs: [Run], at: Int, after: Kind) -> Bool {
   if not 0 <= at < runs.size { return false }
   :pi(run) = runs[at] else return true
   terms = run.response.terms else return true
   :pi(control) = after else return false
-  :running(integral) = control.state else return true
+  :running(integral) = control.state else return is_cut_off(nodes, at)
   (integral <= terms.integral or is_free(nodes, runs, at, :up) and can_move(run, :up))
     and (integral >= terms.integral or is_free(nodes, runs, at, :down) and can_move(run, :down))
 }

@@ -5,6 +5,10 @@ import ./freedom { earlier_blocks_free_nothing, is_free, is_free_from, is_free_t
 import ./limits { Direction, Limits, unread }
 import ./problem { Problem }
 import ./signal { Signal }
+import ./tracking {
+  earlier_blocks_ask_nothing, is_cut_off, only_cut_off_blocks_track, target_from, target_of,
+  target_through,
+}
 import ./values {
   can_run, equal_products, equal_responses, input_of, is_true_run, unbeaten_is_best, value_of,
 }
@@ -97,12 +101,18 @@ fn carried(wire: Wire, runs: [Run], measurements: Measurements) -> Signal {
 // all had their say by the time that it's reached.
 pub fn limits_backward(nodes: [Node], runs: [Run]) -> List<Limits> {
   proved require is_in_order(nodes) and runs.size == nodes.size
+  proved require every at, node in nodes { runs[at].is_of(node.kind) }
 
   claim result.size == nodes.size
   claim every at in 0..nodes.size {
     every direction: Direction {
       result[at].allows(direction) == is_free(nodes, runs, at, direction)
     }
+  }
+
+  claim every at in 0..nodes.size { identical(result[at].tracking, target_of(nodes, runs, at)) }
+  claim every at in 0..nodes.size { result[at].tracking is none or is_cut_off(nodes, at) } by {
+    only_cut_off_blocks_track(nodes, runs, at)
   }
 
   var limits = List.filled(nodes.size, unread)
@@ -114,7 +124,12 @@ pub fn limits_backward(nodes: [Node], runs: [Run]) -> List<Limits> {
       }
     }
 
+    invariant every at in 0..nodes.size {
+      identical(limits[at].tracking, target_from(nodes, runs, at, reader))
+    }
+
     downstream = limits[reader]
+    proof earlier_blocks_ask_nothing(nodes, runs, reader, reader + 1)
     for position, wire in node.wires {
       invariant every at in 0..nodes.size {
         every direction: Direction {
@@ -122,6 +137,10 @@ pub fn limits_backward(nodes: [Node], runs: [Run]) -> List<Limits> {
             == (is_free_from(nodes, runs, at, direction, reader + 1)
               or is_free_through(nodes, runs, at, direction, reader, position))
         }
+      }
+
+      invariant every at in 0..nodes.size {
+        identical(limits[at].tracking, target_through(nodes, runs, at, reader, position))
       }
 
       :from(feeder) = wire else continue
@@ -135,6 +154,12 @@ pub fn limits_backward(nodes: [Node], runs: [Run]) -> List<Limits> {
   } by {
     earlier_blocks_free_nothing(nodes, runs, at, :up, 0)
     earlier_blocks_free_nothing(nodes, runs, at, :down, 0)  // Both directions go the same way.
+  }
+
+  prove every at in 0..nodes.size {
+    identical(target_from(nodes, runs, at, 0), target_of(nodes, runs, at))
+  } by {
+    earlier_blocks_ask_nothing(nodes, runs, at, 0)
   }
 
   limits
