@@ -21,12 +21,28 @@ pub spec fn Limits.allows(self, direction: Direction) -> Bool {
 
 // Adds a ceiling, unless there's a lower one already.
 pub fn Limits.with_ceiling(self, level: F64) -> Limits {
+  claim is_lower_of(result.ceiling, @ceiling, level)
+
   Limits { ..self, ceiling: min(@ceiling else level, level) }
 }
 
 // Adds a floor, unless there's a higher one already.
 pub fn Limits.with_floor(self, level: F64) -> Limits {
+  claim is_higher_of(result.floor, @floor, level)
+
   Limits { ..self, floor: max(@floor else level, level) }
+}
+
+pub spec fn is_lower_of(chosen: F64?, earlier: F64?, level: F64) -> Bool {
+  value = chosen else return false
+  other = earlier else level
+  other.is_nan() or level.is_nan() or value == if other < level { other } else { level }
+}
+
+pub spec fn is_higher_of(chosen: F64?, earlier: F64?, level: F64) -> Bool {
+  value = chosen else return false
+  other = earlier else level
+  other.is_nan() or level.is_nan() or value == if other > level { other } else { level }
 }
 
 // The limits on a signal that's cut to a range before it meets these.

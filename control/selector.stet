@@ -1,5 +1,5 @@
 // Lowest-wins and highest-wins selectors.
-import ./limits { Limits }
+import ./limits { Limits, is_higher_of, is_lower_of }
 import ./signal { Signal }
 
 pub type Side = lowest | highest
@@ -21,8 +21,27 @@ pub fn select(side: Side, inputs: [Signal]) -> Selection {
     }
   }
 
+  claim every position in 0..inputs.size { comes_first(side, inputs, result.winner, position) }
+  claim result.signal.has_loop == inputs.any(input => input.has_loop)
+  claim (result.tracker is not none) == result.signal.has_loop
+  claim if result.tracker is some(leader) {
+    leader < inputs.size and inputs[leader].has_loop and every position, input in inputs {
+      if input.has_loop { comes_first(side, inputs, leader, position) }
+    }
+  }
+
   var winner: Size = 0, tracker: Size? = none
   for position, input in inputs {
+    invariant winner <= position
+      and winner < inputs.size
+      and every done in 0..position { comes_first(side, inputs, winner, done) }
+    invariant (tracker is not none) == any done in 0..position { inputs[done].has_loop }
+    invariant if tracker is some(leader) {
+      leader < position and inputs[leader].has_loop and every done in 0..position {
+        if inputs[done].has_loop { comes_first(side, inputs, leader, done) }
+      }
+    }
+
     if beats(side, input, inputs[winner]) { winner = position }
     is_ahead = tracker.map(leader => beats(side, input, inputs[leader])) else true
     if input.has_loop and is_ahead { tracker = position }
@@ -30,6 +49,15 @@ pub fn select(side: Side, inputs: [Signal]) -> Selection {
 
   signal = Signal { ..inputs[winner], has_loop: tracker is not none }
   Selection { side, winner, tracker, signal }
+}
+
+// Inputs are ranked by value. A tie goes to one that no loop drives, and then to the first listed.
+spec fn comes_first(side: Side, inputs: [Signal], first: Int, other: Int) -> Bool {
+  if not (0 <= first < inputs.size and 0 <= other < inputs.size) { return false }
+  a = inputs[first]
+  b = inputs[other]
+  if a.value != b.value { return (a.value < b.value) == (side == :lowest) }
+  if (a.commander is none) != (b.commander is none) { a.commander is none } else { first <= other }
 }
 
 // A loop that ties with a plain limit can't get past it, so the limit wins. When loops tie, one has
@@ -49,6 +77,19 @@ fn beats(side: Side, challenger: Signal, leader: Signal) -> Bool {
 pub fn Selection.input_limits(self, position: Size, downstream: Limits) -> Limits {
   claim result.can_rise() == (downstream.can_rise() and (position == @winner or @side == :highest))
   claim result.can_fall() == (downstream.can_fall() and (position == @winner or @side == :lowest))
+
+  // A loser's limit is the winner's value, unless one downstream is tighter.
+  claim if position != @winner and @side == :lowest {
+    is_lower_of(result.ceiling, downstream.ceiling, @signal.value)
+  } else {
+    identical(result.ceiling, downstream.ceiling)
+  }
+
+  claim if position != @winner and @side == :highest {
+    is_higher_of(result.floor, downstream.floor, @signal.value)
+  } else {
+    identical(result.floor, downstream.floor)
+  }
 
   limits = if @tracker == position { downstream } else { downstream.without_tracking() }
   if position == @winner { return limits }
