@@ -17,10 +17,10 @@ import ./control/passes { advance, limits_backward, run_forward }
 import ./control/pi { Loop, Tuning }
 import ./control/problem
 import ./control/range { Range }
-import ./control/report
+import ./control/report { has_true_status, names_only }
 import ./control/selector { Side }
 import ./control/tracking { tracks_its_target }
-import ./control/values { can_run, has_true_values }
+import ./control/values { can_run, has_true_values, is_true_run }
 import ./control/wiring { Node, has_distinct_names, is_in_order }
 
 pub type Source = wiring.Source
@@ -107,17 +107,14 @@ pub fn Controller.tick(edit self, elapsed: Duration, measurements: Map<Text, F64
 
   claim if succeeds {
     run_forward(old @nodes, measurements) returns ran
-      and every at, node in @nodes { does_not_wind_up(old @nodes, ran, at, node.kind) }
-  }
-
-  claim if succeeds {
-    run_forward(old @nodes, measurements) returns ran
-      and every at, node in @nodes { accumulates_error(old @nodes, ran, at, elapsed, node.kind) }
-  }
-
-  claim if succeeds {
-    run_forward(old @nodes, measurements) returns ran
-      and every at, node in @nodes { tracks_its_target(old @nodes, ran, at, node.kind) }
+      and names_only(result, old @nodes, ran)
+      and every at, node in @nodes {
+        is_true_run(old @nodes, measurements, at, ran[at])
+          and does_not_wind_up(old @nodes, ran, at, node.kind)
+          and accumulates_error(old @nodes, ran, at, elapsed, node.kind)
+          and tracks_its_target(old @nodes, ran, at, node.kind)
+          and has_true_status(result, old @nodes, ran, at)
+      }
   }
 
   claim if succeeds {

@@ -1,7 +1,9 @@
 // What a tick tells its caller.
 import ./block { LoopRun, Run }
+import ./freedom { can_move, is_free }
 import ./limits { Limits }
 import ./pi { State }
+import ./tracking { target_of }
 import ./wiring { Node, has_distinct_names }
 
 // Each map is keyed by the names of the blocks.
@@ -28,11 +30,13 @@ pub data LoopStatus {
 pub fn summary(nodes: [Node], runs: [Run], limits: [Limits]) -> Report {
   proved require runs.size == nodes.size == limits.size and has_distinct_names(nodes)
 
-  claim every at, node in nodes { shows(result, node.name, runs[at]) }
+  claim every at, node in nodes { shows(result, node.name, runs[at], limits[at]) }
+  claim names_only(result, nodes, runs)
 
   var report = Report { outputs: Map(), loops: Map() }
   for at, node in nodes {
-    invariant every done in 0..at { shows(report, nodes[done].name, runs[done]) }
+    invariant every done in 0..at { shows(report, nodes[done].name, runs[done], limits[done]) }
+    invariant names_only(report, nodes, runs)
 
     match runs[at] {
       :pi(run) => report.loops[node.name] = status(run, limits[at])
@@ -47,16 +51,46 @@ pub fn summary(nodes: [Node], runs: [Run], limits: [Limits]) -> Report {
   report
 }
 
-pub spec fn shows(report: Report, name: Str, run: Run) -> Bool {
+pub spec fn shows(report: Report, name: Str, run: Run, limits: Limits) -> Bool {
   match run {
     :pi(loop_run) => report.loops.get(name) is some(shown)
       and shown.setpoint == loop_run.setpoint
       and shown.output == loop_run.response.output
       and (shown.mode == :manual) == (loop_run.control.state is :manual)
+      and (shown.mode == :automatic)
+        == (loop_run.control.state is not :manual and limits.tracking is none)
+      and shown.can_rise == (limits.can_rise() and can_move(loop_run, :up))
+      and shown.can_fall == (limits.can_fall() and can_move(loop_run, :down))
+      and shown.integral
+        == if shown.mode == :automatic { loop_run.response.terms?.integral } else { none }
     :ratio(_) | :selector(_) => true
     :output(output) => report.outputs.get(name) is some(shown)
       and shown.value == output.range.nearest(output.demand.value)
   }
+}
+
+// The report has no loop or output that the controller doesn't have.
+pub spec fn names_only(report: Report, nodes: [Node], runs: [Run]) -> Bool {
+  nodes.size == runs.size
+    and (every name, _ in report.loops {
+      any at, node in nodes { node.name == name and runs[at] is :pi(_) }
+    })
+    and every name, _ in report.outputs {
+      any at, node in nodes { node.name == name and runs[at] is :output(_) }
+    }
+}
+
+// A loop's status gives its real mode and integral, and the ways in which it's really free.
+pub spec fn has_true_status(report: Report, nodes: [Node], runs: [Run], at: Int) -> Bool {
+  if not 0 <= at < min(nodes.size, runs.size) { return false }
+  :pi(run) = runs[at] else return true
+  shown = report.loops.get(nodes[at].name) else return false
+  is_automatic = run.control.state is not :manual and target_of(nodes, runs, at) is none
+  (shown.mode == :manual) == (run.control.state is :manual)
+    and (shown.mode == :automatic) == is_automatic
+    and shown.integral == (if is_automatic { run.response.terms?.integral } else { none })
+    and shown.can_rise == (is_free(nodes, runs, at, :up) and can_move(run, :up))
+    and shown.can_fall == (is_free(nodes, runs, at, :down) and can_move(run, :down))
 }
 
 fn status(run: LoopRun, downstream: Limits) -> LoopStatus {
