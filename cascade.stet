@@ -89,6 +89,9 @@ pub fn output(name: Str, input: Source, low: F64, high: F64) -> Block fails Prob
 pub type Controller { nodes: List<Node> }
   claim is_in_order(@nodes) and has_distinct_names(@nodes)
 
+// This lets proved.stet state rules that depend on the wiring.
+internal spec fn Controller.wiring(self) -> [Node] { @nodes }
+
 // Fails if the wiring is circular, if a name is unknown or repeated, or if a block leads to no
 // output.
 pub fn Controller.new(blocks: [Block]) -> Controller fails Problem {

@@ -1,5 +1,9 @@
 // Rules about several calls, which are only here to be proved. Users can't import this file.
 import ./cascade { Controller }
+import ./control/smoothness {
+  Start, handing_back_changes_no_value, outputs_stay_with_their_loop, resting_outputs_stay,
+}
+import ./control/values { value_of }
 
 // Whatever the wiring and the measurements, going to manual doesn't move a loop's output.
 pub fn going_to_manual_is_smooth(
@@ -46,4 +50,79 @@ pub fn the_operators_output_is_kept(
   controller.set_output(name, value)
   controller.set_automatic(name)
   controller.tick(elapsed, measurements).loops[name].output == value
+}
+
+// Going to manual doesn't move a valve that the loop drives, however its error changes.
+pub fn going_to_manual_moves_no_valve(
+  edit controller: Controller,
+  name: Str,
+  elapsed: Duration,
+  first: Map<Text, F64>,
+  second: Map<Text, F64>,
+) -> ProofOnly<Bool> {
+  claim if succeeds { result }
+
+  spec earlier = Start { nodes: controller.wiring(), measurements: first }
+  before = controller.tick(elapsed, first)
+  controller.set_manual(name)
+  spec later = Start { nodes: controller.wiring(), measurements: second }
+  after = controller.tick(elapsed, second)
+  prove resting_outputs_stay(name, earlier, later, before, after) by {
+    outputs_stay_with_their_loop(name, earlier, later, before, after)
+  }
+
+  proof_only(resting_outputs_stay(name, earlier, later, before, after))
+}
+
+// Nor does returning from manual.
+pub fn returning_from_manual_moves_no_valve(
+  edit controller: Controller,
+  name: Str,
+  elapsed: Duration,
+  first: Map<Text, F64>,
+  second: Map<Text, F64>,
+) -> ProofOnly<Bool> {
+  claim if succeeds { result }
+
+  spec earlier = Start { nodes: controller.wiring(), measurements: first }
+  before = controller.tick(elapsed, first)
+  controller.set_automatic(name)
+  spec later = Start { nodes: controller.wiring(), measurements: second }
+  after = controller.tick(elapsed, second)
+  was_manual = before.loops[name].mode == :manual
+  proof if was_manual {
+    outputs_stay_with_their_loop(name, earlier, later, before, after)
+  }
+
+  proof_only(not was_manual or resting_outputs_stay(name, earlier, later, before, after))
+}
+
+// In the tick after a loop is handed back, every valve and every loop has the output that it would
+// have had if that loop had stayed in manual.
+pub fn returning_from_manual_disturbs_nothing(
+  controller: Controller,
+  name: Str,
+  elapsed: Duration,
+  measurements: Map<Text, F64>,
+) -> ProofOnly<Bool> {
+  claim if succeeds { result }
+
+  var kept = copy controller, returned = copy controller
+  returned.set_automatic(name)
+  spec changed = returned.wiring()
+  prove every at in 0..changed.size {
+    identical(value_of(controller.wiring(), measurements, at), value_of(changed, measurements, at))
+  } by {
+    handing_back_changes_no_value(controller.wiring(), changed, measurements, at)
+  }
+
+  expected = kept.tick(elapsed, measurements)
+  actual = returned.tick(elapsed, measurements)
+  proof_only(
+    (every valve, sent in actual.outputs { expected.outputs.get(valve)?.value == sent.value })
+      and every other,
+    status in actual.loops {
+      expected.loops.get(other)?.output == status.output
+    },
+  )
 }
