@@ -1,9 +1,11 @@
 // Rules about several calls, which are only here to be proved. Users can't import this file.
 import ./cascade { Controller }
+import ./control/passes { run_forward }
 import ./control/smoothness {
   Start, handing_back_changes_no_value, outputs_stay_with_their_loop, resting_outputs_stay,
 }
-import ./control/values { value_of }
+import ./control/tracking { inner_loop_sets_target, is_cascade }
+import ./control/values { reading, value_of }
 
 // Whatever the wiring and the measurements, going to manual doesn't move a loop's output.
 pub fn going_to_manual_is_smooth(
@@ -124,5 +126,40 @@ pub fn returning_from_manual_disturbs_nothing(
     status in actual.loops {
       expected.loops.get(other)?.output == status.output
     },
+  )
+}
+
+// When a cascade is closed again, the outer loop asks for what the inner loop last measured, or as
+// near as its range allows, whatever its own error. So the inner loop has no error to work off. The
+// inner loop may have been in manual itself, or tracking one further in.
+pub fn closing_a_cascade_is_smooth(
+  edit controller: Controller,
+  name: Str,
+  outer: Size,
+  inner: Size,
+  elapsed: Duration,
+  first: Map<Text, F64>,
+  second: Map<Text, F64>,
+) -> ProofOnly<Bool> {
+  proved require is_cascade(controller.wiring(), outer, inner)
+  claim if succeeds { result }
+
+  spec nodes = controller.wiring()
+  before = controller.tick(elapsed, first)
+  proof inner_loop_sets_target(nodes, run_forward(nodes, first), outer, inner, outer + 1)
+  controller.set_automatic(name)
+  after = controller.tick(elapsed, second)
+  proof_only(
+    if nodes[outer].kind is :pi(leader)
+        and nodes[inner].kind is :pi(follower)
+        and before.loops[nodes[outer].name].mode != :manual
+        and before.loops[nodes[inner].name].mode != :automatic
+        and reading(first, follower.measurement).is_finite() {
+      wanted = leader.tuning.range.nearest(reading(first, follower.measurement))
+      after.loops[nodes[outer].name].output == wanted
+        and after.loops[nodes[inner].name].setpoint == wanted
+    } else {
+      true
+    }
   )
 }

@@ -24,6 +24,14 @@ pub spec fn is_in_manual(node: Node) -> Bool {
   node.kind is :pi(control) and control.state is :manual
 }
 
+// Whether `inner` is a loop whose setpoint comes from `outer`, and nothing else reads `outer`.
+pub spec fn is_cascade(nodes: [Node], outer: Int, inner: Int) -> Bool {
+  0 <= outer < inner < nodes.size
+    and nodes[outer].kind is :pi(_)
+    and nodes[inner].kind is :pi(_)
+    and every reader, node in nodes { reads(node, outer) == (reader == inner) }
+}
+
 // The lowest value that a block's readers ask it to follow, or none unless they all ask.
 pub spec fn target_of(nodes: [Node], runs: [Run], at: Int) -> F64? {
   decreases (nodes.size - at, 2, 0)
@@ -166,6 +174,34 @@ pub proof fn only_cut_off_blocks_track(nodes: [Node], runs: [Run], at: Int) {
     } by {
       every_reader_asks(nodes, runs, at, at + 1, reader, position)
       only_cut_off_blocks_track(nodes, runs, reader)
+    }
+  }
+}
+
+// In a plain cascade, the inner loop alone decides the outer loop's target.
+pub proof fn inner_loop_sets_target(
+  nodes: [Node],
+  runs: [Run],
+  outer: Int,
+  inner: Int,
+  first: Int,
+) {
+  require is_cascade(nodes, outer, inner), runs.size == nodes.size, 0 <= first <= nodes.size
+  decreases nodes.size - first
+
+  claim identical(
+    target_from(nodes, runs, outer, first),
+    if first <= inner {
+      asked_by(runs[inner], 0, target_of(nodes, runs, inner))
+    } else {
+      some(F64.infinity())
+    },
+  )
+
+  if first < nodes.size {
+    inner_loop_sets_target(nodes, runs, outer, inner, first + 1)
+    if first != inner {
+      other_wires_ask_nothing(nodes, runs, outer, first, nodes[first].wires.size)
     }
   }
 }
