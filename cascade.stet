@@ -21,7 +21,7 @@ import ./control/report { has_true_status, names_only }
 import ./control/selector { Side }
 import ./control/tracking { tracks_its_target }
 import ./control/values { can_run, has_true_values, is_true_run }
-import ./control/wiring { Node, has_distinct_names, is_in_order }
+import ./control/wiring { Node, has_distinct_names, is_in_order, is_wired_as }
 
 pub type Source = wiring.Source
 pub type Problem = problem.Problem
@@ -95,6 +95,12 @@ internal spec fn Controller.wiring(self) -> [Node] { @nodes }
 // Fails if the wiring is circular, if a name is unknown or repeated, or if a block leads to no
 // output.
 pub fn Controller.new(blocks: [Block]) -> Controller fails Problem {
+  claim if succeeds {
+    result.nodes.size == blocks.size and every block in blocks {
+      any node in result.nodes { is_wired_as(node, block.definition, result.nodes) }
+    }
+  }
+
   Controller { nodes: wiring.connect(blocks.map(block => block.definition)) }
 }
 

@@ -36,7 +36,7 @@ pub spec fn has_distinct_names(nodes: [Node]) -> Bool {
   }
 }
 
-spec fn is_wired_as(node: Node, block: Block, nodes: [Node]) -> Bool {
+pub spec fn is_wired_as(node: Node, block: Block, nodes: [Node]) -> Bool {
   node.name == block.name
     and identical(node.kind, block.kind)
     and node.wires.size == block.sources.size
