@@ -36,7 +36,6 @@ pub fn run_forward(nodes: [Node], measurements: Measurements) -> List<Run> {
 
   var runs = List<Run>()
   for at in 0..nodes.size {
-    invariant runs.size == at
     invariant every done in 0..at {
       identical(runs[done], run_node(nodes, done, runs[..done], measurements))
     }
@@ -53,6 +52,7 @@ pub fn run_forward(nodes: [Node], measurements: Measurements) -> List<Run> {
 fn run_node(nodes: [Node], at: Size, earlier: [Run], measurements: Measurements) -> Run {
   proved require is_in_order(nodes) and earlier.size == at < nodes.size
 
+  // If the earlier runs have their blocks' true values, so does this one.
   spec is_true_so_far = every done, run in earlier {
     run.signal().value == value_of(nodes, measurements, done)
   }
@@ -129,7 +129,6 @@ pub fn limits_backward(nodes: [Node], runs: [Run]) -> List<Limits> {
     }
 
     downstream = limits[reader]
-    proof earlier_blocks_ask_nothing(nodes, runs, reader, reader + 1)
     for position, wire in node.wires {
       invariant every at in 0..nodes.size {
         every direction: Direction {
@@ -156,6 +155,7 @@ pub fn limits_backward(nodes: [Node], runs: [Run]) -> List<Limits> {
     earlier_blocks_free_nothing(nodes, runs, at, :down, 0)  // Both directions go the same way.
   }
 
+  // The same goes for the targets.
   prove every at in 0..nodes.size {
     identical(target_from(nodes, runs, at, 0), target_of(nodes, runs, at))
   } by {

@@ -98,23 +98,7 @@ pub proof fn earlier_blocks_ask_nothing(nodes: [Node], runs: [Run], at: Int, fir
 
   claim identical(target_from(nodes, runs, at, first), target_of(nodes, runs, at))
 
-  if first <= at {
-    earlier_blocks_ask_nothing(nodes, runs, at, first + 1)
-    other_wires_ask_nothing(nodes, runs, at, first, nodes[first].wires.size)
-  }
-}
-
-proof fn other_wires_ask_nothing(nodes: [Node], runs: [Run], at: Int, reader: Int, count: Int) {
-  require 0 <= reader < nodes.size == runs.size, 0 <= count <= nodes[reader].wires.size
-  require not reads(nodes[reader], at)
-  decreases count
-
-  claim identical(
-    target_through(nodes, runs, at, reader, count),
-    target_from(nodes, runs, at, reader + 1),
-  )
-
-  if count > 0 { other_wires_ask_nothing(nodes, runs, at, reader, count - 1) }
+  if first <= at { earlier_blocks_ask_nothing(nodes, runs, at, first + 1) }
 }
 
 // A block only has a target if every one of its readers asks.
@@ -198,10 +182,5 @@ pub proof fn inner_loop_sets_target(
     },
   )
 
-  if first < nodes.size {
-    inner_loop_sets_target(nodes, runs, outer, inner, first + 1)
-    if first != inner {
-      other_wires_ask_nothing(nodes, runs, outer, first, nodes[first].wires.size)
-    }
-  }
+  if first < nodes.size { inner_loop_sets_target(nodes, runs, outer, inner, first + 1) }
 }
