@@ -2,7 +2,8 @@
 import ./cascade { Controller }
 import ./control/passes { run_forward }
 import ./control/smoothness {
-  Start, handing_back_changes_no_value, outputs_stay_with_their_loop, resting_outputs_stay,
+  Start, handing_back_changes_no_value, has_same_outputs, outputs_stay_with_their_loop,
+  resting_outputs_stay,
 }
 import ./control/tracking { inner_loop_sets_target, is_cascade }
 import ./control/values { reading, value_of }
@@ -120,18 +121,12 @@ pub fn returning_from_manual_disturbs_nothing(
 
   expected = kept.tick(elapsed, measurements)
   actual = returned.tick(elapsed, measurements)
-  proof_only(
-    (every valve, sent in actual.outputs { expected.outputs.get(valve)?.value == sent.value })
-      and every other,
-    status in actual.loops {
-      expected.loops.get(other)?.output == status.output
-    },
-  )
+  proof_only(has_same_outputs(actual, expected))
 }
 
 // When a cascade is closed again, the outer loop asks for what the inner loop last measured, or as
-// near as its range allows, whatever its own error. So the inner loop has no error to work off. The
-// inner loop may have been in manual itself, or tracking one further in.
+// near as its range allows, whatever its own error. The inner loop may have been in manual itself,
+// or tracking one further in.
 pub fn closing_a_cascade_is_smooth(
   edit controller: Controller,
   name: Str,

@@ -111,6 +111,18 @@ proof fn stays_with_its_loop(name: Str, before: Start, after: Start, at: Int) {
   }
 }
 
+pub spec fn has_same_outputs(actual: Report, expected: Report) -> Bool {
+  valves_agree = every name, sent in actual.outputs {
+    expected.outputs.get(name)?.value == sent.value
+  }
+
+  loops_agree = every name, status in actual.loops {
+    expected.loops.get(name)?.output == status.output
+  }
+
+  valves_agree and loops_agree
+}
+
 // Two controllers are alike, except that loops in manual in the first may have been handed back in
 // the second.
 pub spec fn is_handed_back(kept: [Node], returned: [Node]) -> Bool {
