@@ -14,12 +14,15 @@
 ## What must always hold
 1. A loop that is overridden, or blocked by a limit downstream, never accumulates error in the
    blocked direction.
-2. A loop that isn't blocked does accumulate error, so it reaches its setpoint.
-3. Switching a loop between manual and automatic never makes its output jump.
+2. A loop that isn't blocked does accumulate error, in proportion to the time that passes, so it
+   reaches its setpoint.
+3. Switching a loop between manual and automatic never makes its output jump, or a valve's.
 4. Every block runs exactly once per tick, on that tick's values.
 5. Circular wiring is refused.
 6. An output is always a number within its range.
 7. A call that's refused changes nothing.
+8. A `set_` call that succeeds changes only what it names.
+9. A loop only tracks while loops in manual cut it off from every output.
 
 ## Other rules
 - A tie at a selector goes to an input that no loop drives, and otherwise to the first one listed.
@@ -31,11 +34,14 @@
   out of the loop's range.
 - An integral drains at the pace of the loop's integral time. Behind a stuck inner loop, it drains
   to that loop's measurement.
+- Of several limits in a row, an integral drains to the tightest. If the loop feeds several blocks,
+  it drains to the loosest of theirs.
 - An overridden loop that goes to manual holds its own output, and not the winner's.
 - A loop tracks only if all its readers ask it to. If they ask for different values, it takes the
   lowest. It follows the measurement one tick late, and within its own range.
 - At a selector, only the leading input that has a loop behind it tracks. At a ratio, the input
-  tracks if it has a loop behind it, and otherwise the factor does.
+  tracks if it has a loop behind it, and otherwise the factor does. If that loop can't track, as
+  when it's in manual or behind an output, neither operand does.
 - An outer loop that returns from manual while its inner loop is still in manual holds its output
   for one tick, and then tracks.
 - If an inner loop in manual has no measurement, the outer loop keeps its integral and doesn't track.

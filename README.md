@@ -65,24 +65,57 @@ manual, the outer loop is `:tracking`: its output follows the inner loop's measu
 
 ## What's proved
 
-For any wiring and any measurements:
-- In a tick, a blocked loop's integral doesn't move in the blocked direction. A loop in manual or
-  tracking keeps no integral, and is given a new one when it resumes.
+These hold for any wiring, any measurements and any length of tick. The claims are in cascade.stet
+and proved.stet.
+
+**Values**
+- Every output, setpoint and loop's output in a report is what the table of blocks says, worked out
+  from that same tick's measurements. Every output is a number within its range.
+- A tick is accepted unless its time is negative, a measurement that it needs is missing or isn't
+  finite, or a product, a proportional term or a resuming loop's integral overflows.
+
+**Integrals**
+- A blocked loop's integral doesn't move in the blocked direction.
+- A loop that's free both ways accumulates exactly the error for the tick's length, up to the ends
+  of its range. One that's free one way accumulates at least that much, if its error points that
+  way.
+- A loop only gives up its integral in manual, or to track. It only tracks while every way from it
+  to an output goes through a loop in manual. Its next output is then the measurement that it
+  follows, divided back through any ratios and kept within its range.
+- A loop's reported `mode`, `integral`, `can_rise` and `can_fall` are its real ones.
+
+**Changing mode**
 - A loop's output in the first tick after it goes to manual, or returns from it, is exactly the one
-  that it had, or the one that the operator set (proved.stet).
-- Wiring that's accepted has each block once, after all that feed it, so it has no circle. A tick
-  works out one value for each block from that same tick's values, and advances each loop once.
-- Every output is a number within its range.
+  that it had, or the one that the operator set. On a return, its integral is the one that gives
+  that output.
+- Unless the operator has moved it, a valve that the loop drives doesn't move in that tick either.
+  Between them there may be ratios whose other operand hasn't changed, and selectors that the loop
+  wins both times, but no other loop.
+- In the tick after a return, every valve and every loop has the output that it would have had if
+  the loop had stayed in manual.
+- When a cascade is closed again, the inner loop's first setpoint is what it last measured, or as
+  near as the outer loop's range allows. This is for an outer loop that isn't in manual and feeds
+  only the inner one, directly, and for an inner loop that had a measurement.
+
+**Wiring and settings**
+- Wiring that's accepted has each block once, wired as it was given, after all that feed it. So it
+  has no circle. A tick works out one value for each block, and advances each loop once.
+- A `set_` call is accepted exactly when it names a suitable block and value. It then changes that
+  one mode, output or number, and nothing else. A tick changes no wiring or setting.
 - A call that's refused changes nothing.
 
 ## What's only tested
 
-- The value that each kind of block makes of its inputs. That includes that a free loop does
-  accumulate error, that the ticks after a return from manual are smooth too, and how fast an
-  integral drains.
-- Which loop is named as in command, when a loop tracks and what it follows, and the rest of a
-  loop's status.
-- That good wiring and good ticks are accepted, and which `Problem` the others get.
+- That `pi_loop` and the other functions that make blocks keep the settings that they're given, and
+  refuse senseless ones. The proofs start from the blocks.
+- That good wiring is accepted, that an unused block is refused, and which `Problem` a call gets.
+- Which loop is named as in command, and which inputs count as having a loop behind them. Those
+  decide a tie at a selector, and which input of a selector or a ratio tracks. Only the rules that
+  choose between the inputs are proved.
+- The level that an integral drains to, and how fast. It's only proved that a selector's losers meet
+  the winner's value, and that the tighter of two limits in a row holds.
+- That a plant settles at its setpoint.
 
-The tests have worked examples, random wirings that are compared with a separate model, the
-simulated heater, and a cascade of 50,000 loops.
+The tests have worked examples, the simulated heater, and a cascade of 50,000 loops. They also run
+random wirings against a separate model that checks every value, integral and tracked value, with
+ticks from 0 to 10 s, changes of mode and setting, and lost sensors.
