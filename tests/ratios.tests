@@ -74,3 +74,34 @@ test "in a cross-limited burner, air leads the fuel up and follows it down" {
   falling = hold(edit controller, 2, [("steam", 54.0), ("fuel", 20.0), ("air", 40.0)])
   expect falling.loops["fuel"].setpoint == 17.0 and falling.loops["air"].setpoint == 40.0
 }
+
+test "loops that start from zero on both sides of a ratio don't wait for each other" {
+  var controller = Controller.new([
+    regulator("demand", :fixed(40.0), bias: 0.0),
+    regulator("trim", :fixed(3.0), bias: 0.0),
+    ratio("dose", :from("demand"), :from("trim")),
+    valve("dose"),
+  ])
+
+  for name in ["demand", "trim"] {
+    controller.set_manual(name)
+    controller.set_automatic(name)
+  }
+
+  readings: List<(Text, F64)> = [("demand", 20.0), ("trim", 2.0)]
+  expect hold(edit controller, 1, readings).outputs["valve"].value == 0.0
+  expect hold(edit controller, 100, readings).outputs["valve"].value == 100.0
+}
+
+test "a loop whose output is squared can open a valve that the operator had shut" {
+  var controller = Controller.new([
+    regulator("flow", :fixed(4.0)),
+    ratio("squared", :from("flow"), :from("flow")),
+    valve("squared"),
+  ])
+
+  controller.set_manual("flow")
+  controller.set_output("flow", 0.0)
+  controller.set_automatic("flow")
+  expect hold(edit controller, 4, [("flow", 0.0)]).outputs["valve"].value == 9.0
+}
