@@ -15,7 +15,7 @@
 1. A loop that is overridden, or blocked by a limit downstream, never accumulates error in the
    blocked direction.
 2. A loop that isn't blocked does accumulate error, in proportion to the time that passes, so it
-   reaches its setpoint.
+   reaches its setpoint. Loops never wait for each other forever.
 3. Switching a loop between manual and automatic never makes its output jump, or a valve's.
 4. Every block runs exactly once per tick, on that tick's values.
 5. Circular wiring is refused.
@@ -26,6 +26,8 @@
 
 ## Other rules
 - A tie at a selector goes to an input that no loop drives, and otherwise to the first one listed.
+- If both operands of a ratio are zero, and a loop in automatic could move the factor, the input is
+  free to leave zero first.
 - A loop in manual is in command of whatever it drives, even if an outer loop feeds it.
 - Through a ratio, the loop behind the input is in command, or failing that the one behind the factor.
 - An output that a fixed or measured value drives alone has no loop in command.

@@ -7,6 +7,7 @@ import ./range { Finite, Range }
 import ./ratio { Product, multiply }
 import ./selector { Selection, Side, select }
 import ./signal { Signal }
+import ./span { Span }
 import ./tracking { asked_by }
 import ./values { can_respond, output_of, proportional_of }
 
@@ -84,11 +85,26 @@ fn run_loop(control: Loop, name: Str, setpoint: Signal, measurements: Measuremen
 
 pub fn Run.signal(self) -> Signal {
   match self {
-    :pi(run) => Signal { value: run.response.output, commander: run.commander, has_loop: true }
+    :pi(run) => run.signal()
     :ratio(product) => product.signal()
     :selector(selection) => selection.signal
-    :output(run) => Signal { ..run.demand, value: run.range.nearest(run.demand.value) }
+    :output(run) => Signal {
+      ..run.demand,
+      value: run.range.nearest(run.demand.value),
+      span: run.demand.span.within(run.range),
+    }
   }
+}
+
+fn LoopRun.signal(self) -> Signal {
+  value = @response.output
+  span = if @control.state is :manual {
+    Span.only(value)
+  } else {
+    Span.across(@control.tuning.range)
+  }
+
+  Signal { value, span, commander: @commander, has_loop: true }
 }
 
 // The limits on one of a block's inputs, given those that its readers put on its value.

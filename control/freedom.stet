@@ -71,6 +71,12 @@ pub spec fn lets_through(
       is_free_against and can_move(loop_run, opposite(direction))
     }
     :ratio(product) => {
+      // Of two zeros, the input counts on whatever loops in automatic could make the factor.
+      if position == 0 and product.input.value == 0.0 and product.factor.value == 0.0 {
+        span = product.factor.span
+        return span.most > 0.0 and is_free_along or span.least < 0.0 and is_free_against
+      }
+
       other = if position == 0 { product.factor.value } else { product.input.value }
       other > 0.0 and is_free_along or other < 0.0 and is_free_against
     }

@@ -89,10 +89,9 @@ fn carried(wire: Wire, runs: [Run], measurements: Measurements) -> Signal {
   proved require if wire is :from(feeder) { feeder < runs.size }
 
   match wire {
-    :fixed(value) => Signal { value }
-    :measured(name) => Signal {
-      value: measured(measurements, name) else fail Problem.bad_measurement(name),
-    }
+    :fixed(value) => Signal.plain(value)
+    :measured(name) =>
+      Signal.plain(measured(measurements, name) else fail Problem.bad_measurement(name))
     :from(feeder) => runs[feeder].signal()
   }
 }

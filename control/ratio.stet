@@ -2,6 +2,7 @@
 import ./limits { Limits, dead_end }
 import ./range { Finite }
 import ./signal { Signal }
+import ./span { Span }
 
 pub data Product { input: Signal, factor: Signal, value: Finite }
 
@@ -14,12 +15,17 @@ pub fn multiply(input: Signal, factor: Signal) -> Product? {
 pub fn Product.signal(self) -> Signal {
   Signal {
     value: @value,
+    span: @input.span.times(@factor.span),
     commander: @input.commander else @factor.commander,
     has_loop: @input.has_loop or @factor.has_loop,
   }
 }
 
 pub fn Product.input_limits(self, downstream: Limits) -> Limits {
+  if @input.value == 0.0 and @factor.value == 0.0 {
+    return limits_at_zero(@factor.span, downstream)
+  }
+
   operand_limits(@factor.value, downstream)
 }
 
@@ -39,4 +45,19 @@ fn operand_limits(other: Finite, downstream: Limits) -> Limits {
   // Nothing that this operand does can move a product of zero.
   if other == 0.0 { return dead_end }
   downstream.mapped(is_reversed: other < 0.0, level => level / other)
+}
+
+// When both operands are zero, one has to be left free, or each would wait for the other forever.
+// So the input may leave zero in any way that would be of use once the factor had followed.
+fn limits_at_zero(factor: Span, downstream: Limits) -> Limits {
+  var limits = dead_end
+  if factor.most > 0.0 {
+    limits = limits.merged(downstream.mapped(is_reversed: false, _ => 0.0))
+  }
+
+  if factor.least < 0.0 {
+    limits = limits.merged(downstream.mapped(is_reversed: true, _ => 0.0))
+  }
+
+  limits
 }

@@ -1,6 +1,7 @@
 // Lowest-wins and highest-wins selectors.
 import ./limits { Limits, is_higher_of, is_lower_of }
 import ./signal { Signal }
+import ./span { Span }
 
 pub type Side = lowest | highest
 
@@ -47,8 +48,19 @@ pub fn select(side: Side, inputs: [Signal]) -> Selection {
     if input.has_loop and is_ahead { tracker = position }
   }
 
-  signal = Signal { ..inputs[winner], has_loop: tracker is not none }
+  signal = Signal { ..inputs[winner], span: span_of(side, inputs), has_loop: tracker is not none }
   Selection { side, winner, tracker, signal }
+}
+
+fn span_of(side: Side, inputs: [Signal]) -> Span {
+  require inputs.size > 0
+
+  var span = inputs[0].span
+  for input in inputs[1..] {
+    span = if side == :lowest { span.lower(input.span) } else { span.higher(input.span) }
+  }
+
+  span
 }
 
 // Inputs are ranked by value. A tie goes to one that no loop drives, and then to the first listed.

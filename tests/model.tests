@@ -89,6 +89,41 @@ fn Tick.value(self, source: Source) -> F64 {
   }
 }
 
+// The least and the most that the loops in automatic could make a value.
+fn Tick.extremes(self, source: Source) -> [F64; 2] {
+  now = @value(source)
+  :from(name) = source else return [now, now]
+  part = @part(name)
+  if part.shape is :regulator(_) {
+    return if @manual.has(name) { [now, now] } else { [-loop_limit, loop_limit] }
+  }
+
+  var values = copy @extremes(part.sources[0])[..]
+  for input in part.sources[1..] {
+    values = @extremes(input).flat_map(end => values.map(value => match part.shape {
+      :ratio => value * end
+      :lowest => min(value, end)
+      else => max(value, end)
+    }))
+  }
+
+  if part.shape is :output {
+    values = values.map(end => end.clamp(-output_limit, output_limit))
+  }
+
+  values.sort()
+  [values[0], values[values.size - 1]]
+}
+
+// The values that one operand of a ratio counts on the other to have.
+fn Tick.multipliers(self, ratio: Part, position: Int) -> List<F64> {
+  if position == 0 and ratio.sources.all(source => @value(source) == 0.0) {
+    return copy @extremes(ratio.sources[1])[..]
+  }
+
+  [@value(ratio.sources[1 - position])]
+}
+
 // An input's place at a selector, where the least comes first.
 fn Tick.rank(self, selector: Part, source: Source) -> (F64, Bool) {
   sign = if selector.shape is :lowest { 1.0 } else { -1.0 }
@@ -128,7 +163,8 @@ fn Tick.passes(self, reader: Part, position: Int, direction: F64) -> Bool {
     :output => @value(reader.sources[0]) * direction < output_limit
     :regulator(gain) =>
       not @manual.has(reader.name) and @gets_through(reader, direction * gain.sign())
-    :ratio => @gets_through(reader, direction * @value(reader.sources[1 - position]).sign())
+    :ratio =>
+      @multipliers(reader, position).any(other => @gets_through(reader, direction * other.sign()))
     :lowest => (position == @winner(reader) or direction < 0.0) and @gets_through(reader, direction)
     :highest =>
       (position == @winner(reader) or direction > 0.0) and @gets_through(reader, direction)
@@ -204,7 +240,8 @@ fn Tick.reach_into(self, reader: Part, position: Int, direction: F64) -> F64 {
     :regulator(_) => @measurements[reader.sensor()] * direction
     :ratio => {
       other = @value(reader.sources[1 - position])
-      if other == 0.0 { return -F64.infinity() }
+      if @multipliers(reader, position).all(value => value == 0.0) { return -F64.infinity() }
+      if other == 0.0 { return 0.0 }
       @reach(reader, direction * other.sign()) / other.abs()
     }
     :lowest | :highest => {

@@ -105,3 +105,17 @@ test "a loop whose output is squared can open a valve that the operator had shut
   controller.set_automatic("flow")
   expect hold(edit controller, 4, [("flow", 0.0)]).outputs["valve"].value == 9.0
 }
+
+test "a loop at zero stays blocked while the operator holds its factor at zero" {
+  var controller = Controller.new([
+    regulator("demand", :fixed(40.0), bias: 0.0),
+    regulator("trim", :fixed(3.0), bias: 0.0),
+    ratio("dose", :from("demand"), :from("trim")),
+    valve("dose"),
+  ])
+
+  for name in ["demand", "trim"] { controller.set_manual(name) }
+  controller.set_automatic("demand")
+  demand = hold(edit controller, 10, [("demand", 20.0)]).loops["demand"]
+  expect demand.output == 0.0 and not demand.can_rise
+}
