@@ -1,4 +1,4 @@
-import cascade { Controller, Problem, highest, lowest }
+import cascade { Controller, Problem, Source, highest, lowest, pi_loop }
 import ./helpers { hold, is_about, regulator, valve }
 
 fn flow_with_pressure_override() -> Controller {
@@ -116,3 +116,24 @@ test "a loop over two floors drains to the higher, whichever it meets first" {
 }
 
 expect lowest("empty", []) fails Problem.no_inputs("empty")
+
+test "a loop that ties with one that can't follow it is overridden, wherever it's listed" {
+  var inputs: List<Source> = [:from("flow"), :from("pressure")]
+  if each(false, true) { inputs.reverse() }
+  is_manual = each(true, false)
+
+  // The pressure loop is at 60, and is either held there or at the top of its range.
+  top = if is_manual { 100.0 } else { 60.0 }
+  var controller = Controller.new([
+    regulator("flow", :fixed(40.0), bias: 40.0),
+    pi_loop("pressure", "pressure", :fixed(90.0), 1.0, 4s, 0.0, top, bias: 60.0),
+    lowest("safest", inputs),
+    valve("safest"),
+  ])
+
+  if is_manual { controller.set_manual("pressure") }
+  readings: List<(Text, F64)> = [("flow", 20.0), ("pressure", 90.0)]
+  tied = hold(edit controller, 1, readings)
+  expect hold(edit controller, 1, readings).loops["flow"].integral == 40.0
+  expect tied.outputs["valve"].in_command == "pressure" and not tied.loops["flow"].can_rise
+}
