@@ -15,10 +15,18 @@ const nudge = 1.0 / 1024.0
 // A loop whose error never changes. `start` is the output that the operator gives it.
 data Regulator { name: Text, low: F64, high: F64, start: F64, error: F64, is_manual: Bool }
 
-data Plant { regulators: List<Regulator> = [], blocks: List<Block> = [] }
+// `reuses_loops` lets a loop feed more than one input. `gauges` can be added to the blocks, to show
+// what each valve is asked for.
+data Plant {
+  reuses_loops: Bool,
+  regulators: List<Regulator> = [],
+  blocks: List<Block> = [],
+  gauges: List<Block> = [],
+}
 
-fn any_plant(edit rng: Rng, depth: Int) -> Plant {
-  var plant = Plant {}
+fn any_plant(edit rng: Rng, reuses_loops: Bool) -> Plant {
+  var plant = Plant { reuses_loops }
+  depth = 1 + rng.below(3)
   input = plant.any_source(edit rng, depth)
   _ = plant.add_valve(edit rng, input)
   plant
@@ -43,7 +51,7 @@ fn Plant.any_source(edit self, edit rng: Rng, depth: Int) -> Source {
 fn Plant.any_leaf(edit self, edit rng: Rng) -> Source {
   number = numbers[rng.below(numbers.size)]
   if rng.below(6) == 0 { return :fixed(number) }
-  if @regulators.size > 0 and rng.below(4) == 0 {
+  if @reuses_loops and @regulators.size > 0 and rng.below(4) == 0 {
     return :from(@regulators[rng.below(@regulators.size)].name)
   }
 
@@ -60,6 +68,7 @@ fn Plant.add_valve(edit self, edit rng: Rng, input: Source) -> Source {
   name = "valve {@blocks.size}"
   (low, high) = ranges[rng.below(ranges.size)]
   @blocks.push(output(name, input, low, high))
+  @gauges.push(output("gauge of {name}", input, -1000.0, 1000.0))
   :from(name)
 }
 
@@ -118,5 +127,55 @@ fn check_no_stall(plant: Plant) {
 
 test "loops only rest where following their errors together would move no valve" (seed: u64) {
   var rng = random.new(seed)
-  for _ in 0..20 { check_no_stall(any_plant(edit rng, depth: 1 + rng.below(3))) }
+  for _ in 0..20 { check_no_stall(any_plant(edit rng, reuses_loops: true)) }
+}
+
+// Whether a nudge of one loop along its error moves a valve, with the other loops in automatic
+// where they are or at either end of their ranges. It tries those from `first` on.
+fn Plant.could_matter(self, nudged: Int, outputs: [F64], first: Int = 0) -> Bool {
+  if first == @regulators.size {
+    wanted = outputs[nudged] + @regulators[nudged].error * nudge
+    return @valves_at(with_output(outputs, nudged, wanted)) != @valves_at(outputs)
+  }
+
+  other = @regulators[first]
+  if first == nudged or other.is_manual { return @could_matter(nudged, outputs, first + 1) }
+  [outputs[first], other.low, other.high].any(value => {
+    @could_matter(nudged, with_output(outputs, first, value), first + 1)
+  })
+}
+
+fn with_output(outputs: [F64], index: Int, value: F64) -> List<F64> {
+  var changed = copy outputs
+  changed[index] = value
+  changed
+}
+
+fn Plant.starts_within_travel(self) -> Bool {
+  var controller = Plant { ..self, blocks: @blocks + @gauges }.started()
+  outputs = tick(edit controller).outputs
+  outputs.all((name, valve) => (outputs.get("gauge of {name}") else valve).value == valve.value)
+}
+
+// A loop may accumulate on its way back from beyond a valve's travel, or toward winning at a
+// selector, though no valve follows it yet. So those are left out.
+fn check_no_windup(plant: Plant) {
+  if not plant.starts_within_travel() { return }
+
+  var controller = plant.started()
+  first = tick(edit controller)
+  second = tick(edit controller)
+  outputs = plant.regulators.map(regulator => regulator.start)
+  for index, regulator in plant.regulators {
+    if not first.outputs.any((_, valve) => valve.in_command == regulator.name) { continue }
+    before = first.loops[regulator.name].integral else continue
+    if second.loops[regulator.name].integral != before { expect plant.could_matter(index, outputs) }
+  }
+}
+
+// Each loop feeds one input here. The ways from a loop are judged one at a time, so a loop that
+// cancels itself out through two of them still counts as free.
+test "a loop in command only accumulates error that could move a valve" (seed: u64) {
+  var rng = random.new(seed)
+  for _ in 0..20 { check_no_windup(any_plant(edit rng, reuses_loops: false)) }
 }
