@@ -25,7 +25,9 @@
 9. A loop only tracks while loops in manual cut it off from every output.
 
 ## Other rules
-- A tie at a selector goes to an input that no loop drives, and otherwise to the first one listed.
+- A tie at a selector goes to an input that no loop in automatic could move out of the way, such as
+  a plain limit, a loop in manual or one at the end of its range. If that doesn't decide it, it goes
+  to an input that no loop drives, and then to the first one listed.
 - If both operands of a ratio are zero, and a loop in automatic could move the factor, the input is
   free to leave zero first.
 - A loop in manual is in command of whatever it drives, even if an outer loop feeds it.
@@ -41,9 +43,10 @@
 - An overridden loop that goes to manual holds its own output, and not the winner's.
 - A loop tracks only if all its readers ask it to. If they ask for different values, it takes the
   lowest. It follows the measurement one tick late, and within its own range.
-- At a selector, only the leading input that has a loop behind it tracks. At a ratio, the input
-  tracks if it has a loop behind it, and otherwise the factor does. If that loop can't track, as
-  when it's in manual or behind an output, neither operand does.
+- At a selector, only the leading input that has a loop behind it tracks. Here a tie goes to one
+  that no loop drives just now, and then to the first listed. At a ratio, the input tracks if it has
+  a loop behind it, and otherwise the factor does. If the chosen input's loop can't track, as when
+  it's in manual or behind an output, no other input does.
 - An outer loop that returns from manual while its inner loop is still in manual holds its output
   for one tick, and then tracks.
 - If an inner loop in manual has no measurement, the outer loop keeps its integral and doesn't track.

@@ -22,7 +22,7 @@ pub fn select(side: Side, inputs: [Signal]) -> Selection {
     }
   }
 
-  claim every position in 0..inputs.size { comes_first(side, inputs, result.winner, position) }
+  claim every position in 0..inputs.size { prevails(side, inputs, result.winner, position) }
   claim result.signal.has_loop == inputs.any(input => input.has_loop)
   claim (result.tracker is not none) == result.signal.has_loop
   claim if result.tracker is some(leader) {
@@ -35,7 +35,7 @@ pub fn select(side: Side, inputs: [Signal]) -> Selection {
   for position, input in inputs {
     invariant winner <= position
       and winner < inputs.size
-      and every done in 0..position { comes_first(side, inputs, winner, done) }
+      and every done in 0..position { prevails(side, inputs, winner, done) }
     invariant (tracker is not none) == any done in 0..position { inputs[done].has_loop }
     invariant if tracker is some(leader) {
       leader < position and inputs[leader].has_loop and every done in 0..position {
@@ -43,7 +43,7 @@ pub fn select(side: Side, inputs: [Signal]) -> Selection {
       }
     }
 
-    if beats(side, input, inputs[winner]) { winner = position }
+    if overrides(side, input, inputs[winner]) { winner = position }
     is_ahead = tracker.map(leader => beats(side, input, inputs[leader])) else true
     if input.has_loop and is_ahead { tracker = position }
   }
@@ -72,8 +72,37 @@ spec fn comes_first(side: Side, inputs: [Signal], first: Int, other: Int) -> Boo
   if (a.commander is none) != (b.commander is none) { a.commander is none } else { first <= other }
 }
 
-// A loop that ties with a plain limit can't get past it, so the limit wins. When loops tie, one has
-// to be left free, or each would wait for the other forever.
+// The winner is ranked in the same way, except that a tie first goes to one that can't give way.
+spec fn prevails(side: Side, inputs: [Signal], first: Int, other: Int) -> Bool {
+  if not (0 <= first < inputs.size and 0 <= other < inputs.size) { return false }
+  a = inputs[first]
+  b = inputs[other]
+  a_gives_way = if side == :lowest { a.value < a.span.most } else { a.value > a.span.least }
+  b_gives_way = if side == :lowest { b.value < b.span.most } else { b.value > b.span.least }
+  if a.value == b.value and a_gives_way != b_gives_way { return b_gives_way }
+  comes_first(side, inputs, first, other)
+}
+
+// A loop can't get past an input that can't give way, such as a plain limit or a loop in manual, so
+// that input wins a tie. When both can, one has to be left free, or each would wait for the other
+// forever. The tracker isn't chosen this way, since an idle override is often at its range's end.
+fn overrides(side: Side, challenger: Signal, leader: Signal) -> Bool {
+  leader_gives_way = can_give_way(side, leader)
+  if challenger.value == leader.value and leader_gives_way != can_give_way(side, challenger) {
+    return leader_gives_way
+  }
+
+  beats(side, challenger, leader)
+}
+
+// Whether loops in automatic could move an input out of the way of one that ties with it.
+fn can_give_way(side: Side, input: Signal) -> Bool {
+  match side {
+    :lowest => input.span.most > input.value
+    :highest => input.span.least < input.value
+  }
+}
+
 fn beats(side: Side, challenger: Signal, leader: Signal) -> Bool {
   if challenger.value == leader.value {
     return challenger.commander is none and leader.commander is not none

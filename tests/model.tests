@@ -133,7 +133,12 @@ fn Tick.rank(self, selector: Part, source: Source) -> (F64, Bool) {
 }
 
 fn Tick.winner(self, part: Part) -> Int {
-  part.sources.find_min_by(source => @rank(part, source)) else panic("a selector has inputs")
+  sign = if part.shape is :lowest { 1.0 } else { -1.0 }
+  part.sources.find_min_by(source => {
+    (value, is_commanded) = @rank(part, source)
+    can_give_way = @extremes(source).any(end => sign * end > value)
+    (value, can_give_way, is_commanded)
+  }) else panic("a selector has inputs")
 }
 
 fn Tick.commander(self, source: Source) -> Text? {

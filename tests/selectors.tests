@@ -137,3 +137,16 @@ test "a loop that ties with one that can't follow it is overridden, wherever it'
   expect hold(edit controller, 1, readings).loops["flow"].integral == 40.0
   expect tied.outputs["valve"].in_command == "pressure" and not tied.loops["flow"].can_rise
 }
+
+test "a loop that ties with an output at the end of its travel is overridden" {
+  var controller = Controller.new([
+    regulator("flow", :fixed(40.0), bias: 40.0),
+    regulator("feed", :fixed(0.0), bias: 80.0),
+    valve("feed", high: 60.0, name: "pump"),
+    lowest("safest", [:from("flow"), :from("pump")]),
+    valve("safest"),
+  ])
+
+  report = hold(edit controller, 1, [("flow", 20.0), ("feed", 0.0)])
+  expect report.outputs["valve"].in_command == "feed" and not report.loops["flow"].can_rise
+}

@@ -1,4 +1,4 @@
-import cascade { Controller, Source, highest, lowest, ratio }
+import cascade { Controller, Source, highest, lowest, pi_loop, ratio }
 import ./helpers { hold, regulator, valve }
 
 test "a cascade that's closed again carries on from where the operator left the plant" {
@@ -120,4 +120,19 @@ test "the loop that leads at a selector tracks, wherever it's listed" {
   loops = hold(edit controller, 5, [("idle", 50.0), ("leader", 50.0), ("flow", 45.0)]).loops
   expect loops["leader"].mode == :tracking and loops["leader"].output == 45.0
   expect loops["idle"].mode == :automatic and loops["idle"].output == 50.0 + margin
+}
+
+test "a loop goes on tracking after it has tied with an override at the end of its range" {
+  var controller = Controller.new([
+    regulator("level", :fixed(50.0)),
+    pi_loop("pressure", "pressure", :fixed(90.0), 1.0, 4s, low: 0.0, high: 60.0, bias: 50.0),
+    lowest("target", [:from("level"), :from("pressure")]),
+    regulator("flow", :from("target")),
+    valve("flow"),
+  ])
+
+  controller.set_manual("flow")
+  _ = hold(edit controller, 3, [("level", 50.0), ("pressure", 0.0), ("flow", 60.0)])
+  loops = hold(edit controller, 3, [("level", 50.0), ("pressure", 0.0), ("flow", 20.0)]).loops
+  expect loops["level"].output == 20.0 and loops["pressure"].output == 60.0
 }
