@@ -119,3 +119,15 @@ test "a loop at zero stays blocked while the operator holds its factor at zero" 
   demand = hold(edit controller, 10, [("demand", 20.0)]).loops["demand"]
   expect demand.output == 0.0 and not demand.can_rise
 }
+
+test "a loop at zero doesn't drain toward a limit while its factor is zero too" {
+  var controller = Controller.new([
+    regulator("demand", :fixed(0.0), bias: 0.0),
+    regulator("trim", :fixed(0.0), bias: 0.0),
+    ratio("dose", :from("demand"), :from("trim")),
+    valve("dose", low: 20.0),
+  ])
+
+  demand = hold(edit controller, 10, [("demand", 0.0), ("trim", 0.0)]).loops["demand"]
+  expect demand.integral == 0.0 and demand.can_rise
+}
