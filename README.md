@@ -59,9 +59,14 @@ call `set_manual`, `set_output` and `set_automatic` on each loop before the firs
 
 A loop is *blocked* in a direction if, on every way from it to an output, a move in that direction
 would lose further at a selector, pass the end of a range, or meet a factor of zero or a loop in
-manual. Its integral then can't move that way. If it's blocked one way only, an integral that's
-beyond the limit drains back to it, so the loop is ready when it's needed. While an inner loop is in
-manual, the outer loop is `:tracking`: its output follows the inner loop's measurement.
+manual. Its integral then can't move that way. Loops that could only move a valve together don't
+wait for each other: if they tie at a selector, or are both zero at a ratio, the first counts as
+free until it has moved.
+
+If a loop is blocked one way only, an integral that's beyond the limit drains back to it, even with
+no error, so the loop is ready when it's needed. While an inner loop is in manual, the outer loop is
+`:tracking`: its output follows the inner loop's measurement. If several loops feed that setpoint,
+at most one input of each selector or ratio tracks, and NOTES.md says which.
 
 ## What's proved
 
@@ -75,7 +80,8 @@ and proved.stet.
   finite, or a product, a proportional term or a resuming loop's integral overflows.
 
 **Integrals**
-- A blocked loop's integral doesn't move in the blocked direction.
+- A blocked loop's integral doesn't move in the blocked direction. At a tie, or with both of a
+  ratio's operands at zero, who counts as blocked is partly only tested.
 - A loop that's free both ways accumulates exactly the error for the tick's length, up to the ends
   of its range. One that's free one way accumulates at least that much, if its error points that
   way.
@@ -85,6 +91,10 @@ and proved.stet.
 - A loop's reported `mode`, `integral`, `can_rise` and `can_fall` are its real ones.
 
 **Changing mode**
+
+These are about the first tick after the change. From the second, loops accumulate, drain and track
+as usual.
+
 - A loop's output in the first tick after it goes to manual, or returns from it, is exactly the one
   that it had, or the one that the operator set. On a return, its integral is the one that gives
   that output.
@@ -109,13 +119,14 @@ and proved.stet.
 - That `pi_loop` and the other functions that make blocks keep the settings that they're given, and
   refuse senseless ones. The proofs start from the blocks.
 - That good wiring is accepted, that an unused block is refused, and which `Problem` a call gets.
-- Which loop is named as in command, and which inputs count as having a loop behind them. Those
-  decide a tie at a selector, and which input of a selector or a ratio tracks. Only the rules that
-  choose between the inputs are proved.
+- Which loop is named as in command, which inputs count as having a loop behind them, and how far
+  loops in automatic could move an input. Those decide a tie at a selector, whether a ratio's input
+  may leave zero, and which input tracks. Only the rules that choose between the inputs are proved.
 - The level that an integral drains to, and how fast. It's only proved that a selector's losers meet
   the winner's value, and that the tighter of two limits in a row holds.
-- That a plant settles at its setpoint.
+- That loops never wait for each other forever, and that a plant settles at its setpoint.
 
 The tests have worked examples, the simulated heater, and a cascade of 50,000 loops. They also run
 random wirings against a separate model that checks every value, integral and tracked value, with
-ticks from 0 to 10 s, changes of mode and setting, and lost sensors.
+ticks from 0 to 10 s, changes of mode and setting, and lost sensors. Other random wirings, full
+of ties and zeros, check who is free by moving the loops by hand and watching the valves.
