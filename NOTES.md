@@ -7,9 +7,31 @@
    up, and so slows the climb.
 2. **Is a loop that feeds several blocks blocked when one of them is, or only when all are?** Here
    it's all, since the loop still has an effect through the others. Split ranges and cross-limited
-   burners would stall otherwise.
+   burners would stall otherwise. An output counts as such a block, even one that only shows the
+   loop's value. So a loop that feeds one, or reaches its inner loop through one, winds up to that
+   output's limit while the real valve is stuck. Should there be an output that only reports?
 3. **Which loop of a cascade is "in command"?** Here it's the outermost one that reaches the output,
-   since that's whose target is being pursued.
+   since that's whose target is being pursued. It's named even if a factor of zero cancels it.
+4. **Should a blocked loop's integral drain, or only be held?** SPEC.md doesn't ask for draining.
+   Here it drains, so that an idle override acts in time. But that moves a loop that has no error.
+   A trim on a measured flow, with a pump that has a minimum, drains to the top of its range while
+   the flow is a trickle, and overdoses when the flow returns. A drain can also draw a valve back
+   from its limit while every loop asks for more, most of all if ticks are near the integral time.
+5. **Which loop should track at a selector whose inner loop is in manual?** Here it's the one that
+   leads. If the operator takes the plant past an idle override's output and back, the override may
+   be the one that follows. When the cascade is closed it's then in command, and ramps the valve
+   toward the main loop's stale output. The same ramp follows if the chosen loop is in manual, and
+   nothing tracks. The alternatives are to track with every input, which costs an override its
+   margin, or to have the user mark the overrides.
+6. **What should an overridden loop hold when it goes to manual?** Here it's its own output, which
+   may be far from the valve's. The valve then goes there as soon as the override lets go. Holding
+   the winner's value would avoid that, but the loop's output would jump.
+7. **Is it a jump if an outer loop returns from manual while its inner loop is still in manual?**
+   Here its output holds for one tick, and then steps to the inner loop's measurement. No valve
+   moves. The alternative is to hold it, and leave the inner loop an error to work off.
+8. **Should a resuming loop's integral be bounded?** Here it's whatever gives the held output. One
+   wild reading in that tick, such as -9999, leaves an integral that holds the valve at a limit for
+   several integral times. A bound would bring back a jump on a large, real error.
 
 ## What must always hold
 1. A loop that is overridden, or blocked by a limit downstream, never accumulates error in the
@@ -40,15 +62,12 @@
   to that loop's measurement.
 - Of several limits in a row, an integral drains to the tightest. If the loop feeds several blocks,
   it drains to the loosest of theirs.
-- An overridden loop that goes to manual holds its own output, and not the winner's.
 - A loop tracks only if all its readers ask it to. If they ask for different values, it takes the
   lowest. It follows the measurement one tick late, and within its own range.
 - At a selector, only the leading input that has a loop behind it tracks. Here a tie goes to one
   that no loop drives just now, and then to the first listed. At a ratio, the input tracks if it has
   a loop behind it, and otherwise the factor does. If the chosen input's loop can't track, as when
   it's in manual or behind an output, no other input does.
-- An outer loop that returns from manual while its inner loop is still in manual holds its output
-  for one tick, and then tracks.
 - If an inner loop in manual has no measurement, the outer loop keeps its integral and doesn't track.
 - A tick in which a number would overflow is refused. Measurements that nothing reads are ignored.
 - An output may feed other blocks, but their limits don't pass back through it.
