@@ -60,7 +60,7 @@ call `set_manual`, `set_output` and `set_automatic` on each loop before the firs
 A loop is *blocked* in a direction if, on every way from it to an output, a move in that direction
 would lose further at a selector, pass the end of a range, or meet a factor of zero or a loop in
 manual. Its integral then can't move that way. Loops that could only move a valve together don't
-wait for each other: if they tie at a selector, or are both zero at a ratio, the first counts as
+wait for each other: if they tie at a selector, or are both zero at a ratio, one of them counts as
 free until it has moved.
 
 If a loop is blocked one way only, an integral that's beyond the limit drains back to it, even with

@@ -2,6 +2,8 @@
 import ./range { Finite }
 import ./span { Span }
 
+// `span` says how far loops in automatic could move the value, which settles ties and zeros.
+//
 // `commander` names the loop whose target this value serves. It's none for a value that no loop
 // drives, such as a fixed limit.
 //
