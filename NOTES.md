@@ -12,11 +12,6 @@
    output's limit while the real valve is stuck. Should there be an output that only reports?
 3. **Which loop of a cascade is "in command"?** Here it's the outermost one that reaches the output,
    since that's whose target is being pursued. It's named even if a factor of zero cancels it.
-4. **Should a blocked loop's integral drain, or only be held?** SPEC.md doesn't ask for draining.
-   Here it drains, so that an idle override acts in time. But that moves a loop that has no error.
-   A trim on a measured flow, with a pump that has a minimum, drains to the top of its range while
-   the flow is a trickle, and overdoses when the flow returns. A drain can also draw a valve back
-   from its limit while every loop asks for more, most of all if ticks are near the integral time.
 5. **Which loop should track at a selector whose inner loop is in manual?** Here it's the one that
    leads. If the operator takes the plant past an idle override's output and back, the override may
    be the one that follows. When the cascade is closed it's then in command, and ramps the valve
@@ -45,6 +40,8 @@
 7. A call that's refused changes nothing.
 8. A `set_` call that succeeds changes only what it names.
 9. A loop only tracks while loops in manual cut it off from every output.
+10. A limit beyond a ratio whose other operand isn't fixed never drains the loop that drives that
+    ratio.
 
 ## Other rules
 - A tie at a selector goes to an input that no loop in automatic could move out of the way, such as
@@ -61,7 +58,7 @@
 - An integral drains at the pace of the loop's integral time. Behind a stuck inner loop, it drains
   to that loop's measurement.
 - Of several limits in a row, an integral drains to the tightest. If the loop feeds several blocks,
-  it drains to the loosest of theirs.
+  it drains to the loosest of theirs, and a limit that only holds counts as the loosest.
 - A loop tracks only if all its readers ask it to. If they ask for different values, it takes the
   lowest. It follows the measurement one tick late, and within its own range.
 - At a selector, only the leading input that has a loop behind it tracks. Here a tie goes to one

@@ -64,7 +64,11 @@ wait for each other: if they tie at a selector, or are both zero at a ratio, one
 free until it has moved.
 
 If a loop is blocked one way only, an integral that's beyond the limit drains back to it, even with
-no error, so the loop is ready when it's needed. While an inner loop is in manual, the outer loop is
+no error, so the loop is ready when it's needed. A limit drains through a ratio only if the other
+operand is a `:fixed` input. Otherwise it just holds the integral, so a trim on a measured flow
+keeps its value through a trickle. A limit that's met before that ratio still drains.
+
+While an inner loop is in manual, the outer loop is
 `:tracking`: its output follows the inner loop's measurement. If several loops feed that setpoint,
 at most one input of each selector or ratio tracks, and NOTES.md says which.
 

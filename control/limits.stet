@@ -2,7 +2,8 @@
 import ./range { Range }
 
 // A ceiling says that raising a signal would move no output, and a floor says the same of lowering
-// it. Each holds the level at which the signal would begin to matter again.
+// it. Each holds the level at which the signal would begin to matter again, which an integral
+// drains to. A ceiling of infinity, or a floor of minus infinity, blocks without draining anything.
 //
 // `tracking` says that a loop in manual ignores the signal. It holds the value that would match
 // what the plant is doing, so that the loop's return to automatic would leave the plant
@@ -63,6 +64,15 @@ pub fn Limits.mapped(self, is_reversed: Bool, convert: fn(F64) -> F64) -> Limits
   tracking = @tracking.map(convert)
   if is_reversed { return Limits { ceiling: floor, floor: ceiling, tracking } }
   Limits { ceiling, floor, tracking }
+}
+
+// Limits that block the same moves, but only hold an integral where it is.
+pub fn Limits.only_holding(self) -> Limits {
+  Limits {
+    ..self,
+    ceiling: @ceiling.map(_ => F64.infinity()),
+    floor: @floor.map(_ => -F64.infinity()),
+  }
 }
 
 // The limits on a signal that goes two ways. It's free in a direction if either way is, and

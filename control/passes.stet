@@ -89,10 +89,10 @@ fn carried(wire: Wire, runs: [Run], measurements: Measurements) -> Signal {
   proved require if wire is :from(feeder) { feeder < runs.size }
 
   match wire {
-    :fixed(value) => Signal.plain(value)
+    :fixed(value) => Signal.fixed(value)
     :measured(name) =>
-      Signal.plain(measured(measurements, name) else fail Problem.bad_measurement(name))
-    :from(feeder) => runs[feeder].signal()
+      Signal.measured(measured(measurements, name) else fail Problem.bad_measurement(name))
+    :from(feeder) => Signal { ..runs[feeder].signal(), is_fixed: false }
   }
 }
 

@@ -26,25 +26,29 @@ pub fn Product.input_limits(self, downstream: Limits) -> Limits {
     return limits_at_zero(@factor.span, downstream)
   }
 
-  operand_limits(@factor.value, downstream)
+  operand_limits(@factor, downstream)
 }
 
 pub fn Product.factor_limits(self, downstream: Limits) -> Limits {
   // If both operands tracked, each would make the whole correction, and they'd never settle.
   limits = if @input.has_loop { downstream.without_tracking() } else { downstream }
-  operand_limits(@input.value, limits)
+  operand_limits(@input, limits)
 }
 
-// The limits on one operand, given the value of the other.
-fn operand_limits(other: Finite, downstream: Limits) -> Limits {
+// The limits on one operand, given the other.
+fn operand_limits(other: Signal, downstream: Limits) -> Limits {
   claim result.can_rise()
-    == (other > 0.0 and downstream.can_rise() or other < 0.0 and downstream.can_fall())
+    == (other.value > 0.0 and downstream.can_rise() or other.value < 0.0 and downstream.can_fall())
   claim result.can_fall()
-    == (other > 0.0 and downstream.can_fall() or other < 0.0 and downstream.can_rise())
+    == (other.value > 0.0 and downstream.can_fall() or other.value < 0.0 and downstream.can_rise())
 
   // Nothing that this operand does can move a product of zero.
-  if other == 0.0 { return dead_end }
-  downstream.mapped(is_reversed: other < 0.0, level => level / other)
+  if other.value == 0.0 { return dead_end }
+  limits = downstream.mapped(is_reversed: other.value < 0.0, level => level / other.value)
+
+  // A level is only right for the value that it was divided by. An integral that had drained to it
+  // would be far off once that value had changed, as when a flow returns from a trickle.
+  if other.is_fixed { limits } else { limits.only_holding() }
 }
 
 // When both operands are zero, one has to be left free, or each would wait for the other forever.
@@ -52,11 +56,11 @@ fn operand_limits(other: Finite, downstream: Limits) -> Limits {
 fn limits_at_zero(factor: Span, downstream: Limits) -> Limits {
   var limits = dead_end
   if factor.most > 0.0 {
-    limits = limits.merged(downstream.mapped(is_reversed: false, _ => 0.0))
+    limits = limits.merged(downstream.mapped(is_reversed: false, _ => 0.0).only_holding())
   }
 
   if factor.least < 0.0 {
-    limits = limits.merged(downstream.mapped(is_reversed: true, _ => 0.0))
+    limits = limits.merged(downstream.mapped(is_reversed: true, _ => 0.0).only_holding())
   }
 
   limits

@@ -8,7 +8,16 @@ import ./span { Span }
 // drives, such as a fixed limit.
 //
 // `has_loop` says that a loop is wired somewhere upstream, even if it's overridden just now.
-pub data Signal { value: Finite, span: Span, commander: Text? = none, has_loop: Bool = false }
+//
+// `is_fixed` says that the wire is a :fixed input. No block's value is, whatever feeds the block.
+pub data Signal {
+  value: Finite,
+  span: Span,
+  commander: Text? = none,
+  has_loop: Bool = false,
+  is_fixed: Bool = false,
+}
 
-// A fixed or measured value.
-pub fn Signal.plain(value: Finite) -> Signal { Signal { value, span: Span.only(value) } }
+pub fn Signal.measured(value: Finite) -> Signal { Signal { value, span: Span.only(value) } }
+
+pub fn Signal.fixed(value: Finite) -> Signal { Signal { ..Signal.measured(value), is_fixed: true } }

@@ -51,6 +51,23 @@ test "a limit drains an integral through a fixed factor" {
   expect is_about(second_integral([doubled, capped, valve("capped")]), 48.0)
 }
 
+test "of several blocks that a loop feeds, one whose limit only holds is the loosest" {
+  (factor, integral) = each((Source.fixed(2.0), 48.0), (Source.measured("two"), 50.0))
+  doubled = ratio("doubled", :from("a"), factor)
+  readers: List<Block> = [
+    doubled,
+    valve("doubled", high: 40.0),
+    valve("a", high: 30.0, name: "other"),
+  ]
+  expect is_about(second_integral(readers), integral)
+}
+
+test "an outer loop drains to an inner loop that's stuck behind a measured factor" {
+  inner = pi_loop("inner", "two", :from("a"), 1.0, 10s, 0.0, 100.0)
+  doubled = ratio("doubled", :from("inner"), :measured("two"))
+  expect is_about(second_integral([inner, doubled, valve("doubled", high: 40.0)]), 45.2)
+}
+
 test "a limit that's met before a measured factor still drains, and a tighter one after doesn't" {
   capped = lowest("capped", [:from("a"), :fixed(30.0)])
   doubled = ratio("doubled", :from("capped"), :measured("two"))

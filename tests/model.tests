@@ -229,7 +229,7 @@ fn Tick.asked_by(self, reader: Part, position: Int) -> F64? {
 }
 
 // How far a part's value can usefully go in a direction. It's counted along that direction, so a
-// floor of 3 is a reach of -3.
+// floor of 3 is a reach of -3. A limit that only holds has an infinite reach.
 fn Tick.reach(self, part: Part, direction: F64) -> F64 {
   reaches = @readers(part).map(((reader, position)) => @reach_into(reader, position, direction))
   furthest = reaches.max() else panic("only an output goes unread")
@@ -246,7 +246,7 @@ fn Tick.reach_into(self, reader: Part, position: Int, direction: F64) -> F64 {
     :ratio => {
       other = @value(reader.sources[1 - position])
       if @multipliers(reader, position).all(value => value == 0.0) { return -F64.infinity() }
-      if other == 0.0 { return 0.0 }
+      if reader.sources[1 - position] is not :fixed(_) { return F64.infinity() }
       @reach(reader, direction * other.sign()) / other.abs()
     }
     :lowest | :highest => {

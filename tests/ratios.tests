@@ -1,10 +1,10 @@
-import cascade { Controller, Problem, highest, lowest, ratio }
+import cascade { Controller, Problem, Source, highest, lowest, ratio }
 import ./helpers { hold, is_about, regulator, valve }
 
-fn scaled_loop() -> Controller {
+fn scaled_loop(factor: Source = :measured("factor")) -> Controller {
   Controller.new([
     regulator("level", :fixed(50.0)),
-    ratio("scaled", :from("level"), :measured("factor")),
+    ratio("scaled", :from("level"), factor),
     valve("scaled", low: -80.0, high: 80.0),
   ])
 }
@@ -21,13 +21,14 @@ test "a ratio keeps a setpoint in proportion to a measured flow" {
   expect report.outputs["valve"].in_command == "chlorine"
 }
 
-test "a limit passes back through a ratio, in the loop's own units" {
-  var controller = scaled_loop()
+test "a limit passes back through a ratio, in the loop's own units if the factor is fixed" {
   factor = each(2.0, -2.0)
+  (source, integral) = each((Source.fixed(factor), 40.0), (Source.measured("factor"), 50.0))
+  var controller = scaled_loop(source)
   report = hold(edit controller, 200, [("level", 40.0), ("factor", factor)])
   level = report.loops["level"]
   expect report.outputs["valve"].value == 40.0 * factor
-  expect is_about(level.integral, 40.0) and level.can_fall and not level.can_rise
+  expect is_about(level.integral, integral) and level.can_fall and not level.can_rise
 }
 
 test "a factor of zero blocks a loop in both directions" {
