@@ -1,0 +1,105 @@
+// Closing a cascade whose setpoint comes from a selector.
+import cascade { Controller, Report, Source, highest, lowest, pi_loop, ratio }
+import ./helpers { hold, regulator, valve }
+
+// The outlet is always at its setpoint, and the steam follows the operator's moves.
+data Heater { controller: Controller, steam: F64 = 50.0, shell: F64 = 3.0 }
+
+fn heater_in_manual(inputs: List<Source> = [:from("temperature"), :from("pressure")]) -> Heater {
+  var heater = Heater {
+    controller: Controller.new([
+      pi_loop("temperature", "outlet", :fixed(70.0), 2.0, 40s, 0.0, 100.0, bias: 50.0),
+      pi_loop("pressure", "shell", :fixed(4.0), 20.0, 8s, 0.0, 100.0, bias: 50.0),
+      lowest("target", inputs),
+      pi_loop("flow", "steam", :from("target"), 0.5, 4s, 0.0, 100.0, bias: 50.0),
+      valve("flow"),
+    ]),
+  }
+
+  _ = heater.run(1)
+  heater.controller.set_manual("flow")
+  heater
+}
+
+fn Heater.run(edit self, ticks: Int) -> Report {
+  hold(edit @controller, ticks, [("outlet", 70.0), ("shell", @shell), ("steam", @steam)])
+}
+
+fn Heater.move_to(edit self, opening: F64, ticks: Int) -> Report {
+  @controller.set_output("flow", opening)
+  @steam = opening
+  @run(ticks)
+}
+
+test "the valve stays where the operator left it, after a move past an idle override and back" {
+  var heater = heater_in_manual()
+  _ = heater.move_to(90.0, ticks: 1)
+  open = heater.move_to(40.0, ticks: 3).loops
+  expect open["temperature"].mode == :tracking and open["temperature"].output == 40.0
+  expect open["pressure"].mode == :tracking and open["pressure"].output == 60.0
+
+  heater.controller.set_automatic("flow")
+  for _ in 0..20 {
+    closed = heater.run(1)
+    expect closed.outputs["valve"].value == 40.0
+    expect closed.outputs["valve"].in_command == "temperature"
+    expect closed.loops["pressure"].output == 60.0 and closed.loops["pressure"].integral == 40.0
+  }
+}
+
+test "an override that's listed first loses its margin, and the valve still stays" {
+  var heater = heater_in_manual([:from("pressure"), :from("temperature")])
+  _ = heater.move_to(90.0, ticks: 1)
+  open = heater.move_to(40.0, ticks: 3).loops
+  expect open["temperature"].output == 40.0 and open["pressure"].output == 40.0
+
+  heater.controller.set_automatic("flow")
+  for _ in 0..20 { expect heater.run(1).outputs["valve"].value == 40.0 }
+}
+
+test "the valve stays where the operator left it, above an idle override's old output" {
+  var heater = heater_in_manual()
+  _ = heater.move_to(75.0, ticks: 3)
+  heater.controller.set_automatic("flow")
+  for _ in 0..20 {
+    closed = heater.run(1)
+    expect closed.outputs["valve"].value == 75.0
+    expect closed.loops["pressure"].output == 95.0 and closed.loops["pressure"].integral == 75.0
+  }
+}
+
+test "an override that's past its limit takes command when the cascade is closed" {
+  var heater = heater_in_manual()
+  heater.shell = 4.5
+  open = heater.move_to(60.0, ticks: 3).loops
+  expect open["temperature"].output == 60.0 and open["pressure"].output == 50.0
+
+  heater.controller.set_automatic("flow")
+  closed = heater.run(1)
+  expect closed.loops["flow"].setpoint == 50.0 and closed.outputs["valve"].value == 60.0
+  expect closed.outputs["valve"].in_command == "pressure"
+}
+
+test "an override stands off even if the main loop is in manual" {
+  var heater = heater_in_manual()
+  heater.controller.set_manual("temperature")
+  open = heater.move_to(40.0, ticks: 3).loops
+  expect open["temperature"].output == 50.0
+  expect open["pressure"].mode == :tracking and open["pressure"].output == 60.0
+}
+
+test "standing off carries back through a ratio" {
+  var controller = Controller.new([
+    regulator("a", :fixed(10.0)),
+    regulator("b", :fixed(10.0)),
+    ratio("doubled", :from("b"), :fixed(2.0)),
+    highest("target", [:from("a"), :from("doubled")]),
+    regulator("inner", :from("target")),
+    valve("inner"),
+  ])
+
+  controller.set_manual("inner")
+  loops = hold(edit controller, 2, [("a", 10.0), ("b", 15.0), ("inner", 60.0)]).loops
+  expect loops["a"].mode == :tracking and loops["a"].output == 60.0
+  expect loops["b"].mode == :tracking and loops["b"].output == 25.0
+}
