@@ -1,0 +1,123 @@
+// Checks that closing a cascade behind selectors leaves the valve still. It has no idea of which
+// loop tracks or how, and only watches the valve.
+import cascade { Block, Controller, Source, highest, lowest, output, pi_loop, ratio }
+import random { Rng }
+
+const factors = [-2.0, -0.5, 0.7, 1.0, 3.0]
+const margins = [0.0, 1.0, 20.0]
+const tick_lengths = [100ms, 1s, 4s]
+
+// No loop needs more than this to follow the plant, through any of the ratios.
+const loop_limit = 10_000.0
+
+// This is enough for a reading to reach the outermost loop, since each follows one tick late.
+const settling_ticks = 6
+
+// `readings` has each measurement as it is once the plant has settled.
+data Plant { blocks: List<Block> = [], loops: List<Text> = [], readings: Map<Text, F64> = Map() }
+
+fn any_of(edit rng: Rng, numbers: [F64]) -> F64 { numbers[rng.below(numbers.size)] }
+
+fn any_level(edit rng: Rng) -> F64 { F64(rng.below(101)) }
+
+// `lean` is the way in which the loops behind the source would like to move it. It's 0 for the main
+// loop, which is at its setpoint. An override that isn't past its limit leans away from winning.
+fn Plant.any_source(edit self, edit rng: Rng, depth: Int, lean: F64) -> Source {
+  if depth == 0 { return @add_loop(edit rng, lean, none) }
+  match rng.below(5) {
+    0 => @add_loop(edit rng, lean, none)
+    1 => @add_loop(edit rng, lean, depth - 1)
+    2 => @add_ratio(edit rng, depth - 1, lean)
+    else => @add_selector(edit rng, depth - 1, lean)
+  }
+}
+
+// With a depth, the loop's setpoint comes from further loops.
+fn Plant.add_loop(edit self, edit rng: Rng, lean: F64, depth: Int?) -> Source {
+  gain = any_of(edit rng, factors)
+  reading = any_level(edit rng)
+  setpoint: Source = match depth {
+    some(left) => @any_source(edit rng, left, lean * gain.sign())
+    none => :fixed(reading + lean * gain.sign() * any_of(edit rng, margins))
+  }
+
+  name = "loop {@blocks.size}"
+  bias = any_level(edit rng)
+  @blocks.push(pi_loop(name, name, setpoint, gain, 8s, -loop_limit, loop_limit, bias: bias))
+  @loops.push(name)
+  @readings[name] = reading
+  :from(name)
+}
+
+fn Plant.add_ratio(edit self, edit rng: Rng, depth: Int, lean: F64) -> Source {
+  factor = any_of(edit rng, factors)
+  driven = @any_source(edit rng, depth, lean * factor.sign())
+  name = "ratio {@blocks.size}"
+  @readings[name] = factor
+  other: Source = if rng.below(2) == 0 { :fixed(factor) } else { :measured(name) }
+  @blocks.push(
+    if rng.below(2) == 0 { ratio(name, driven, other) } else { ratio(name, other, driven) }
+  )
+  :from(name)
+}
+
+fn Plant.add_selector(edit self, edit rng: Rng, depth: Int, lean: F64) -> Source {
+  away = any_of(edit rng, [1.0, -1.0])
+  var inputs: List<Source> = [@any_source(edit rng, depth, lean)]
+  for _ in 0..=rng.below(2) { inputs.push(@any_source(edit rng, depth, away)) }
+  if rng.below(3) == 0 {
+    inputs.insert(rng.below(inputs.size), :fixed(away * loop_limit))
+  }
+
+  name = "selector {@blocks.size}"
+  @blocks.push(if away > 0.0 { lowest(name, inputs) } else { highest(name, inputs) })
+  :from(name)
+}
+
+fn any_plant(edit rng: Rng) -> Plant {
+  var plant = Plant {}
+  depth = rng.below(3)
+  target = plant.add_selector(edit rng, depth, 0.0)
+  plant.blocks.push(pi_loop("flow", "flow", target, 0.5, 4s, 0.0, 100.0))
+  plant.blocks.push(output("valve", :from("flow"), 0.0, 100.0))
+  plant.readings["flow"] = any_level(edit rng)
+  plant
+}
+
+// The operator moves the valve and any of the outer loops, while every reading wanders.
+fn Plant.meddle(self, edit rng: Rng, edit controller: Controller) {
+  for _ in 0..rng.below(8) {
+    controller.set_output("flow", any_level(edit rng))
+    name = @loops[rng.below(@loops.size)]
+    if rng.below(2) == 0 {
+      controller.set_manual(name)
+      controller.set_output(name, any_level(edit rng))
+    }
+
+    _ = controller.tick(1s, Map.of(@readings.keys(), sensor => (sensor, any_level(edit rng))))
+  }
+
+  for name in @loops { controller.set_automatic(name) }
+}
+
+fn check_valve_stays(edit rng: Rng) {
+  plant = any_plant(edit rng)
+  var controller = Controller.new(plant.blocks)
+  _ = controller.tick(1s, plant.readings)
+  controller.set_manual("flow")
+  plant.meddle(edit rng, edit controller)
+  opening = any_level(edit rng)
+  controller.set_output("flow", opening)
+  for _ in 0..settling_ticks { _ = controller.tick(1s, plant.readings) }
+
+  controller.set_automatic("flow")
+  for _ in 0..20 {
+    report = controller.tick(tick_lengths[rng.below(tick_lengths.size)], plant.readings)
+    expect report.outputs["valve"].value.is_near(opening, 1e-9)
+  }
+}
+
+test "whatever the operator did in manual, closing the cascade leaves the valve still" (seed: u64) {
+  var rng = random.new(seed)
+  for _ in 0..5 { check_valve_stays(edit rng) }
+}
