@@ -12,12 +12,6 @@
    output's limit while the real valve is stuck. Should there be an output that only reports?
 3. **Which loop of a cascade is "in command"?** Here it's the outermost one that reaches the output,
    since that's whose target is being pursued. It's named even if a factor of zero cancels it.
-5. **Which loop should track at a selector whose inner loop is in manual?** Here it's the one that
-   leads. If the operator takes the plant past an idle override's output and back, the override may
-   be the one that follows. When the cascade is closed it's then in command, and ramps the valve
-   toward the main loop's stale output. The same ramp follows if the chosen loop is in manual, and
-   nothing tracks. The alternatives are to track with every input, which costs an override its
-   margin, or to have the user mark the overrides.
 6. **What should an overridden loop hold when it goes to manual?** Here it's its own output, which
    may be far from the valve's. The valve then goes there as soon as the override lets go. Holding
    the winner's value would avoid that, but the loop's output would jump.
@@ -42,6 +36,9 @@
 9. A loop only tracks while loops in manual cut it off from every output.
 10. A limit beyond a ratio whose other operand isn't fixed never drains the loop that drives that
     ratio.
+11. Whatever the operator did in manual, closing a cascade behind a selector leaves the valve still,
+    if readings have settled, the outer loops are in automatic and within their ranges, the main
+    loop is at its setpoint, and no override is past its limit.
 
 ## Other rules
 - A tie at a selector goes to an input that no loop in automatic could move out of the way, such as
@@ -60,11 +57,14 @@
 - Of several limits in a row, an integral drains to the tightest. If the loop feeds several blocks,
   it drains to the loosest of theirs, and a limit that only holds counts as the loosest.
 - A loop tracks only if all its readers ask it to. If they ask for different values, it takes the
-  lowest. It follows the measurement one tick late, and within its own range.
-- At a selector, only the leading input that has a loop behind it tracks. Here a tie goes to one
-  that no loop drives just now, and then to the first listed. At a ratio, the input tracks if it has
-  a loop behind it, and otherwise the factor does. If the chosen input's loop can't track, as when
-  it's in manual or behind an output, no other input does.
+  lowest, and it stands off only if they all ask for that. It takes the value one tick late, divided
+  back through any ratios, and within its own range.
+- Standing off carries back through further selectors and ratios. A loop that sets the setpoint of
+  one that stands off follows that loop's measurement.
+- A selector's main input is the first listed that has a loop behind it, even if that loop can't
+  track, as when it's in manual or behind an output. The others still stand off.
+- At a ratio, the input tracks if it has a loop behind it, and otherwise the factor does. If the
+  input's loop can't track, the factor still doesn't.
 - If an inner loop in manual has no measurement, the outer loop keeps its integral and doesn't track.
 - A tick in which a number would overflow is refused. Measurements that nothing reads are ignored.
 - An output may feed other blocks, but their limits don't pass back through it.

@@ -68,9 +68,14 @@ no error, so the loop is ready when it's needed. A limit drains through a ratio 
 operand is a `:fixed` input. Otherwise it just holds the integral, so a trim on a measured flow
 keeps its value through a trickle. A limit that's met before that ratio still drains.
 
-While an inner loop is in manual, the outer loop is
-`:tracking`: its output follows the inner loop's measurement. If several loops feed that setpoint,
-at most one input of each selector or ratio tracks, and NOTES.md says which.
+While an inner loop is in manual, the outer loop is `:tracking`: its output follows the inner loop's
+measurement. At a ratio only one operand tracks, and NOTES.md says which.
+
+**List the main loop first at a selector.** If the selector sets that inner loop's setpoint, the
+first input with a loop behind it follows the measurement, and the loops behind the others *stand
+off*. They're `:tracking` too, but take the measurement as their integral and add their proportional
+term. So an idle override keeps its margin, and one that's past its limit wins. When the cascade is
+closed, each goes on from that integral. An override that's listed first loses its margin.
 
 ## What's proved
 

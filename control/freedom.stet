@@ -4,7 +4,7 @@ import ./block { Kind, LoopRun, Run }
 import ./limits { Direction }
 import ./pi { accumulated }
 import ./range { Range }
-import ./tracking { is_cut_off }
+import ./tracking { is_cut_off, target_of }
 import ./wiring { Node, is_in_order }
 
 // Whether a move in a block's value can get through some reader, and on to an output.
@@ -108,7 +108,8 @@ pub spec fn does_not_wind_up(nodes: [Node], runs: [Run], at: Int, after: Kind) -
   :pi(run) = runs[at] else return true
   terms = run.response.terms else return true
   :pi(control) = after else return false
-  :running(integral) = control.state else return is_cut_off(nodes, at)
+  if target_of(nodes, runs, at) is not none { return is_cut_off(nodes, at) }
+  :running(integral) = control.state else return false
   (integral <= terms.integral or is_free(nodes, runs, at, :up) and can_move(run, :up))
     and (integral >= terms.integral or is_free(nodes, runs, at, :down) and can_move(run, :down))
 }

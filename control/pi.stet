@@ -3,7 +3,7 @@
 // A tick has two halves. `respond` works out the output, and `advanced` accumulates the error once
 // the blocks downstream have said what became of that output. So a limit holds the integral on the
 // very tick that it's met.
-import ./limits { Limits, dead_end }
+import ./limits { Limits, Target, dead_end }
 import ./problem { Problem }
 import ./range { Finite, Range }
 
@@ -81,7 +81,7 @@ pub fn Loop.setpoint_limits(self, limits: Limits, measurement: Finite?) -> Limit
 
   actual = measurement else return dead_end
   if @state is :manual or limits.tracking is not none {
-    return Limits { ..dead_end, tracking: actual }
+    return Limits { ..dead_end, tracking: Target { value: actual } }
   }
 
   limits.mapped(is_reversed: @tuning.gain < 0.0, _ => actual)
@@ -91,14 +91,17 @@ pub fn Loop.setpoint_limits(self, limits: Limits, measurement: Finite?) -> Limit
 pub fn Loop.advanced(self, response: Response, limits: Limits, elapsed: Duration) -> Loop {
   require @tuning.range.has(response.output)
 
-  claim if response.terms is some(terms) and result.state is :running(integral) {
+  claim if limits.tracking is none
+      and response.terms is some(terms)
+      and result.state is :running(integral) {
     (limits.can_rise() or integral <= terms.integral)
       and (limits.can_fall() or integral >= terms.integral)
   }
 
   terms = response.terms else return self
   state: State = match limits.tracking {
-    some(target) => :starting(@tuning.range.nearest(target))
+    some(target) if target.stands_off => :running(@tuning.range.nearest(target.value))
+    some(target) => :starting(@tuning.range.nearest(target.value))
     none => :running(next_integral(@tuning, terms, limits, elapsed))
   }
 

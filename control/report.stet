@@ -15,7 +15,8 @@ pub data Report { outputs: Map<Text, Output>, loops: Map<Text, LoopStatus> }
 pub data Output { value: F64, in_command: Text? }
 
 // A loop is tracking while a loop that it feeds is in manual. Its output then follows that loop's
-// measurement, so that the cascade can be closed again with no error to work off.
+// measurement, so that the cascade can be closed again with no error to work off. If it stands
+// off, behind an input of a selector that isn't the main one, its integral follows instead.
 pub type Mode = manual | automatic | tracking
 
 pub data LoopStatus {

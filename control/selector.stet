@@ -5,9 +5,9 @@ import ./span { Span }
 
 pub type Side = lowest | highest
 
-// `tracker` is the leading input among those that have a loop. It alone is asked to track, since an
-// idle override that did so would lose its margin.
-pub data Selection { side: Side, winner: Size, tracker: Size?, signal: Signal }
+// `main` is the first input listed that has a loop behind it. When the selector is asked to track,
+// the others stand off, since an idle override that followed the value would lose its margin.
+pub data Selection { side: Side, winner: Size, main: Size?, signal: Signal }
 
 pub fn select(side: Side, inputs: [Signal]) -> Selection {
   require inputs.size > 0
@@ -24,32 +24,25 @@ pub fn select(side: Side, inputs: [Signal]) -> Selection {
 
   claim every position in 0..inputs.size { prevails(side, inputs, result.winner, position) }
   claim result.signal.has_loop == inputs.any(input => input.has_loop)
-  claim (result.tracker is not none) == result.signal.has_loop
-  claim if result.tracker is some(leader) {
-    leader < inputs.size and inputs[leader].has_loop and every position, input in inputs {
-      if input.has_loop { comes_first(side, inputs, leader, position) }
-    }
+  claim (result.main is not none) == result.signal.has_loop
+  claim if result.main is some(first) {
+    first < inputs.size
+      and inputs[first].has_loop
+      and every earlier in 0..first { not inputs[earlier].has_loop }
   }
 
-  var winner: Size = 0, tracker: Size? = none
+  var winner: Size = 0
   for position, input in inputs {
     invariant winner <= position
       and winner < inputs.size
       and every done in 0..position { prevails(side, inputs, winner, done) }
-    invariant (tracker is not none) == any done in 0..position { inputs[done].has_loop }
-    invariant if tracker is some(leader) {
-      leader < position and inputs[leader].has_loop and every done in 0..position {
-        if inputs[done].has_loop { comes_first(side, inputs, leader, done) }
-      }
-    }
 
     if overrides(side, input, inputs[winner]) { winner = position }
-    is_ahead = tracker.map(leader => beats(side, input, inputs[leader])) else true
-    if input.has_loop and is_ahead { tracker = position }
   }
 
-  signal = Signal { ..inputs[winner], span: span_of(side, inputs), has_loop: tracker is not none }
-  Selection { side, winner, tracker, signal }
+  main = inputs.find_where(input => input.has_loop)
+  signal = Signal { ..inputs[winner], span: span_of(side, inputs), has_loop: main is not none }
+  Selection { side, winner, main, signal }
 }
 
 fn span_of(side: Side, inputs: [Signal]) -> Span {
@@ -63,29 +56,22 @@ fn span_of(side: Side, inputs: [Signal]) -> Span {
   span
 }
 
-// Inputs are ranked by value. A tie goes to one that no loop drives, and then to the first listed.
-spec fn comes_first(side: Side, inputs: [Signal], first: Int, other: Int) -> Bool {
-  if not (0 <= first < inputs.size and 0 <= other < inputs.size) { return false }
-  a = inputs[first]
-  b = inputs[other]
-  if a.value != b.value { return (a.value < b.value) == (side == :lowest) }
-  if (a.commander is none) != (b.commander is none) { a.commander is none } else { first <= other }
-}
-
-// The winner is ranked in the same way, except that a tie first goes to one that can't give way.
+// Inputs are ranked by value. A tie goes to one that can't give way, then to one that no loop
+// drives, and then to the first listed.
 spec fn prevails(side: Side, inputs: [Signal], first: Int, other: Int) -> Bool {
   if not (0 <= first < inputs.size and 0 <= other < inputs.size) { return false }
   a = inputs[first]
   b = inputs[other]
+  if a.value != b.value { return (a.value < b.value) == (side == :lowest) }
   a_gives_way = if side == :lowest { a.value < a.span.most } else { a.value > a.span.least }
   b_gives_way = if side == :lowest { b.value < b.span.most } else { b.value > b.span.least }
-  if a.value == b.value and a_gives_way != b_gives_way { return b_gives_way }
-  comes_first(side, inputs, first, other)
+  if a_gives_way != b_gives_way { return b_gives_way }
+  if (a.commander is none) != (b.commander is none) { a.commander is none } else { first <= other }
 }
 
 // A loop can't get past an input that can't give way, such as a plain limit or a loop in manual, so
 // that input wins a tie. When both can, one has to be left free, or each would wait for the other
-// forever. The tracker isn't chosen this way, since an idle override is often at its range's end.
+// forever.
 fn overrides(side: Side, challenger: Signal, leader: Signal) -> Bool {
   leader_gives_way = can_give_way(side, leader)
   if challenger.value == leader.value and leader_gives_way != can_give_way(side, challenger) {
@@ -132,7 +118,7 @@ pub fn Selection.input_limits(self, position: Size, downstream: Limits) -> Limit
     identical(result.floor, downstream.floor)
   }
 
-  limits = if @tracker == position { downstream } else { downstream.without_tracking() }
+  limits = if @main == position { downstream } else { downstream.standing_off() }
   if position == @winner { return limits }
   match @side {
     :lowest => limits.with_ceiling(@signal.value)

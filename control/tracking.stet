@@ -1,6 +1,7 @@
 // Says when a loop tracks and what it follows, without using Limits. Only claims use these
 // definitions, and the backward pass is proved to agree with them.
 import ./block { Kind, Run }
+import ./limits { Target }
 import ./wiring { Node, is_in_order }
 
 // Whether every way from a block to an output goes through a loop that's in manual.
@@ -32,23 +33,33 @@ pub spec fn is_cascade(nodes: [Node], outer: Int, inner: Int) -> Bool {
     and every reader, node in nodes { reads(node, outer) == (reader == inner) }
 }
 
-// The lowest value that a block's readers ask it to follow, or none unless they all ask.
-pub spec fn target_of(nodes: [Node], runs: [Run], at: Int) -> F64? {
+// The target of a block that has no readers, which gives way to that of any reader.
+const unasked = Target { value: F64.infinity(), stands_off: true }
+
+// The lowest value that a block's readers ask it to follow, or none unless they all ask. It stands
+// off only if they all ask for that.
+pub spec fn target_of(nodes: [Node], runs: [Run], at: Int) -> Target? {
   decreases (nodes.size - at, 2, 0)
 
   target_from(nodes, runs, at, at + 1)
 }
 
 // The same, counting only the readers from `first` on.
-pub spec fn target_from(nodes: [Node], runs: [Run], at: Int, first: Int) -> F64? {
+pub spec fn target_from(nodes: [Node], runs: [Run], at: Int, first: Int) -> Target? {
   decreases (nodes.size - first + 1, 1, 0)
 
-  if not 0 <= first < nodes.size { return F64.infinity() }
+  if not 0 <= first < nodes.size { return unasked }
   target_through(nodes, runs, at, first, nodes[first].wires.size)
 }
 
 // The same, counting the first few wires of one reader, and all the readers after it.
-pub spec fn target_through(nodes: [Node], runs: [Run], at: Int, reader: Int, count: Int) -> F64? {
+pub spec fn target_through(
+  nodes: [Node],
+  runs: [Run],
+  at: Int,
+  reader: Int,
+  count: Int,
+) -> Target? {
   decreases (nodes.size - reader + 1, 0, count)
 
   if not 0 <= reader < min(nodes.size, runs.size) { return none }
@@ -56,39 +67,48 @@ pub spec fn target_through(nodes: [Node], runs: [Run], at: Int, reader: Int, cou
   position = count - 1
   others = target_through(nodes, runs, at, reader, position)
   if not (nodes[reader].wires[position] is :from(feeder) and feeder == at) { return others }
-  min(try others, try asked_by(runs[reader], position, target_of(nodes, runs, reader)))
+  rest = try others
+  asked = try asked_by(runs[reader], position, target_of(nodes, runs, reader))
+  Target { value: min(rest.value, asked.value), stands_off: rest.stands_off and asked.stands_off }
 }
 
 // What a block asks one of its inputs to follow, given what it's asked to follow itself.
-pub spec fn asked_by(run: Run, position: Int, target: F64?) -> F64? {
+pub spec fn asked_by(run: Run, position: Int, target: Target?) -> Target? {
   match run {
     :pi(loop_run) => {
       if loop_run.control.state is not :manual and target is none { return none }
-      F64(try loop_run.measurement)
+      Target { value: try loop_run.measurement, stands_off: false }
     }
     :ratio(product) => {
       other = if position == 0 { product.factor.value } else { product.input.value }
       if other == 0.0 or position != 0 and product.input.has_loop { return none }
-      (try target) / other
+      asked = try target
+      Target { value: asked.value / other, stands_off: asked.stands_off }
     }
-    :selector(selection) => if selection.tracker is some(leader) and leader == position {
-      target
-    } else {
-      none
+    :selector(selection) => {
+      asked = try target
+      is_main = selection.main is some(main) and main == position
+      Target { value: asked.value, stands_off: asked.stands_off or not is_main }
     }
     :output(_) => none
   }
 }
 
 // A loop that isn't in manual keeps an integral, unless it has a target. Then it starts the next
-// tick from that target, or as near as its range allows.
+// tick with that target, or as near as its range allows, as its output. If it stands off, that's
+// its integral instead.
 pub spec fn tracks_its_target(nodes: [Node], runs: [Run], at: Int, after: Kind) -> Bool {
   if not 0 <= at < runs.size { return false }
   :pi(run) = runs[at] else return true
   :pi(control) = after else return false
   if run.control.state is :manual { return control.state is :manual }
   target = target_of(nodes, runs, at) else return control.state is :running(_)
-  control.state is :starting(next) and next == run.control.tuning.range.nearest(target)
+  wanted = run.control.tuning.range.nearest(target.value)
+  if target.stands_off {
+    return control.state is :running(integral) and integral == wanted
+  }
+
+  control.state is :starting(output) and output == wanted
 }
 
 // Only the blocks after a block can read it.
@@ -178,7 +198,7 @@ pub proof fn inner_loop_sets_target(
     if first <= inner {
       asked_by(runs[inner], 0, target_of(nodes, runs, inner))
     } else {
-      some(F64.infinity())
+      some(unasked)
     },
   )
 

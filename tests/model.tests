@@ -124,20 +124,12 @@ fn Tick.multipliers(self, ratio: Part, position: Int) -> List<F64> {
   [@value(ratio.sources[1 - position])]
 }
 
-// An input's place at a selector, where the least comes first.
-fn Tick.rank(self, selector: Part, source: Source) -> (F64, Bool) {
-  sign = if selector.shape is :lowest { 1.0 } else { -1.0 }
-
-  // Adding 0 turns -0 into 0, so that the two tie.
-  (sign * @value(source) + 0.0, @commander(source) is not none)
-}
-
 fn Tick.winner(self, part: Part) -> Int {
   sign = if part.shape is :lowest { 1.0 } else { -1.0 }
   part.sources.find_min_by(source => {
-    (value, is_commanded) = @rank(part, source)
+    value = sign * @value(source) + 0.0  // Adding 0 turns -0 into 0, so that the two tie.
     can_give_way = @extremes(source).any(end => sign * end > value)
-    (value, can_give_way, is_commanded)
+    (value, can_give_way, @commander(source) is not none)
   }) else panic("a selector has inputs")
 }
 
@@ -221,11 +213,19 @@ fn Tick.asked_by(self, reader: Part, position: Int) -> F64? {
       if other == 0.0 or position == 1 and @has_loop(reader.sources[0]) { return none }
       (try @target(reader)) / other
     }
-    :lowest | :highest => {
-      leader = reader.sources.find_min_by(source => (not @has_loop(source), @rank(reader, source)))
-      if leader == position { @target(reader) } else { none }
-    }
+    :lowest | :highest => if @has_loop(reader.sources[position]) { @target(reader) } else { none }
   }
+}
+
+// Whether every way from a part that tracks, up to the next loop, enters some selector by an input
+// that isn't its main one.
+fn Tick.stands_off(self, part: Part) -> Bool {
+  @readers(part).all(((reader, position)) => match reader.shape {
+    :regulator(_) | :output => false
+    :ratio => @stands_off(reader)
+    :lowest | :highest =>
+      reader.sources[..position].any(source => @has_loop(source)) or @stands_off(reader)
+  })
 }
 
 // How far a part's value can usefully go in a direction. It's counted along that direction, so a
@@ -311,11 +311,21 @@ fn check_integral(tick: Tick, part: Part, next: LoopStatus) {
   expect after.is_near(tick.next_integral(part, gain, before), 1e-6)
 }
 
-// A loop that tracked in one tick starts the next from what it was asked to follow.
-fn check_tracking(tick: Tick, part: Part, next: LoopStatus) {
+// A loop that tracked in one tick starts the next from what it was asked to follow. That's its
+// integral if it stood off, and otherwise its output.
+fn check_tracking(tick: Tick, part: Part, next: Tick) {
+  :regulator(gain) = part.shape else return
   if tick.manual.has(part.name) { return }
-  target = tick.target(part) else return
-  expect next.output == target.clamp(-loop_limit, loop_limit)
+  followed = (tick.target(part) else return).clamp(-loop_limit, loop_limit)
+  status = next.report.loops[part.name]
+  if not tick.stands_off(part) {
+    expect status.output == followed
+    return
+  }
+
+  proportional = gain * (status.setpoint - next.measurements[part.sensor()])
+  expect status.output == (followed + proportional).clamp(-loop_limit, loop_limit)
+  if status.mode == :automatic { expect status.integral == followed }
 }
 
 // Tries to change a part's setpoint or factor, which only works if it's a fixed one.
@@ -403,16 +413,16 @@ fn check_random_run(edit rng: Rng) {
 
     elapsed = tick_lengths[rng.below(tick_lengths.size)]
     report = controller.tick(elapsed, measurements)
+    tick = Tick { parts, elapsed, measurements, manual, report }
     for name, output in held { expect report.loops[name].output == output }
     if previous is some(earlier) {
       for part in earlier.parts.filter(part => part.shape is :regulator(_)) {
         if held.has(part.name) { continue }
         check_integral(earlier, part, report.loops[part.name])
-        check_tracking(earlier, part, report.loops[part.name])
+        check_tracking(earlier, part, tick)
       }
     }
 
-    tick = Tick { parts, elapsed, measurements, manual, report }
     check_values(tick)
     previous = tick
   }

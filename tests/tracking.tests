@@ -83,7 +83,7 @@ test "a loop tracks from behind a plain limit, and an idle override keeps its ma
   controller.set_manual("flow")
   report = hold(edit controller, 5, [("level", 50.0), ("pressure", 70.0), ("flow", 10.0)])
   expect report.loops["flow"].setpoint == 10.0
-  expect report.loops["pressure"].output == 70.0
+  expect report.loops["pressure"].output == 30.0
 }
 
 test "a loop doesn't track while it still drives something else" {
@@ -103,23 +103,22 @@ test "a loop doesn't track while it still drives something else" {
   expect hold(edit controller, 2, readings).loops["level"].output == 10.0
 }
 
-test "the loop that leads at a selector tracks, wherever it's listed" {
-  var inputs: List<Source> = [:from("idle"), :from("leader")]
-  if each(false, true) { inputs.reverse() }
+test "the first loop listed at a selector follows and the other stands off, whichever leads" {
   is_lowest = each(false, true)
-  margin = if is_lowest { 20.0 } else { -20.0 }
+  error = each(20.0, -20.0)
+  inputs: List<Source> = [:fixed(if is_lowest { 99.0 } else { 1.0 }), :from("main"), :from("other")]
   var controller = Controller.new([
-    regulator("idle", :fixed(50.0 + margin)),
-    regulator("leader", :fixed(50.0)),
+    regulator("main", :fixed(55.0)),
+    regulator("other", :fixed(50.0 + error)),
     if is_lowest { lowest("target", inputs) } else { highest("target", inputs) },
     regulator("flow", :from("target")),
     valve("flow"),
   ])
 
   controller.set_manual("flow")
-  loops = hold(edit controller, 5, [("idle", 50.0), ("leader", 50.0), ("flow", 45.0)]).loops
-  expect loops["leader"].mode == :tracking and loops["leader"].output == 45.0
-  expect loops["idle"].mode == :automatic and loops["idle"].output == 50.0 + margin
+  loops = hold(edit controller, 5, [("main", 50.0), ("other", 50.0), ("flow", 45.0)]).loops
+  expect loops["main"].mode == :tracking and loops["main"].output == 45.0
+  expect loops["other"].mode == :tracking and loops["other"].output == 45.0 + error
 }
 
 test "a loop goes on tracking after it has tied with an override at the end of its range" {
