@@ -103,3 +103,21 @@ test "standing off carries back through a ratio" {
   expect loops["a"].mode == :tracking and loops["a"].output == 60.0
   expect loops["b"].mode == :tracking and loops["b"].output == 25.0
 }
+
+test "a loop that stands off keeps both its integral and its output within its range" {
+  (steam, shell, output) = each((120.0, 4.5, 90.0), (90.0, 3.0, 100.0), (-30.0, 3.0, 20.0))
+  var heater = heater_in_manual()
+  heater.steam = steam
+  heater.shell = shell
+  expect heater.run(2).loops["pressure"].output == output
+}
+
+test "an override that's handed back keeps its output for a tick, and then stands off" {
+  var heater = heater_in_manual()
+  heater.controller.set_manual("pressure")
+  heater.controller.set_output("pressure", 10.0)
+  _ = heater.move_to(40.0, ticks: 3)
+  heater.controller.set_automatic("pressure")
+  expect heater.run(1).loops["pressure"].output == 10.0
+  expect heater.run(1).loops["pressure"].output == 60.0
+}

@@ -135,3 +135,70 @@ test "a loop goes on tracking after it has tied with an override at the end of i
   loops = hold(edit controller, 3, [("level", 50.0), ("pressure", 0.0), ("flow", 20.0)]).loops
   expect loops["level"].output == 20.0 and loops["pressure"].output == 60.0
 }
+
+test "standing off carries back through a further selector, even to its first input" {
+  var controller = Controller.new([
+    regulator("main", :fixed(0.0)),
+    regulator("first", :fixed(10.0)),
+    regulator("second", :fixed(20.0)),
+    lowest("overrides", [:from("first"), :from("second")]),
+    lowest("target", [:from("main"), :from("overrides")]),
+    regulator("flow", :from("target")),
+    valve("flow"),
+  ])
+
+  controller.set_manual("flow")
+  readings: List<(Text, F64)> = [("main", 0.0), ("first", 0.0), ("second", 0.0), ("flow", 30.0)]
+  loops = hold(edit controller, 2, readings).loops
+  expect loops["first"].output == 40.0 and loops["second"].output == 50.0
+}
+
+test "a loop that sets the setpoint of one that stands off follows that loop's measurement" {
+  var controller = Controller.new([
+    regulator("main", :fixed(0.0)),
+    regulator("outer", :fixed(10.0)),
+    regulator("override", :from("outer")),
+    lowest("target", [:from("main"), :from("override")]),
+    regulator("flow", :from("target")),
+    valve("flow"),
+  ])
+
+  controller.set_manual("flow")
+  readings: List<(Text, F64)> = [("main", 0.0), ("outer", 0.0), ("override", 70.0), ("flow", 30.0)]
+  outer = hold(edit controller, 2, readings).loops["outer"]
+  expect outer.mode == :tracking and outer.output == 70.0
+}
+
+// The loop "shared" has a proportional term of 5, and is an override of the loop "first".
+fn shared_override(second_inputs: List<Source>) -> Controller {
+  Controller.new([
+    regulator("main", :fixed(0.0)),
+    regulator("shared", :fixed(5.0)),
+    lowest("first target", [:from("main"), :from("shared")]),
+    lowest("second target", second_inputs),
+    regulator("first", :from("first target")),
+    regulator("second", :from("second target")),
+    valve("first"),
+    valve("second", name: "other valve"),
+  ])
+}
+
+test "a loop with several readers takes the lowest value, and stands off only if they all ask" {
+  var inputs: List<Source> = [:from("main"), :from("shared")]
+  is_main_of_second = each(false, true)
+  if is_main_of_second { inputs.reverse() }
+  (first, second) = each((20.0, 30.0), (30.0, 20.0))
+  readings: List<(Text, F64)> = [
+    ("main", 0.0),
+    ("shared", 0.0),
+    ("first", first),
+    ("second", second),
+  ]
+
+  var controller = shared_override(inputs)
+  controller.set_manual("first")
+  expect hold(edit controller, 2, readings).loops["shared"].mode == :automatic
+  controller.set_manual("second")
+  output = hold(edit controller, 2, readings).loops["shared"].output
+  expect output == if is_main_of_second { 20.0 } else { 25.0 }
+}
