@@ -89,14 +89,18 @@ and proved.stet.
   finite, or a product, a proportional term or a resuming loop's integral overflows.
 
 **Integrals**
-- A blocked loop's integral doesn't move in the blocked direction. At a tie, or with both of a
-  ratio's operands at zero, who counts as blocked is partly only tested.
+- Unless it's tracking, a blocked loop's integral doesn't move in the blocked direction. At a tie,
+  or with both of a ratio's operands at zero, who counts as blocked is partly only tested.
 - A loop that's free both ways accumulates exactly the error for the tick's length, up to the ends
   of its range. One that's free one way accumulates at least that much, if its error points that
   way.
+- If a loop directly feeds only ratios whose other operand isn't `:fixed`, no limit drains it. Its
+  integral is either held, or moved by exactly the tick's error. This leaves out a loop that's
+  tracking, and an integral that's outside the loop's own range.
 - A loop only gives up its integral in manual, or to track. It only tracks while every way from it
   to an output goes through a loop in manual. Its next output is then the measurement that it
-  follows, divided back through any ratios and kept within its range.
+  follows, divided back through any ratios and kept within its range. If it stands off, that's its
+  next integral instead.
 - A loop's reported `mode`, `integral`, `can_rise` and `can_fall` are its real ones.
 
 **Changing mode**
@@ -130,12 +134,17 @@ as usual.
 - That good wiring is accepted, that an unused block is refused, and which `Problem` a call gets.
 - Which loop is named as in command, which inputs count as having a loop behind them, and how far
   loops in automatic could move an input. Those decide a tie at a selector, whether a ratio's input
-  may leave zero, and which input tracks. Only the rules that choose between the inputs are proved.
+  may leave zero, which operand tracks and which input of a selector is the main one. Only the rules
+  that choose between the inputs are proved.
 - The level that an integral drains to, and how fast. It's only proved that a selector's losers meet
-  the winner's value, and that the tighter of two limits in a row holds.
+  the winner's value, and that the tighter of two limits in a row holds. That a ratio only holds a
+  loop is also just tested if there are blocks between the two, or the loop feeds others too.
+- That the valve stays still when a cascade behind a selector is closed.
 - That loops never wait for each other forever, and that a plant settles at its setpoint.
 
 The tests have worked examples, the simulated heater, and a cascade of 50,000 loops. They also run
 random wirings against a separate model that checks every value, integral and tracked value, with
 ticks from 0 to 10 s, changes of mode and setting, and lost sensors. Other random wirings, full
-of ties and zeros, check who is free by moving the loops by hand and watching the valves.
+of ties and zeros, check who is free by moving the loops by hand and watching the valves. Two
+more kinds check that only its own error moves a loop behind a ratio that isn't fixed, and that a
+valve stays still on closing a cascade, whatever an operator did in manual.

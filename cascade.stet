@@ -12,6 +12,7 @@ must only panic explicitly
 import ./control/changes {
   changes_only_input, changes_only_loop, has_fixed_input, keeps_settings, loop_named, node_named,
 }
+import ./control/draining { is_not_drained_through_ratio }
 import ./control/freedom { accumulates_error, does_not_wind_up }
 import ./control/passes { advance, limits_backward, run_forward }
 import ./control/pi { Loop, Tuning }
@@ -121,6 +122,7 @@ pub fn Controller.tick(edit self, elapsed: Duration, measurements: Map<Text, F64
         is_true_run(old @nodes, measurements, at, ran[at])
           and does_not_wind_up(old @nodes, ran, at, node.kind)
           and accumulates_error(old @nodes, ran, at, elapsed, node.kind)
+          and is_not_drained_through_ratio(old @nodes, ran, at, elapsed, node.kind)
           and tracks_its_target(old @nodes, ran, at, node.kind)
           and has_true_status(result, old @nodes, ran, at)
       }

@@ -120,6 +120,10 @@ pub fn Run.input_limits(self, position: Size, downstream: Limits) -> Limits {
   }
 
   claim identical(result.tracking, asked_by(self, position, downstream.tracking))
+  claim if self is :ratio(product) {
+    other = if position == 0 { product.factor } else { product.input }
+    other.is_fixed or result.never_drains()
+  }
 
   match self {
     :pi(run) => run.control.setpoint_limits(run.limits(downstream), run.measurement)

@@ -78,11 +78,20 @@ pub fn Limits.only_holding(self) -> Limits {
   }
 }
 
+// Whether these limits only hold, or are a dead end, where nothing moves either way.
+pub spec fn Limits.never_drains(self) -> Bool {
+  ceiling = @ceiling else F64.infinity()
+  floor = @floor else -F64.infinity()
+  ceiling == F64.infinity() and floor == -F64.infinity()
+    or ceiling == -F64.infinity() and floor == F64.infinity()
+}
+
 // The limits on a signal that goes two ways. It's free in a direction if either way is, and
 // it only tracks, or stands off, if both ask it to.
 pub fn Limits.merged(self, other: Limits) -> Limits {
   claim result.can_rise() == (@can_rise() or other.can_rise())
   claim result.can_fall() == (@can_fall() or other.can_fall())
+  claim if @never_drains() and other.never_drains() { result.never_drains() }
 
   Limits {
     ceiling: combined(@ceiling, other.ceiling, max),

@@ -1,6 +1,7 @@
 // The two passes of a tick. Values flow forward through the blocks, and then limits flow backward.
 // Neither pass changes anything, and what follows them can't fail, so a refused tick has no effect.
 import ./block { Measurements, Run, measured }
+import ./draining { drives_only_unfixed_ratios, knows_fixed_operands }
 import ./freedom { earlier_blocks_free_nothing, is_free, is_free_from, is_free_through }
 import ./limits { Direction, Limits, unread }
 import ./problem { Problem }
@@ -27,7 +28,9 @@ pub fn run_forward(nodes: [Node], measurements: Measurements) -> List<Run> {
   }
 
   claim if succeeds {
-    every at, node in nodes { result[at].is_of(node.kind) }
+    every at, node in nodes {
+      result[at].is_of(node.kind) and knows_fixed_operands(node, result[at])
+    }
   }
 
   claim if succeeds {
@@ -57,7 +60,10 @@ fn run_node(nodes: [Node], at: Size, earlier: [Run], measurements: Measurements)
     run.signal().value == value_of(nodes, measurements, done)
   }
 
-  claim if succeeds { result.is_of(nodes[at].kind) }
+  claim if succeeds {
+    result.is_of(nodes[at].kind) and knows_fixed_operands(nodes[at], result)
+  }
+
   claim if is_true_so_far { succeeds == can_run(nodes, measurements, at) }
   claim if succeeds and is_true_so_far { is_true_run(nodes, measurements, at, result) }
 
@@ -101,6 +107,7 @@ fn carried(wire: Wire, runs: [Run], measurements: Measurements) -> Signal {
 pub fn limits_backward(nodes: [Node], runs: [Run]) -> List<Limits> {
   proved require is_in_order(nodes) and runs.size == nodes.size
   proved require every at, node in nodes { runs[at].is_of(node.kind) }
+  proved require every at, node in nodes { knows_fixed_operands(node, runs[at]) }
 
   claim result.size == nodes.size
   claim every at in 0..nodes.size {
@@ -113,6 +120,8 @@ pub fn limits_backward(nodes: [Node], runs: [Run]) -> List<Limits> {
   claim every at in 0..nodes.size { result[at].tracking is none or is_cut_off(nodes, at) } by {
     only_cut_off_blocks_track(nodes, runs, at)
   }
+
+  claim holds_through_ratios(nodes, result)
 
   var limits = List.filled(nodes.size, unread)
   for reader, node in reverse nodes {
@@ -127,6 +136,8 @@ pub fn limits_backward(nodes: [Node], runs: [Run]) -> List<Limits> {
       identical(limits[at].tracking, target_from(nodes, runs, at, reader))
     }
 
+    invariant holds_through_ratios(nodes, limits)
+
     downstream = limits[reader]
     for position, wire in node.wires {
       invariant every at in 0..nodes.size {
@@ -140,6 +151,8 @@ pub fn limits_backward(nodes: [Node], runs: [Run]) -> List<Limits> {
       invariant every at in 0..nodes.size {
         identical(limits[at].tracking, target_through(nodes, runs, at, reader, position))
       }
+
+      invariant holds_through_ratios(nodes, limits)
 
       :from(feeder) = wire else continue
       limits[feeder] = limits[feeder].merged(runs[reader].input_limits(position, downstream))
@@ -162,6 +175,12 @@ pub fn limits_backward(nodes: [Node], runs: [Run]) -> List<Limits> {
   }
 
   limits
+}
+
+spec fn holds_through_ratios(nodes: [Node], limits: [Limits]) -> Bool {
+  every at, downstream in limits {
+    if drives_only_unfixed_ratios(nodes, at) { downstream.never_drains() }
+  }
 }
 
 // Lets each loop accumulate its error, now that its limits are known.

@@ -127,6 +127,13 @@ fn next_integral(tuning: Tuning, terms: Terms, limits: Limits, elapsed: Duration
   claim if limits.can_rise() { due <= terms.integral or result >= due }
   claim if limits.can_fall() { due >= terms.integral or result <= due }
 
+  // An integral that's within its limits doesn't drain.
+  claim if (limits.floor else terms.integral)
+      <= terms.integral
+      <= (limits.ceiling else terms.integral) {
+    result == terms.integral or result == due
+  }
+
   // However long the tick, the integral is never carried further out of the output's range.
   claim min(terms.integral, tuning.range.low) <= result
   claim result <= max(terms.integral, tuning.range.high)

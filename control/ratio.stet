@@ -41,6 +41,7 @@ fn operand_limits(other: Signal, downstream: Limits) -> Limits {
     == (other.value > 0.0 and downstream.can_rise() or other.value < 0.0 and downstream.can_fall())
   claim result.can_fall()
     == (other.value > 0.0 and downstream.can_fall() or other.value < 0.0 and downstream.can_rise())
+  claim other.is_fixed or result.never_drains()
 
   // Nothing that this operand does can move a product of zero.
   if other.value == 0.0 { return dead_end }

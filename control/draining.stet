@@ -1,0 +1,45 @@
+// Says which loops no limit downstream may drain, from the wiring alone. Only claims use these
+// definitions.
+import ./block { Kind, Run }
+import ./pi { accumulated }
+import ./tracking { target_of }
+import ./wiring { Node }
+
+// Whether every block that reads this one is a ratio whose other operand isn't fixed.
+pub spec fn drives_only_unfixed_ratios(nodes: [Node], at: Int) -> Bool {
+  every node in nodes {
+    every position, wire in node.wires {
+      if wire is :from(feeder) and feeder == at {
+        node.kind is :ratio and node.wires[1 - position] is not :fixed(_)
+      }
+    }
+  }
+}
+
+// Such a loop's integral is either held, or moved by exactly the tick's error. This leaves out a
+// loop that tracks, and an integral that's outside the loop's own range, which may drain back to
+// it.
+pub spec fn is_not_drained_through_ratio(
+  nodes: [Node],
+  runs: [Run],
+  at: Int,
+  elapsed: Duration,
+  after: Kind,
+) -> Bool {
+  if not (0 <= at < runs.size and drives_only_unfixed_ratios(nodes, at)) { return true }
+  :pi(run) = runs[at] else return true
+  terms = run.response.terms else return true
+  tuning = run.control.tuning
+  if target_of(nodes, runs, at) is not none or not tuning.range.has(terms.integral) { return true }
+  :pi(control) = after else return false
+  :running(integral) = control.state else return false
+  integral == terms.integral or integral == accumulated(tuning, terms, elapsed)
+}
+
+// A ratio's run knows which of its operands are fixed.
+pub spec fn knows_fixed_operands(node: Node, run: Run) -> Bool {
+  :ratio(product) = run else return true
+  node.wires.size == 2
+    and product.input.is_fixed == (node.wires[0] is :fixed(_))
+    and product.factor.is_fixed == (node.wires[1] is :fixed(_))
+}
