@@ -1,30 +1,18 @@
 # Notes
 
 ## Open questions
-1. **May an overridden loop's integral follow the winner in the blocked direction?** Many plant
-   systems let it (external reset). SPEC.md says "never", so here it only moves the other way. The
-   price is that when the winner climbs far, the overridden loop takes command for a while to catch
-   up, and so slows the climb.
-2. **Is a loop that feeds several blocks blocked when one of them is, or only when all are?** Here
-   it's all, since the loop still has an effect through the others. Split ranges and cross-limited
-   burners would stall otherwise. An output counts as such a block, even one that only shows the
-   loop's value. So a loop that feeds one, or reaches its inner loop through one, winds up to that
-   output's limit while the real valve is stuck. Should there be an output that only reports?
-3. **Which loop of a cascade is "in command"?** Here it's the outermost one that reaches the output,
-   since that's whose target is being pursued. It's named even if a factor of zero cancels it.
-6. **What should an overridden loop hold when it goes to manual?** Here it's its own output, which
-   may be far from the valve's. The valve then goes there as soon as the override lets go. Holding
-   the winner's value would avoid that, but the loop's output would jump.
-7. **Is it a jump if an outer loop returns from manual while its inner loop is still in manual?**
-   Here its output holds for one tick, and then steps to the inner loop's measurement. No valve
-   moves. The alternative is to hold it, and leave the inner loop an error to work off.
-8. **Should a resuming loop's integral be bounded?** Here it's whatever gives the held output. One
-   wild reading in that tick, such as -9999, leaves an integral that holds the valve at a limit for
-   several integral times. A bound would bring back a jump on a large, real error.
+1. **Should rule 11 name the cases where rules 3 and 9 override it?** An outer loop that also drives
+   something live, or reaches the selector through an output, may not track (rule 9). One that's
+   handed back in the very tick that the cascade is closed starts from the output that it held
+   (rule 3). Here those rules win, so the valve can move. It can also move if one outer loop feeds
+   two inner loops in manual, since it takes the lower of their measurements.
+2. **Does a measured factor of exactly zero count as a limit that only holds?** Here it doesn't,
+   since no limit comes back through a zero. It only matters for a loop that feeds another block
+   too. That block's limit drains it while a flow is zero, though not while it's a trickle.
 
 ## What must always hold
 1. A loop that is overridden, or blocked by a limit downstream, never accumulates error in the
-   blocked direction.
+   blocked direction. Nor does an overridden loop's integral follow the winner that way.
 2. A loop that isn't blocked does accumulate error, in proportion to the time that passes, so it
    reaches its setpoint. Loops never wait for each other forever.
 3. Switching a loop between manual and automatic never makes its output jump, or a valve's.
@@ -47,7 +35,8 @@
 - If both operands of a ratio are zero, and a loop in automatic could move the factor, the input is
   free to leave zero first.
 - A loop in manual is in command of whatever it drives, even if an outer loop feeds it.
-- Through a ratio, the loop behind the input is in command, or failing that the one behind the factor.
+- Through a ratio, the loop behind the input is in command, or failing that the one behind the
+  factor. It's named even if a factor of zero cancels it.
 - An output that a fixed or measured value drives alone has no loop in command.
 - A tick's error is accumulated after its output is worked out, so it first shows in the next tick.
 - A tick may last no time, but not less. However long it lasts, it doesn't carry an integral further
@@ -55,7 +44,8 @@
 - An integral drains at the pace of the loop's integral time. Behind a stuck inner loop, it drains
   to that loop's measurement.
 - Of several limits in a row, an integral drains to the tightest. If the loop feeds several blocks,
-  it drains to the loosest of theirs, and a limit that only holds counts as the loosest.
+  it drains to the loosest of theirs, and a limit that only holds counts as the loosest. A way
+  that meets a factor of zero or a loop in manual sets no level, unless a ratio before it only holds.
 - A loop tracks only if all its readers ask it to. If they ask for different values, it takes the
   lowest, and it stands off only if they all ask for that. It takes the value one tick late, divided
   back through any ratios, and within its own range.

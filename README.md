@@ -77,6 +77,27 @@ off*. They're `:tracking` too, but take the measurement as their integral and ad
 term. So an idle override keeps its margin, and one that's past its limit wins. When the cascade is
 closed, each goes on from that integral. An override that's listed first loses its margin.
 
+## Limits to know about
+
+- **An override with a low `bias` can slow a cold start.** An overridden loop's integral never
+  follows the winner in the blocked direction. So when the winner climbs past an idle override, the
+  override takes command until it has caught up.
+- **A loop is blocked only when all its readers block,** and an output counts as a reader. One that
+  only displays a loop's value lets it wind up while the real valve is stuck, so read the report
+  instead. To limit a setpoint, use a selector, since no limit passes back through an output.
+- **The outermost loop of a cascade is the one `in_command`,** as far as any that's in manual.
+- **A loop in manual holds its own output, even if it's overridden.** That may be far from the
+  valve's value, and the valve goes there as soon as the override lets go.
+- **An outer loop that's handed back while its inner loop is in manual** holds its output for one
+  tick, and then steps to the value that it tracks. That's tracking, and no valve moves. Let a tick
+  pass before you close the cascade, or it starts from the output that it held.
+- **A loop tracks only if all its readers ask.** An override that also guards a running cascade
+  doesn't stand off, so it may take command when the other cascade is closed.
+- **A resuming loop's integral isn't bounded.** It's whatever gives the held output, so one wild
+  reading in that tick, such as -9999, can hold a valve at a limit for several integral times.
+- **A drain can draw a valve back from its limit** while every loop asks for more, most of all if
+  ticks are nearly as long as the integral time.
+
 ## What's proved
 
 These hold for any wiring, any measurements and any length of tick. The claims are in cascade.stet

@@ -62,6 +62,12 @@ test "of several blocks that a loop feeds, one whose limit only holds is the loo
   expect is_about(second_integral(readers), integral)
 }
 
+test "a factor of zero passes no limit back, so a loop's other reader still drains it" {
+  product = ratio("product", :from("a"), :measured("a"))  // That measurement is 0.
+  readers: List<Block> = [product, valve("product"), valve("a", high: 30.0, name: "other")]
+  expect is_about(second_integral(readers), 48.0)
+}
+
 test "an outer loop drains to an inner loop that's stuck behind a measured factor" {
   inner = pi_loop("inner", "two", :from("a"), 1.0, 10s, 0.0, 100.0)
   doubled = ratio("doubled", :from("inner"), :measured("two"))
