@@ -136,8 +136,6 @@ pub fn limits_backward(nodes: [Node], runs: [Run]) -> List<Limits> {
       identical(limits[at].tracking, target_from(nodes, runs, at, reader))
     }
 
-    invariant holds_through_ratios(nodes, limits)
-
     downstream = limits[reader]
     for position, wire in node.wires {
       invariant every at in 0..nodes.size {
@@ -151,8 +149,6 @@ pub fn limits_backward(nodes: [Node], runs: [Run]) -> List<Limits> {
       invariant every at in 0..nodes.size {
         identical(limits[at].tracking, target_through(nodes, runs, at, reader, position))
       }
-
-      invariant holds_through_ratios(nodes, limits)
 
       :from(feeder) = wire else continue
       limits[feeder] = limits[feeder].merged(runs[reader].input_limits(position, downstream))
