@@ -4,8 +4,8 @@
 1. **Should rule 11 name the cases where rules 3 and 9 override it?** An outer loop that also drives
    something live, or reaches the selector through an output, may not track (rule 9). One that's
    handed back in the very tick that the cascade is closed starts from the output that it held
-   (rule 3). Here those rules win, so the valve can move. It can also move if one outer loop feeds
-   two inner loops in manual, since it takes the lower of their measurements.
+   (rule 3). Here those rules win, so the valve can move. It can also move if one outer loop is
+   asked for two values, as by two inner loops in manual, since it takes the lower.
 2. **Does a measured factor of exactly zero count as a limit that only holds?** Here it doesn't,
    since no limit comes back through a zero. It only matters for a loop that feeds another block
    too. That block's limit drains it while a flow is zero, though not while it's a trickle.
@@ -45,7 +45,8 @@
   to that loop's measurement.
 - Of several limits in a row, an integral drains to the tightest. If the loop feeds several blocks,
   it drains to the loosest of theirs, and a limit that only holds counts as the loosest. A way
-  that meets a factor of zero or a loop in manual sets no level, unless a ratio before it only holds.
+  that meets a factor of zero or a loop in manual is left out, unless it has already passed a ratio
+  that only holds.
 - A loop tracks only if all its readers ask it to. If they ask for different values, it takes the
   lowest, and it stands off only if they all ask for that. It takes the value one tick late, divided
   back through any ratios, and within its own range.
