@@ -1,20 +1,13 @@
 # Notes
 
 ## Open questions
-1. **Should rule 11 name the cases where rules 3 and 9 override it?** An outer loop that also drives
-   something live, or reaches the selector through an output, may not track (rule 9). One that's
-   handed back in the very tick that the cascade is closed starts from the output that it held
-   (rule 3). Here those rules win, so the valve can move. It can also move if one outer loop is
-   asked for two values, as by two inner loops in manual, since it takes the lower.
-2. **Does a measured factor of exactly zero count as a limit that only holds?** Here it doesn't,
-   since no limit comes back through a zero. It only matters for a loop that feeds another block
-   too. That block's limit drains it while a flow is zero, though not while it's a trickle.
+None.
 
 ## What must always hold
 1. A loop that is overridden, or blocked by a limit downstream, never accumulates error in the
    blocked direction. Nor does an overridden loop's integral follow the winner that way.
 2. A loop that isn't blocked does accumulate error, in proportion to the time that passes, so it
-   reaches its setpoint. Loops never wait for each other forever.
+   reaches its setpoint. Loops never wait for each other forever. This leaves out frozen loops.
 3. Switching a loop between manual and automatic never makes its output jump, or a valve's.
 4. Every block runs exactly once per tick, on that tick's values.
 5. Circular wiring is refused.
@@ -26,15 +19,24 @@
     ratio.
 11. Whatever the operator did in manual, closing a cascade behind a selector leaves the valve still,
     if readings have settled, the outer loops are in automatic and within their ranges, the main
-    loop is at its setpoint, and no override is past its limit.
+    loop is at its setpoint, and no override is past its limit. There are three exceptions. An outer
+    loop that also drives something live, or reaches the selector through an output, may not track
+    (rule 9). One that's handed back in the very tick that the cascade is closed starts from the
+    output that it held (rule 3). One that's asked for two values, as by two inner loops in manual,
+    takes the lower.
+12. The value of a bad or ignored reading never reaches an output, a setpoint or an integral, in that
+    tick or later.
+13. Unless it's following a tracked value, a loop's output doesn't move when it freezes, while it's
+    frozen, or when it resumes.
 
 ## Other rules
 - A tie at a selector goes to an input that no loop in automatic could move out of the way, such as
-  a plain limit, a loop in manual or one at the end of its range. If that doesn't decide it, it goes
-  to an input that no loop drives, and then to the first one listed.
+  a plain limit, a loop that's in manual or frozen, or one at the end of its range. If that doesn't
+  decide it, it goes to an input that no loop drives, and then to the first one listed.
 - If both operands of a ratio are zero, and a loop in automatic could move the factor, the input is
   free to leave zero first.
-- A loop in manual is in command of whatever it drives, even if an outer loop feeds it.
+- A loop that's in manual or frozen is in command of whatever it drives, even if an outer loop feeds
+  it.
 - Through a ratio, the loop behind the input is in command, or failing that the one behind the
   factor. It's named even if a factor of zero cancels it.
 - An output that a fixed or measured value drives alone has no loop in command.
@@ -45,8 +47,10 @@
   to that loop's measurement.
 - Of several limits in a row, an integral drains to the tightest. If the loop feeds several blocks,
   it drains to the loosest of theirs, and a limit that only holds counts as the loosest. A way
-  that meets a factor of zero or a loop in manual is left out, unless it has already passed a ratio
-  that only holds.
+  that meets a factor of zero, or a loop that's in manual or frozen, is left out, unless it has
+  already passed a ratio that only holds.
+- A factor of exactly zero passes no limit back, even if it's measured. So a loop that feeds another
+  block too is drained by that block's limit while a flow is zero, though not while it's a trickle.
 - A loop tracks only if all its readers ask it to. If they ask for different values, it takes the
   lowest, and it stands off only if they all ask for that. It takes the value one tick late, divided
   back through any ratios, and within its own range.
@@ -56,6 +60,21 @@
   track, as when it's in manual or behind an output. The others still stand off.
 - At a ratio, the input tracks if it has a loop behind it, and otherwise the factor does. If the
   input's loop can't track, the factor still doesn't.
-- If an inner loop in manual has no measurement, the outer loop keeps its integral and doesn't track.
+- If an inner loop is frozen, or is in manual with no measurement, the outer loop keeps its integral
+  and doesn't track. A loop in manual has no measurement while its sensor has failed.
 - A tick in which a number would overflow is refused. Measurements that nothing reads are ignored.
 - An output may feed other blocks, but their limits don't pass back through it.
+- A sensor is refused if an output couldn't have its range, if a time is negative, if its measurement
+  has another sensor, or if nothing reads it. It may share a block's name.
+- A sensor's run of bad or valid readings lasts as long as its ticks add up to, including the present
+  one. A refused tick isn't part of it, and doesn't break it.
+- A sensor's very first reading is good if it's valid, whatever the recovery time.
+- A frozen loop that's asked to track takes the value as its output, even if it's asked to stand off.
+  A loop that freezes just after it tracked still takes the value that was due. One that freezes just
+  after it stood off keeps its last output.
+- A loop that resumes keeps its old integral if that gives the output that it's holding. Otherwise,
+  or if it has been in manual or tracked since it froze, it starts as on a return from manual.
+- A frozen loop's output can only be set in manual. If it's handed back before its sensor recovers,
+  it's frozen at that output.
+- Where a failed sensor is a block's input, its last good reading stands in, however old. If it has
+  none, the tick is refused.
