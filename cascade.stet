@@ -1,8 +1,8 @@
 // Wires proportional-integral loops into cascades, ratios and override selectors. Limits are passed
 // backward through the wiring, so a loop that's out of command doesn't wind up.
 //
-// List the blocks in any order, give them to `Controller.new`, and call `tick` with each new set of
-// measurements.
+// List the blocks in any order, give them to `Controller.new` with any sensors, and call `tick`
+// with each new set of measurements.
 
 pub module
 
@@ -14,12 +14,14 @@ import ./control/changes {
 }
 import ./control/draining { is_not_drained_through_ratio }
 import ./control/freedom { accumulates_error, does_not_wind_up }
+import ./control/measurements { Measurements, Sensors, refuse_unread, sensors_after }
 import ./control/passes { advance, limits_backward, run_forward }
 import ./control/pi { Loop, Tuning }
 import ./control/problem
 import ./control/range { Range }
 import ./control/report { has_true_status, names_only }
 import ./control/selector { Side }
+import ./control/sensor as sensing
 import ./control/tracking { tracks_its_target }
 import ./control/values { can_run, has_true_values, is_true_run }
 import ./control/wiring { Node, has_distinct_names, is_in_order, is_wired_as }
@@ -30,6 +32,7 @@ pub type Report = report.Report
 pub type Output = report.Output
 pub type Mode = report.Mode
 pub type LoopStatus = report.LoopStatus
+pub type SensorStatus = sensing.SensorStatus
 
 // One part of a controller. The functions below make each kind.
 pub type Block { definition: wiring.Block }
@@ -87,39 +90,81 @@ pub fn output(name: Str, input: Source, low: F64, high: F64) -> Block fails Prob
   Block { definition: wiring.Block { name, kind: :output(range), sources: [input] } }
 }
 
-pub type Controller { nodes: List<Node> }
+// Says which readings of one measurement to believe. The function below makes one.
+pub type Sensor { measurement: Text, definition: sensing.Sensor }
+
+// A sensor whose readings are bad if they're missing or outside low..=high. Its last good reading
+// stands in until they've been bad for longer than `grace`. It has then failed, and the loops that
+// control it are frozen until its readings have been valid for `recovery`.
+pub fn sensor(
+  measurement: Str,
+  low: F64,
+  high: F64,
+  grace: Duration = 0s,
+  recovery: Duration = 0s,
+) -> Sensor fails Problem {
+  range = Range.between(low, high) else fail Problem.bad_sensor_range(measurement)
+  if grace < 0s or recovery < 0s { fail Problem.bad_sensor_time(measurement) }
+  Sensor { measurement, definition: sensing.Sensor { range, grace, recovery } }
+}
+
+pub type Controller { nodes: List<Node>, sensors: Sensors }
   claim is_in_order(@nodes) and has_distinct_names(@nodes)
 
 // This lets proved.stet state rules that depend on the wiring.
 internal spec fn Controller.wiring(self) -> [Node] { @nodes }
 
-// Fails if the wiring is circular, if a name is unknown or repeated, or if a block leads to no
-// output.
-pub fn Controller.new(blocks: [Block]) -> Controller fails Problem {
+// The same, for rules that depend on what the blocks would see in the next tick.
+internal spec fn Controller.seen(
+  self,
+  elapsed: Duration,
+  readings: Map<Text, F64>,
+) -> Measurements {
+  Measurements { readings, sensors: sensors_after(@sensors, readings, elapsed) }
+}
+
+// Fails if the wiring is circular, if a name is unknown or repeated, if a block leads to no output,
+// if a measurement has two sensors, or if nothing reads a sensor.
+pub fn Controller.new(blocks: [Block], sensors: [Sensor] = []) -> Controller fails Problem {
   claim if succeeds {
     result.nodes.size == blocks.size and every block in blocks {
       any node in result.nodes { is_wired_as(node, block.definition, result.nodes) }
     }
   }
 
-  Controller { nodes: wiring.connect(blocks.map(block => block.definition)) }
+  nodes = wiring.connect(blocks.map(block => block.definition))
+  declared = by_measurement(sensors)
+  refuse_unread(declared, nodes)
+  Controller { nodes, sensors: declared }
+}
+
+fn by_measurement(sensors: [Sensor]) -> Sensors {
+  var declared = Sensors()
+  for given in sensors {
+    if declared.has(given.measurement) { fail Problem.duplicate_sensor(given.measurement) }
+    declared[given.measurement] = given.definition
+  }
+
+  declared
 }
 
 // Runs every block once. `elapsed` is the time that this tick stands for, which is usually the
-// sampling period. It fails, and changes nothing, if a measurement is missing or isn't finite.
+// sampling period. It fails, and changes nothing, if a measurement that has no sensor is missing or
+// isn't finite, or if one that's a block's input has never been good.
 pub fn Controller.tick(edit self, elapsed: Duration, measurements: Map<Text, F64>) -> Report
     fails Problem {
+  spec seen = (old self).seen(elapsed, measurements)
+
   claim if fails { identical(self, old self) }
   claim keeps_settings(old @nodes, @nodes)
-  claim succeeds
-    == (elapsed >= 0s and every at in 0..@nodes.size { can_run(old @nodes, measurements, at) })
-  claim if succeeds { has_true_values(result, old @nodes, measurements) }
+  claim succeeds == (elapsed >= 0s and every at in 0..@nodes.size { can_run(old @nodes, seen, at) })
+  claim if succeeds { has_true_values(result, old @nodes, seen) }
 
   claim if succeeds {
-    run_forward(old @nodes, measurements) returns ran
+    run_forward(old @nodes, seen) returns ran
       and names_only(result, old @nodes, ran)
       and every at, node in @nodes {
-        is_true_run(old @nodes, measurements, at, ran[at])
+        is_true_run(old @nodes, seen, at, ran[at])
           and does_not_wind_up(old @nodes, ran, at, node.kind)
           and accumulates_error(old @nodes, ran, at, elapsed, node.kind)
           and is_not_drained_through_ratio(old @nodes, ran, at, elapsed, node.kind)
@@ -133,10 +178,12 @@ pub fn Controller.tick(edit self, elapsed: Duration, measurements: Map<Text, F64
   }
 
   if elapsed < 0s { fail Problem.negative_time }
-  runs = run_forward(@nodes, measurements)
+  sensors = sensors_after(@sensors, measurements, elapsed)
+  runs = run_forward(@nodes, Measurements { readings: measurements, sensors })
   limits = limits_backward(@nodes, runs)
   advance(edit @nodes, runs, limits, elapsed)
-  report.summary(@nodes, runs, limits)
+  @sensors = sensors
+  report.summary(@nodes, runs, limits, @sensors)
 }
 
 // An output is reported within its range. A loop in or just out of manual is reported with the

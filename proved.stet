@@ -65,10 +65,10 @@ pub fn going_to_manual_moves_no_valve(
 ) -> ProofOnly<Bool> {
   claim if succeeds { result }
 
-  spec earlier = Start { nodes: controller.wiring(), measurements: first }
+  spec earlier = Start { nodes: controller.wiring(), measurements: controller.seen(elapsed, first) }
   before = controller.tick(elapsed, first)
   controller.set_manual(name)
-  spec later = Start { nodes: controller.wiring(), measurements: second }
+  spec later = Start { nodes: controller.wiring(), measurements: controller.seen(elapsed, second) }
   after = controller.tick(elapsed, second)
   prove resting_outputs_stay(name, earlier, later, before, after) by {
     outputs_stay_with_their_loop(name, earlier, later, before, after)
@@ -87,10 +87,10 @@ pub fn returning_from_manual_moves_no_valve(
 ) -> ProofOnly<Bool> {
   claim if succeeds { result }
 
-  spec earlier = Start { nodes: controller.wiring(), measurements: first }
+  spec earlier = Start { nodes: controller.wiring(), measurements: controller.seen(elapsed, first) }
   before = controller.tick(elapsed, first)
   controller.set_automatic(name)
-  spec later = Start { nodes: controller.wiring(), measurements: second }
+  spec later = Start { nodes: controller.wiring(), measurements: controller.seen(elapsed, second) }
   after = controller.tick(elapsed, second)
   was_manual = before.loops[name].mode == :manual
   proof if was_manual {
@@ -113,10 +113,11 @@ pub fn returning_from_manual_disturbs_nothing(
   var kept = copy controller, returned = copy controller
   returned.set_automatic(name)
   spec changed = returned.wiring()
+  spec seen = controller.seen(elapsed, measurements)
   prove every at in 0..changed.size {
-    identical(value_of(controller.wiring(), measurements, at), value_of(changed, measurements, at))
+    identical(value_of(controller.wiring(), seen, at), value_of(changed, seen, at))
   } by {
-    handing_back_changes_no_value(controller.wiring(), changed, measurements, at)
+    handing_back_changes_no_value(controller.wiring(), changed, seen, at)
   }
 
   expected = kept.tick(elapsed, measurements)
@@ -140,8 +141,9 @@ pub fn closing_a_cascade_is_smooth(
   claim if succeeds { result }
 
   spec nodes = controller.wiring()
+  spec seen = controller.seen(elapsed, first)
   before = controller.tick(elapsed, first)
-  proof inner_loop_sets_target(nodes, run_forward(nodes, first), outer, inner, outer + 1)
+  proof inner_loop_sets_target(nodes, run_forward(nodes, seen), outer, inner, outer + 1)
   controller.set_automatic(name)
   after = controller.tick(elapsed, second)
   proof_only(
@@ -149,8 +151,8 @@ pub fn closing_a_cascade_is_smooth(
         and nodes[inner].kind is :pi(follower)
         and before.loops[nodes[outer].name].mode != :manual
         and before.loops[nodes[inner].name].mode != :automatic
-        and reading(first, follower.measurement).is_finite() {
-      wanted = leader.tuning.range.nearest(reading(first, follower.measurement))
+        and reading(seen, follower.measurement).is_finite() {
+      wanted = leader.tuning.range.nearest(reading(seen, follower.measurement))
       after.loops[nodes[outer].name].output == wanted
         and after.loops[nodes[inner].name].setpoint == wanted
     } else {

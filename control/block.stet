@@ -1,6 +1,7 @@
 // The kinds of block: what each makes of its inputs, and what limits it passes back to them.
 import ./freedom { lets_through, opposite }
 import ./limits { Direction, Limits }
+import ./measurements { Measurements }
 import ./pi { Loop, Response }
 import ./problem { Problem }
 import ./range { Finite, Range }
@@ -19,13 +20,6 @@ pub fn Kind.takes(self, input_count: Size) -> Bool {
     :ratio => input_count == 2
     :selector(_) => input_count > 0
   }
-}
-
-pub type Measurements = Map<Text, F64>
-
-// Returns none if the measurement is missing, or isn't finite.
-pub fn measured(measurements: Measurements, name: Str) -> Finite? {
-  Finite.of(try measurements.get(name))
 }
 
 // What a block did in one tick.
@@ -77,7 +71,7 @@ fn run_loop(control: Loop, name: Str, setpoint: Signal, measurements: Measuremen
     identical(terms.proportional, proportional_of(control, setpoint.value, measurements))
   }
 
-  measurement = measured(measurements, control.measurement)
+  measurement = measurements.for_loop(control.measurement)
   response = control.respond(setpoint.value, measurement) else fail Problem.overflow(name)
   commander: Text = if control.state is :manual { name } else { setpoint.commander else name }
   LoopRun { control, setpoint: setpoint.value, measurement, response, commander }

@@ -1,9 +1,10 @@
 // The two passes of a tick. Values flow forward through the blocks, and then limits flow backward.
 // Neither pass changes anything, and what follows them can't fail, so a refused tick has no effect.
-import ./block { Measurements, Run, measured }
+import ./block { Run }
 import ./draining { drives_only_unfixed_ratios, knows_fixed_operands }
 import ./freedom { earlier_blocks_free_nothing, is_free, is_free_from, is_free_through }
 import ./limits { Direction, Limits, unread }
+import ./measurements { Measurements }
 import ./problem { Problem }
 import ./signal { Signal }
 import ./tracking {
@@ -97,7 +98,7 @@ fn carried(wire: Wire, runs: [Run], measurements: Measurements) -> Signal {
   match wire {
     :fixed(value) => Signal.fixed(value)
     :measured(name) =>
-      Signal.measured(measured(measurements, name) else fail Problem.bad_measurement(name))
+      Signal.measured(measurements.for_input(name) else fail Problem.bad_measurement(name))
     :from(feeder) => Signal { ..runs[feeder].signal(), is_fixed: false }
   }
 }

@@ -17,6 +17,10 @@ pub type Problem =
   | not_in_manual(Text)
   | negative_time
   | overflow(Text)
+  | bad_sensor_range(Text)  // These four hold the name of the sensor's measurement.
+  | bad_sensor_time(Text)
+  | duplicate_sensor(Text)
+  | unused_sensor(Text)
 
 pub Problem is Shown {
   fn text(self) -> Text {
@@ -31,13 +35,17 @@ pub Problem is Shown {
       :unknown_block(name) => "no block is named '{name}'"
       :unused_block(name) => "'{name}' leads to no output"
       :circular(names) => "these blocks are wired in a circle: {names.join(", ")}"
-      :bad_measurement(name) => "the measurement '{name}' is missing, or isn't finite"
+      :bad_measurement(name) => "the measurement '{name}' is missing, not finite or out of range"
       :not_a_loop(name) => "'{name}' isn't a loop"
       :not_a_ratio(name) => "'{name}' isn't a ratio block"
       :not_fixed(name) => "that input of '{name}' comes from a block or a measurement"
       :not_in_manual(name) => "'{name}' has to be in manual for its output to be set"
       :negative_time => "a tick can't last less than no time"
       :overflow(name) => "a number in '{name}' has grown too large to hold"
+      :bad_sensor_range(name) => "the sensor on '{name}' needs a finite range, with low below high"
+      :bad_sensor_time(name) => "the sensor on '{name}' has a negative grace or recovery time"
+      :duplicate_sensor(name) => "the measurement '{name}' has two sensors"
+      :unused_sensor(name) => "'{name}' has a sensor, but no block reads that measurement"
     }
   }
 }

@@ -2,12 +2,19 @@
 import ./block { LoopRun, Run }
 import ./freedom { can_move, is_free }
 import ./limits { Limits }
+import ./measurements { Sensors }
 import ./pi { State }
+import ./sensor { SensorStatus }
 import ./tracking { target_of }
 import ./wiring { Node, has_distinct_names }
 
-// Each map is keyed by the names of the blocks.
-pub data Report { outputs: Map<Text, Output>, loops: Map<Text, LoopStatus> }
+// Outputs and loops are keyed by the names of their blocks, and sensors by those of their
+// measurements.
+pub data Report {
+  outputs: Map<Text, Output>,
+  loops: Map<Text, LoopStatus>,
+  sensors: Map<Text, SensorStatus> = Map(),
+}
 
 // `in_command` names the loop whose target the output is serving: the winner at each selector, and
 // the outermost loop of a cascade, as far as any that's in manual. It's none if a fixed or measured
@@ -28,13 +35,13 @@ pub data LoopStatus {
   can_fall: Bool,
 }
 
-pub fn summary(nodes: [Node], runs: [Run], limits: [Limits]) -> Report {
+pub fn summary(nodes: [Node], runs: [Run], limits: [Limits], sensors: Sensors) -> Report {
   proved require runs.size == nodes.size == limits.size and has_distinct_names(nodes)
 
   claim every at, node in nodes { shows(result, node.name, runs[at], limits[at]) }
   claim names_only(result, nodes, runs)
 
-  var report = Report { outputs: Map(), loops: Map() }
+  var report = Report { outputs: Map(), loops: Map(), sensors: statuses(sensors) }
   for at, node in nodes {
     invariant every done in 0..at { shows(report, nodes[done].name, runs[done], limits[done]) }
     invariant names_only(report, nodes, runs)
@@ -50,6 +57,12 @@ pub fn summary(nodes: [Node], runs: [Run], limits: [Limits]) -> Report {
   }
 
   report
+}
+
+fn statuses(sensors: Sensors) -> Map<Text, SensorStatus> {
+  var shown = Map<Text, SensorStatus>()
+  for name, sensor in sensors { shown[name] = sensor.status }
+  shown
 }
 
 pub spec fn shows(report: Report, name: Str, run: Run, limits: Limits) -> Bool {

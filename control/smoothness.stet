@@ -1,6 +1,6 @@
 // Says which outputs a change of mode must leave still. Only claims use these definitions.
-import ./block { Measurements }
 import ./changes { keeps_settings }
+import ./measurements { Measurements }
 import ./report { Report }
 import ./selector { Side }
 import ./values { best_of, can_run, equal_products, has_true_values, input_of, value_of }

@@ -1,14 +1,28 @@
 // Says what each block's value is in a tick, by following the wires back from it. Only claims use
 // these definitions, and the forward pass is proved to agree with them.
-import ./block { Measurements, Run }
+import ./block { Run }
+import ./measurements { Measurements }
 import ./pi { Loop }
 import ./report { Report }
 import ./selector { Side }
 import ./wiring { Node }
 
-// A measurement that's missing is NaN here, and so is anything else that has no value.
+// A measurement as a block's input. One that's missing is NaN here, and so is anything else that
+// has no value.
+pub spec fn input_reading(measurements: Measurements, name: Str) -> F64 {
+  match measurements.sensors.get(name) {
+    some(sensor) => sensor.last_good else F64.nan()
+    none => measurements.readings.get(name) else F64.nan()
+  }
+}
+
+// A measurement as a loop controls it.
 pub spec fn reading(measurements: Measurements, name: Str) -> F64 {
-  measurements.get(name) else F64.nan()
+  if has_failed(measurements, name) { F64.nan() } else { input_reading(measurements, name) }
+}
+
+pub spec fn has_failed(measurements: Measurements, name: Str) -> Bool {
+  measurements.sensors.get(name) is some(sensor) and sensor.status is :failed
 }
 
 pub spec fn value_of(nodes: [Node], measurements: Measurements, at: Int) -> F64 {
@@ -30,7 +44,7 @@ pub spec fn input_of(nodes: [Node], measurements: Measurements, at: Int, positio
   if not (0 <= at < nodes.size and 0 <= position < nodes[at].wires.size) { return F64.nan() }
   match nodes[at].wires[position] {
     :fixed(value) => value
-    :measured(name) => reading(measurements, name)
+    :measured(name) => input_reading(measurements, name)
     :from(feeder) => if feeder < at { value_of(nodes, measurements, feeder) } else { F64.nan() }
   }
 }
