@@ -186,8 +186,9 @@ pub fn Controller.tick(edit self, elapsed: Duration, measurements: Map<Text, F64
   report.summary(@nodes, runs, limits, @sensors)
 }
 
-// An output is reported within its range. A loop in or just out of manual is reported with the
-// output that it was holding, and every loop remembers the output that was reported.
+// An output is reported within its range. A loop that's in manual or frozen, or has just stopped
+// being so, is reported with the output that it was holding. Every loop remembers the output that
+// was reported.
 spec fn is_reported_truly(before: Node, after: Node, shown: Report) -> Bool {
   after.name == before.name and match before.kind {
     :output(range) => after.kind is :output(_)
@@ -201,7 +202,9 @@ spec fn is_reported_truly(before: Node, after: Node, shown: Report) -> Bool {
       and match control.state {
         :manual => next.state is :manual and status.output == control.output
         :starting(held) => next.state is not :manual and status.output == held
-        :running(_) => next.state is not :manual
+        :running(_) =>
+          next.state is not :manual and (status.mode != :frozen or status.output == control.output)
+        :frozen(_) => next.state is not :manual and status.output == control.output
       }
   }
 }

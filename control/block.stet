@@ -25,6 +25,7 @@ pub fn Kind.takes(self, input_count: Size) -> Bool {
 // What a block did in one tick.
 pub type Run = pi(LoopRun) | ratio(Product) | selector(Selection) | output(OutputRun)
 
+// A loop that has no measurement is either in manual or frozen.
 pub data LoopRun {
   control: Loop,
   setpoint: Finite,
@@ -32,7 +33,7 @@ pub data LoopRun {
   response: Response,
   commander: Text,
 }
-  where control.state is :manual or measurement is not none,
+  where (response.terms is none) == (control.state is :manual or measurement is none),
     control.tuning.range.has(response.output)
 
 pub data OutputRun { range: Range, demand: Signal }
@@ -72,8 +73,12 @@ fn run_loop(control: Loop, name: Str, setpoint: Signal, measurements: Measuremen
   }
 
   measurement = measurements.for_loop(control.measurement)
+
+  // A loop in manual needs no measurement, since a broken instrument is a reason to go there.
+  is_needed = control.state is not :manual and not measurements.has_failed(control.measurement)
+  if is_needed and measurement is none { fail Problem.bad_measurement(control.measurement) }
   response = control.respond(setpoint.value, measurement) else fail Problem.overflow(name)
-  commander: Text = if control.state is :manual { name } else { setpoint.commander else name }
+  commander: Text = if response.terms is none { name } else { setpoint.commander else name }
   LoopRun { control, setpoint: setpoint.value, measurement, response, commander }
 }
 
@@ -92,11 +97,7 @@ pub fn Run.signal(self) -> Signal {
 
 fn LoopRun.signal(self) -> Signal {
   value = @response.output
-  span = if @control.state is :manual {
-    Span.only(value)
-  } else {
-    Span.across(@control.tuning.range)
-  }
+  span = if @response.terms is none { Span.only(value) } else { Span.across(@control.tuning.range) }
 
   Signal { value, span, commander: @commander, has_loop: true }
 }

@@ -63,7 +63,7 @@ pub spec fn lets_through(
 ) -> Bool {
   match run {
     :pi(loop_run) => {
-      if loop_run.control.state is :manual { return false }
+      if loop_run.control.state is :manual or is_frozen(loop_run) { return false }
       if loop_run.control.tuning.gain > 0.0 {
         return is_free_along and can_move(loop_run, direction)
       }
@@ -86,6 +86,10 @@ pub spec fn lets_through(
     }
     :output(output) => has_room(output.range, output.demand.value, direction)
   }
+}
+
+pub spec fn is_frozen(run: LoopRun) -> Bool {
+  run.control.state is not :manual and run.measurement is none
 }
 
 pub spec fn can_move(run: LoopRun, direction: Direction) -> Bool {

@@ -4,7 +4,6 @@
 // the blocks downstream have said what became of that output. So a limit holds the integral on the
 // very tick that it's met.
 import ./limits { Limits, Target, dead_end }
-import ./problem { Problem }
 import ./range { Finite, Range }
 
 pub data Tuning { gain: Finite, integral_time: Duration, range: Range }
@@ -14,6 +13,7 @@ pub type State =
   | manual
   | starting(Finite)  // The next tick gives this output, and picks the integral that leads to it.
   | running(Finite)   // This holds the integral.
+  | frozen(Finite)    // This holds the integral that the loop was running with when it froze.
 
 // `measurement` names the one that the loop controls. `output` is the latest, whether it came from
 // a tick or from the operator.
@@ -27,45 +27,61 @@ pub fn Loop.in_automatic(self) -> Loop {
   if @state is :manual { Loop { ..self, state: :starting(@output) } } else { self }
 }
 
+// The output of a loop that isn't working one out: its latest, unless it's due to start at another.
+pub fn Loop.held_output(self) -> Finite {
+  if @state is :starting(next) { next } else { @output }
+}
+
 pub data Terms { proportional: Finite, integral: Finite }
 
-// A loop's output for one tick. In manual, it has no terms.
+// A loop's output for one tick. It has no terms while it's in manual or frozen.
 pub data Response { output: Finite, terms: Terms? }
 
-// Whatever the error, the output is in range, and it doesn't move in or just out of manual.
+// Whatever the error, the output is in range, and it doesn't move while the loop is in manual or
+// frozen, or has just stopped being so.
 pub spec fn Loop.allows(self, response: Response) -> Bool {
   @tuning.range.has(response.output) and match @state {
     :manual => response.output == @output and response.terms is none
     :starting(output) => response.output == output
-      and response.terms is some(terms)
-      and terms.integral == output - terms.proportional
-    :running(integral) => response.terms is some(terms) and terms.integral == integral
+      and if response.terms is some(terms) { terms.integral == output - terms.proportional }
+    :running(integral) => if response.terms is some(terms) {
+      terms.integral == integral
+    } else {
+      response.output == @output
+    }
+    :frozen(integral) => response.output == @output
+      and if response.terms is some(terms) {
+        still_fits =
+          (integral + terms.proportional).clamp(@tuning.range.low, @tuning.range.high) == @output
+        terms.integral == if still_fits { integral } else { @output - terms.proportional }
+      }
   }
 }
 
-// Fails if it needs the measurement and has none, and returns none if a term is too large for an
-// F64. A loop in manual needs no measurement, since a failed sensor is a reason to go there.
+// With no measurement, a loop that isn't in manual is frozen. Returns none if a term is too large
+// for an F64.
 pub fn Loop.respond(self, setpoint: Finite, measurement: Finite?) -> Response? {
-  claim if succeeds and result is some(response) { @allows(response) }
+  claim if result is some(response) {
+    @allows(response) and (response.terms is none) == (@state is :manual or measurement is none)
+  }
 
-  match @state {
-    :manual => Response { output: @output, terms: none }
-    :starting(output) => {
-      proportional = try @proportional_term(setpoint, measurement)
-      integral = try Finite.of(output - proportional)
-      Response { output, terms: Terms { proportional, integral } }
-    }
-    :running(integral) => {
-      proportional = try @proportional_term(setpoint, measurement)
-      output = @tuning.range.nearest(integral + proportional)
-      Response { output, terms: Terms { proportional, integral } }
+  held = Response { output: @held_output(), terms: none }
+  if @state is :manual { return held }
+  actual = measurement else return held
+  proportional = try Finite.of(@tuning.gain * (setpoint - actual))
+  if @state is :running(integral) | :frozen(integral) {
+    output = @tuning.range.nearest(integral + proportional)
+
+    // Many integrals give an end of the range. The old one keeps an idle override's margin.
+    if @state is :running(_) or output == held.output {
+      return Response { output, terms: Terms { proportional, integral } }
     }
   }
-}
 
-fn Loop.proportional_term(self, setpoint: Finite, measurement: Finite?) -> Finite? {
-  actual = measurement else fail Problem.bad_measurement(@measurement)
-  Finite.of(@tuning.gain * (setpoint - actual))
+  Response {
+    ..held,
+    terms: Terms { proportional, integral: try Finite.of(held.output - proportional) },
+  }
 }
 
 // The limits on a loop's setpoint, given those on its output. While the output is stuck, the
@@ -98,11 +114,12 @@ pub fn Loop.advanced(self, response: Response, limits: Limits, elapsed: Duration
       and (limits.can_fall() or integral >= terms.integral)
   }
 
-  terms = response.terms else return self
-  state: State = match limits.tracking {
-    some(target) if target.stands_off => :running(@tuning.range.nearest(target.value))
-    some(target) => :starting(@tuning.range.nearest(target.value))
-    none => :running(next_integral(@tuning, terms, limits, elapsed))
+  if @state is :manual { return self }
+  state: State = match (limits.tracking, response.terms) {
+    (some(target), some(_)) if target.stands_off => :running(@tuning.range.nearest(target.value))
+    (some(target), _) => :starting(@tuning.range.nearest(target.value))
+    (none, some(terms)) => :running(next_integral(@tuning, terms, limits, elapsed))
+    (none, none) => if @state is :running(integral) { :frozen(integral) } else { @state }
   }
 
   Loop { ..self, state, output: response.output }

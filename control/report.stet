@@ -1,9 +1,8 @@
 // What a tick tells its caller.
 import ./block { LoopRun, Run }
-import ./freedom { can_move, is_free }
+import ./freedom { can_move, is_free, is_frozen }
 import ./limits { Limits }
 import ./measurements { Sensors }
-import ./pi { State }
 import ./sensor { SensorStatus }
 import ./tracking { target_of }
 import ./wiring { Node, has_distinct_names }
@@ -17,14 +16,17 @@ pub data Report {
 }
 
 // `in_command` names the loop whose target the output is serving: the winner at each selector, and
-// the outermost loop of a cascade, as far as any that's in manual. It's none if a fixed or measured
-// value drives the output alone.
+// the outermost loop of a cascade, as far as any that's in manual or frozen. It's none if a fixed
+// or measured value drives the output alone.
 pub data Output { value: F64, in_command: Text? }
 
 // A loop is tracking while a loop that it feeds is in manual. Its output then follows that loop's
 // measurement, so that the cascade can be closed again with no error to work off. If it stands
 // off, behind an input of a selector that isn't the main one, its integral follows instead.
-pub type Mode = manual | automatic | tracking
+//
+// A loop that isn't in manual is frozen while its measurement's sensor has failed, even if it's
+// following another loop's measurement.
+pub type Mode = manual | automatic | tracking | frozen
 
 pub data LoopStatus {
   mode: Mode,
@@ -71,8 +73,11 @@ pub spec fn shows(report: Report, name: Str, run: Run, limits: Limits) -> Bool {
       and shown.setpoint == loop_run.setpoint
       and shown.output == loop_run.response.output
       and (shown.mode == :manual) == (loop_run.control.state is :manual)
+      and (shown.mode == :frozen) == is_frozen(loop_run)
       and (shown.mode == :automatic)
-        == (loop_run.control.state is not :manual and limits.tracking is none)
+        == (loop_run.control.state is not :manual
+          and not is_frozen(loop_run)
+          and limits.tracking is none)
       and shown.can_rise == (limits.can_rise() and can_move(loop_run, :up))
       and shown.can_fall == (limits.can_fall() and can_move(loop_run, :down))
       and shown.integral
@@ -99,8 +104,10 @@ pub spec fn has_true_status(report: Report, nodes: [Node], runs: [Run], at: Int)
   if not 0 <= at < min(nodes.size, runs.size) { return false }
   :pi(run) = runs[at] else return true
   shown = report.loops.get(nodes[at].name) else return false
-  is_automatic = run.control.state is not :manual and target_of(nodes, runs, at) is none
+  is_automatic =
+    run.control.state is not :manual and not is_frozen(run) and target_of(nodes, runs, at) is none
   (shown.mode == :manual) == (run.control.state is :manual)
+    and (shown.mode == :frozen) == is_frozen(run)
     and (shown.mode == :automatic) == is_automatic
     and shown.integral == (if is_automatic { run.response.terms?.integral } else { none })
     and shown.can_rise == (is_free(nodes, runs, at, :up) and can_move(run, :up))
@@ -109,7 +116,7 @@ pub spec fn has_true_status(report: Report, nodes: [Node], runs: [Run], at: Int)
 
 fn status(run: LoopRun, downstream: Limits) -> LoopStatus {
   limits = run.limits(downstream)
-  mode = mode_of(run.control.state, limits)
+  mode = mode_of(run, limits)
   LoopStatus {
     mode,
     setpoint: run.setpoint,
@@ -120,6 +127,8 @@ fn status(run: LoopRun, downstream: Limits) -> LoopStatus {
   }
 }
 
-fn mode_of(state: State, limits: Limits) -> Mode {
-  if state is :manual { :manual } else if limits.tracking is none { :automatic } else { :tracking }
+fn mode_of(run: LoopRun, limits: Limits) -> Mode {
+  if run.control.state is :manual { return :manual }
+  if run.measurement is none { return :frozen }
+  if limits.tracking is none { :automatic } else { :tracking }
 }

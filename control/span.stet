@@ -1,5 +1,6 @@
 // How far the loops in automatic could move a value, if each went to either end of its range.
-// Measurements, fixed numbers and loops in manual count as staying where they are.
+// Measurements, fixed numbers and loops that are in manual or frozen count as staying where they
+// are.
 import ./range { Range }
 
 pub data Span { least: F64, most: F64 }

@@ -1,6 +1,7 @@
 // Says when a loop tracks and what it follows, without using Limits. Only claims use these
 // definitions, and the backward pass is proved to agree with them.
 import ./block { Kind, Run }
+import ./freedom { is_frozen }
 import ./limits { Target }
 import ./wiring { Node, is_in_order }
 
@@ -96,15 +97,22 @@ pub spec fn asked_by(run: Run, position: Int, target: Target?) -> Target? {
 
 // A loop that isn't in manual keeps an integral, unless it has a target. Then it starts the next
 // tick with that target, or as near as its range allows, as its output. If it stands off, that's
-// its integral instead.
+// its integral instead, unless it's frozen.
 pub spec fn tracks_its_target(nodes: [Node], runs: [Run], at: Int, after: Kind) -> Bool {
   if not 0 <= at < runs.size { return false }
   :pi(run) = runs[at] else return true
   :pi(control) = after else return false
   if run.control.state is :manual { return control.state is :manual }
-  target = target_of(nodes, runs, at) else return control.state is :running(_)
+  target = target_of(nodes, runs, at) else {
+    if not is_frozen(run) { return control.state is :running(_) }
+    return match run.control.state {
+      :running(integral) => control.state is :frozen(kept) and kept == integral
+      else => identical(control.state, run.control.state)
+    }
+  }
+
   wanted = run.control.tuning.range.nearest(target.value)
-  if target.stands_off {
+  if target.stands_off and not is_frozen(run) {
     return control.state is :running(integral) and integral == wanted
   }
 

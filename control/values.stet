@@ -68,8 +68,9 @@ pub spec fn best_of(
 pub spec fn output_of(control: Loop, setpoint: F64, measurements: Measurements) -> F64 {
   range = control.tuning.range
   match control.state {
-    :manual => control.output
+    :manual | :frozen(_) => control.output
     :starting(held) => held
+    :running(_) if has_failed(measurements, control.measurement) => control.output
     :running(integral) =>
       (integral + proportional_of(control, setpoint, measurements)).clamp(range.low, range.high)
   }
@@ -94,12 +95,17 @@ pub spec fn can_run(nodes: [Node], measurements: Measurements, at: Int) -> Bool 
 }
 
 pub spec fn can_respond(control: Loop, setpoint: F64, measurements: Measurements) -> Bool {
+  if has_failed(measurements, control.measurement) { return true }
+  range = control.tuning.range
   proportional = proportional_of(control, setpoint, measurements)
   has_term = reading(measurements, control.measurement).is_finite() and proportional.is_finite()
   match control.state {
     :manual => true
     :starting(held) => has_term and (held - proportional).is_finite()
     :running(_) => has_term
+    :frozen(integral) => has_term
+      and ((integral + proportional).clamp(range.low, range.high) == control.output
+        or (control.output - proportional).is_finite())
   }
 }
 

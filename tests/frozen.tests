@@ -1,0 +1,258 @@
+// Loops whose own sensor has failed.
+import cascade { Block, Controller, Problem, Report, SensorStatus, lowest, pi_loop, ratio, sensor }
+import ./helpers { hold, is_about, regulator, valve }
+
+fn single_loop(grace: Duration = 0s, recovery: Duration = 0s) -> Controller {
+  blocks = [pi_loop("a", "x", :fixed(50.0), 1.0, 10s, 0.0, 100.0, bias: 50.0), valve("a")]
+  Controller.new(blocks, [sensor("x", 0.0, 100.0, grace, recovery)])
+}
+
+fn read(edit controller: Controller, x: F64?, ticks: Int = 1) -> Report {
+  hold(edit controller, ticks, if x is some(value) { [("x", value)] } else { [] })
+}
+
+// A reading of none is missing.
+data Heater { controller: Controller, outlet: F64? = 70.0, steam: F64? = 50.0, shell: F64? = 3.0 }
+
+// `wiring` has the flow loop, and the blocks that join the loops to the valve.
+fn heater_with(wiring: List<Block>) -> Heater {
+  outer: List<Block> = [
+    pi_loop("temperature", "outlet", :fixed(70.0), 2.0, 40s, 0.0, 100.0, bias: 50.0),
+    pi_loop("pressure", "shell", :fixed(4.0), 20.0, 8s, 0.0, 100.0, bias: 50.0),
+  ]
+
+  sensors = [sensor("outlet", 0.0, 150.0), sensor("steam", 0.0, 100.0), sensor("shell", 0.0, 10.0)]
+  var heater = Heater { controller: Controller.new(outer + wiring, sensors) }
+  _ = heater.run(1)
+  heater
+}
+
+fn heater_with_override() -> Heater {
+  heater_with([
+    pi_loop("flow", "steam", :from("temperature"), 0.5, 4s, 0.0, 100.0, bias: 50.0),
+    lowest("safest", [:from("flow"), :from("pressure")]),
+    valve("safest"),
+  ])
+}
+
+fn Heater.run(edit self, ticks: Int) -> Report {
+  var readings = List<(Text, F64)>()
+  for (name, reading) in [("outlet", @outlet), ("steam", @steam), ("shell", @shell)] {
+    if reading is some(value) { readings.push((name, value)) }
+  }
+
+  hold(edit @controller, ticks, readings)
+}
+
+test "a loop rides out the grace time, freezes, and resumes from the output that it held" {
+  var controller = single_loop(grace: 2s, recovery: 3s)
+  ticks: List<(F64?, SensorStatus, F64, F64?)> = [
+    // These are the reading, the sensor's status, the valve and the loop's integral.
+    (40.0, :good, 60.0, 50.0),
+    (none, :stale, 61.0, 51.0),
+    (-9999.0, :stale, 62.0, 52.0),
+    (F64.nan(), :failed, 62.0, none),
+    (45.0, :failed, 62.0, none),
+    (45.0, :failed, 62.0, none),
+    (101.0, :failed, 62.0, none),
+    (45.0, :failed, 62.0, none),
+    (45.0, :failed, 62.0, none),
+    (45.0, :good, 62.0, 57.0),
+    (45.0, :good, 62.5, 57.5),
+  ]
+
+  for (x, status, opening, integral) in ticks {
+    report = read(edit controller, x)
+    expect report.sensors["x"] == status and report.outputs["valve"].value == opening
+    expect report.loops["a"].mode == if status == :failed { :frozen } else { :automatic }
+    expect report.loops["a"].integral == integral
+  }
+}
+
+test "a loop can start frozen, and an operator has to take it to manual to move it" {
+  var controller = single_loop()
+  first = read(edit controller, none)
+  expect first.loops["a"].mode == :frozen and first.outputs["valve"].value == 50.0
+  expect controller.set_output("a", 30.0) fails Problem.not_in_manual("a")
+
+  controller.set_manual("a")
+  controller.set_output("a", 30.0)
+  expect read(edit controller, none).loops["a"].mode == :manual
+  controller.set_automatic("a")
+  later = read(edit controller, none, ticks: 5)
+  expect later.loops["a"].mode == :frozen and later.outputs["valve"].value == 30.0
+  expect read(edit controller, 0.0).outputs["valve"].value == 30.0
+  expect read(edit controller, 0.0).outputs["valve"].value == 35.0
+}
+
+test "an override still takes command from a frozen loop" {
+  var heater = heater_with_override()
+  heater.outlet = -9999.0
+  frozen = heater.run(10)
+  expect frozen.loops["temperature"].mode == :frozen and frozen.loops["temperature"].output == 50.0
+  expect frozen.outputs["valve"] == cascade.Output { value: 50.0, in_command: "temperature" }
+
+  heater.shell = 4.5
+  expect heater.run(1).outputs["valve"] == cascade.Output { value: 40.0, in_command: "pressure" }
+}
+
+test "a frozen inner loop is in command, and blocks the outer loop both ways" {
+  var heater = heater_with_override()
+  heater.outlet = 65.0
+  heater.steam = none
+  frozen = heater.run(100)
+  expect frozen.loops["flow"].mode == :frozen
+  expect frozen.outputs["valve"] == cascade.Output { value: 50.0, in_command: "flow" }
+  outer = frozen.loops["temperature"]
+  expect outer.mode == :automatic and outer.output == 60.0 and outer.integral == 50.0
+  expect not outer.can_rise and not outer.can_fall
+
+  heater.steam = 50.0
+  resumed = heater.run(1)
+  expect resumed.outputs["valve"] == cascade.Output { value: 50.0, in_command: "temperature" }
+  expect resumed.loops["flow"].integral == 45.0
+  expect is_about(heater.run(1).outputs["valve"].value, 51.375)
+}
+
+// The override is idle, and frozen at the top of its range with an integral of 50.
+fn heater_with_frozen_override() -> Heater {
+  var heater = heater_with_override()
+  heater.shell = 1.0
+  expect heater.run(1).outputs["valve"].value == 50.0
+  heater.shell = none
+  for _ in 0..5 {
+    report = heater.run(1)
+    expect report.loops["pressure"].mode == :frozen and report.loops["pressure"].output == 100.0
+    expect report.outputs["valve"].value == 50.0
+  }
+
+  heater
+}
+
+test "a loop resumes with its old integral if that gives the output that it held" {
+  (shell, integral) = each((1.0, 50.0), (3.0, 80.0))
+  var heater = heater_with_frozen_override()
+  heater.controller.set_automatic("pressure")  // It isn't in manual, so this changes nothing.
+  heater.shell = shell
+  report = heater.run(1)
+  pressure = report.loops["pressure"]
+  expect pressure.mode == :automatic and pressure.output == 100.0 and pressure.integral == integral
+  expect report.outputs["valve"].value == 50.0
+}
+
+test "a loop that has been in manual since it froze doesn't keep its old integral" {
+  var heater = heater_with_frozen_override()
+  heater.controller.set_manual("pressure")
+  if each(false, true) { _ = heater.run(1) }
+  heater.controller.set_automatic("pressure")
+  heater.shell = 1.0
+  expect heater.run(1).loops["pressure"].integral == 40.0
+}
+
+test "a frozen override protects nothing, but still caps the valve" {
+  var heater = heater_with_override()
+  heater.outlet = 60.0
+  heater.shell = 11.0
+  expect heater.run(100).outputs["valve"] == cascade.Output { value: 70.0, in_command: "pressure" }
+}
+
+test "a tie goes to a frozen loop, so the other doesn't accumulate against it" {
+  var controller = Controller.new(
+    [
+      regulator("a", :fixed(10.0), bias: 40.0),
+      regulator("b", :fixed(10.0)),
+      lowest("least", [:from("a"), :from("b")]),
+      valve("least"),
+    ],
+    [sensor("b", 0.0, 100.0)],
+  )
+
+  report = hold(edit controller, 5, [("a", 0.0)])
+  expect report.outputs["valve"].in_command == "b" and report.loops["a"].integral == 40.0
+}
+
+test "one failed sensor both freezes a loop and stands in as an input" {
+  var controller = Controller.new(
+    [
+      regulator("water", :fixed(40.0)),
+      valve("water"),
+      ratio("dose", :measured("water"), :fixed(0.5)),
+      valve("dose", name: "pump"),
+    ],
+    [sensor("water", 0.0, 100.0)],
+  )
+
+  _ = hold(edit controller, 1, [("water", 32.0)])
+  report = hold(edit controller, 5, [("water", 500.0)])
+  expect report.loops["water"].mode == :frozen and report.outputs["valve"].value == 58.0
+  expect report.outputs["pump"].value == 16.0
+}
+
+// The lowest of temperature and pressure is the setpoint of flow, which is in manual.
+fn open_cascade() -> Heater {
+  var heater = heater_with([
+    lowest("target", [:from("temperature"), :from("pressure")]),
+    pi_loop("flow", "steam", :from("target"), 0.5, 4s, 0.0, 100.0, bias: 50.0),
+    valve("flow"),
+  ])
+
+  heater.controller.set_manual("flow")
+  heater
+}
+
+fn open_cascade_at(opening: F64) -> Heater {
+  var heater = open_cascade()
+  heater.controller.set_output("flow", opening)
+  heater.steam = opening
+  heater
+}
+
+test "a frozen main loop follows the plant, so closing the cascade leaves the valve still" {
+  var heater = open_cascade_at(40.0)
+  heater.outlet = none
+  loops = heater.run(3).loops
+  expect loops["temperature"].mode == :frozen and loops["temperature"].output == 40.0
+  expect loops["pressure"].mode == :tracking and loops["pressure"].output == 60.0
+
+  heater.controller.set_automatic("flow")
+  for _ in 0..20 { expect heater.run(1).outputs["valve"].value == 40.0 }
+}
+
+test "a frozen override takes the value as its output, one tick late, and doesn't stand off" {
+  var heater = open_cascade_at(40.0)
+  heater.shell = none
+  expect heater.run(1).loops["pressure"].output == 70.0
+  loops = heater.run(2).loops
+  expect loops["temperature"].mode == :tracking and loops["temperature"].output == 40.0
+  expect loops["pressure"].mode == :frozen and loops["pressure"].output == 40.0
+
+  heater.controller.set_automatic("flow")
+  for _ in 0..20 {
+    expect heater.run(1).outputs["valve"] == cascade.Output { value: 40.0, in_command: "pressure" }
+  }
+
+  // It has lost its margin.
+  heater.shell = 3.0
+  pressure = heater.run(1).loops["pressure"]
+  expect pressure.mode == :automatic and pressure.output == 40.0 and pressure.integral == 20.0
+}
+
+test "nothing tracks a loop in manual whose sensor has failed" {
+  var heater = open_cascade()
+  heater.steam = -9999.0
+  loops = heater.run(3).loops
+  expect loops["flow"].mode == :manual
+  for (name, output) in [("temperature", 50.0), ("pressure", 70.0)] {
+    expect loops[name].mode == :automatic
+    expect loops[name].output == output and loops[name].integral == 50.0
+  }
+}
+
+test "a loop that freezes just after it tracked takes the value, and one that stood off stays put" {
+  var heater = open_cascade_at(40.0)
+  _ = heater.run(1)
+  heater.outlet = none
+  heater.shell = none
+  loops = heater.run(1).loops
+  expect loops["temperature"].output == 40.0 and loops["pressure"].output == 70.0
+}
