@@ -2,13 +2,16 @@
 // passes and no running order, and answers each question by following the wires.
 import cascade { Block, Controller, LoopStatus, Problem, Report, Source }
 import random { Rng }
+import ./gauge { Gauge, any_gauge, is_valid }
 
 type Shape = regulator(F64) | ratio | lowest | highest | output
-data Part { name: Text, shape: Shape, sources: List<Source> }
+
+// `measurement` is the one that a loop controls.
+data Part { name: Text, shape: Shape, sources: List<Source>, measurement: Text = "" }
 
 // There are few numbers, so that ties, zeros and limits all come up often.
 const numbers = [-6.0, -2.0, -1.0, 0.0, 0.5, 1.0, 2.0, 3.0, 6.0]
-const sensors: List<Text> = ["a", "b", "c"]
+const meters: List<Text> = ["a", "b", "c"]
 const tick_lengths = [0s, 100ms, 1s, 2500ms, 10s]
 const integral_time = 4s
 const loop_limit = 8.0
@@ -18,7 +21,7 @@ fn any_number(edit rng: Rng) -> F64 { numbers[rng.below(numbers.size)] }
 
 fn any_source(edit rng: Rng, earlier: [Part]) -> Source {
   if earlier.size > 0 and rng.below(4) > 0 { return :from(earlier[rng.below(earlier.size)].name) }
-  if rng.below(2) == 0 { :fixed(any_number(edit rng)) } else { :measured(sensors[rng.below(3)]) }
+  if rng.below(2) == 0 { :fixed(any_number(edit rng)) } else { :measured(meters[rng.below(3)]) }
 }
 
 fn any_wiring(edit rng: Rng) -> List<Part> {
@@ -34,7 +37,8 @@ fn any_wiring(edit rng: Rng) -> List<Part> {
     }
 
     sources = List.filled_by(count, _ => any_source(edit rng, parts))
-    parts.push(Part { name: "part {n}", shape, sources })
+    measurement = if rng.below(5) == 0 { meters[rng.below(3)] } else { "meter {n}" }
+    parts.push(Part { name: "part {n}", shape, sources, measurement })
   }
 
   for part in copy parts {
@@ -47,13 +51,21 @@ fn any_wiring(edit rng: Rng) -> List<Part> {
   parts
 }
 
-// The measurement that a loop controls.
-fn Part.sensor(self) -> Text { "sensor of {@name}" }
+fn Part.controls(self, measurement: Str) -> Bool {
+  @shape is :regulator(_) and @measurement == measurement
+}
 
 fn Part.block(self) -> Block {
   match @shape {
-    :regulator(gain) =>
-      cascade.pi_loop(@name, @sensor(), @sources[0], gain, integral_time, -loop_limit, loop_limit)
+    :regulator(gain) => cascade.pi_loop(
+      @name,
+      @measurement,
+      @sources[0],
+      gain,
+      integral_time,
+      -loop_limit,
+      loop_limit,
+    )
     :ratio => cascade.ratio(@name, @sources[0], @sources[1])
     :lowest => cascade.lowest(@name, @sources)
     :highest => cascade.highest(@name, @sources)
@@ -62,13 +74,22 @@ fn Part.block(self) -> Block {
 }
 
 // One tick. The loops' outputs are read from the report, and all else is worked out from those.
+// `measurements` has each sensor's last good reading, and `failed` names those that have failed.
 data Tick {
   parts: List<Part>,
   elapsed: Duration,
   measurements: Map<Text, F64>,
+  failed: Set<Text>,
   manual: Set<Text>,
   report: Report,
 }
+
+fn Tick.is_frozen(self, name: Str) -> Bool {
+  not @manual.has(name) and @failed.has(@part(name).measurement)
+}
+
+// To the other blocks, a frozen loop is like one in manual.
+fn Tick.is_held(self, name: Str) -> Bool { @manual.has(name) or @is_frozen(name) }
 
 fn Tick.part(self, name: Str) -> Part {
   @parts.first_where(part => part.name == name) else panic("every source is a part")
@@ -95,7 +116,7 @@ fn Tick.extremes(self, source: Source) -> [F64; 2] {
   :from(name) = source else return [now, now]
   part = @part(name)
   if part.shape is :regulator(_) {
-    return if @manual.has(name) { [now, now] } else { [-loop_limit, loop_limit] }
+    return if @is_held(name) { [now, now] } else { [-loop_limit, loop_limit] }
   }
 
   var values = copy @extremes(part.sources[0])[..]
@@ -137,7 +158,7 @@ fn Tick.commander(self, source: Source) -> Text? {
   :from(name) = source else return none
   part = @part(name)
   match part.shape {
-    :regulator(_) if @manual.has(name) => name
+    :regulator(_) if @is_held(name) => name
     :regulator(_) => @commander(part.sources[0]) else name
     :ratio => @commander(part.sources[0]) else @commander(part.sources[1])
     :lowest | :highest => @commander(part.sources[@winner(part)])
@@ -158,8 +179,7 @@ fn Tick.gets_through(self, part: Part, direction: F64) -> Bool {
 fn Tick.passes(self, reader: Part, position: Int, direction: F64) -> Bool {
   match reader.shape {
     :output => @value(reader.sources[0]) * direction < output_limit
-    :regulator(gain) =>
-      not @manual.has(reader.name) and @gets_through(reader, direction * gain.sign())
+    :regulator(gain) => not @is_held(reader.name) and @gets_through(reader, direction * gain.sign())
     :ratio =>
       @multipliers(reader, position).any(other => @gets_through(reader, direction * other.sign()))
     :lowest => (position == @winner(reader) or direction < 0.0) and @gets_through(reader, direction)
@@ -205,8 +225,9 @@ fn Tick.asked_by(self, reader: Part, position: Int) -> F64? {
   match reader.shape {
     :output => none
     :regulator(_) => {
+      if @failed.has(reader.measurement) { return none }
       if not @manual.has(reader.name) and @target(reader) is none { return none }
-      @measurements.get(reader.sensor())
+      @measurements.get(reader.measurement)
     }
     :ratio => {
       other = @value(reader.sources[1 - position])
@@ -241,8 +262,8 @@ fn Tick.reach_into(self, reader: Part, position: Int, direction: F64) -> F64 {
   if @passes(reader, position, direction) { return F64.infinity() }
   match reader.shape {
     :output => output_limit
-    :regulator(_) if @manual.has(reader.name) or @target(reader) is not none => -F64.infinity()
-    :regulator(_) => @measurements[reader.sensor()] * direction
+    :regulator(_) if @is_held(reader.name) or @target(reader) is not none => -F64.infinity()
+    :regulator(_) => @measurements[reader.measurement] * direction
     :ratio => {
       other = @value(reader.sources[1 - position])
       if @multipliers(reader, position).all(value => value == 0.0) { return -F64.infinity() }
@@ -258,7 +279,7 @@ fn Tick.reach_into(self, reader: Part, position: Int, direction: F64) -> F64 {
 }
 
 fn Tick.proportional(self, part: Part, gain: F64) -> F64 {
-  gain * (@value(part.sources[0]) - @measurements[part.sensor()])
+  gain * (@value(part.sources[0]) - @measurements[part.measurement])
 }
 
 // The integral that a loop should end the tick with.
@@ -290,7 +311,9 @@ fn check_values(tick: Tick) {
     expect status.can_rise == tick.gets_through(part, 1.0)
     expect status.can_fall == tick.gets_through(part, -1.0)
     if status.mode == :tracking { expect tick.is_cut_off(part) }
-    expect (status.mode == :automatic) == (status.mode != :manual and tick.target(part) is none)
+    expect (status.mode == :frozen) == tick.is_frozen(part.name)
+    expect (status.mode == :automatic)
+      == (not tick.is_held(part.name) and tick.target(part) is none)
     expect (status.mode == :automatic) == (status.integral is not none)
     if status.integral is some(integral) {
       unlimited = integral + tick.proportional(part, gain)
@@ -312,20 +335,57 @@ fn check_integral(tick: Tick, part: Part, next: LoopStatus) {
 }
 
 // A loop that tracked in one tick starts the next from what it was asked to follow. That's its
-// integral if it stood off, and otherwise its output.
+// integral if it stood off, and otherwise its output. A frozen loop doesn't stand off.
 fn check_tracking(tick: Tick, part: Part, next: Tick) {
   :regulator(gain) = part.shape else return
   if tick.manual.has(part.name) { return }
   followed = (tick.target(part) else return).clamp(-loop_limit, loop_limit)
   status = next.report.loops[part.name]
-  if not tick.stands_off(part) {
+  if not tick.stands_off(part) or tick.is_frozen(part.name) {
     expect status.output == followed
     return
   }
 
-  proportional = gain * (status.setpoint - next.measurements[part.sensor()])
+  if next.is_frozen(part.name) { return }
+  proportional = gain * (status.setpoint - next.measurements[part.measurement])
   expect status.output == (followed + proportional).clamp(-loop_limit, loop_limit)
   if status.mode == :automatic { expect status.integral == followed }
+}
+
+// What a loop would have if it were frozen in the next tick. It has no old integral once it has
+// been in manual, or has followed a value.
+data Kept { output: F64, integral: F64? }
+
+fn Tick.kept(self, part: Part, gain: F64, before: Kept) -> Kept {
+  status = @report.loops[part.name]
+  output = status.output
+  if @manual.has(part.name) { return Kept { output, integral: none } }
+  if @target(part) is some(target) {
+    followed = target.clamp(-loop_limit, loop_limit)
+    if @stands_off(part) and not @is_frozen(part.name) {
+      return Kept { output, integral: followed }
+    }
+
+    return Kept { output: followed, integral: none }
+  }
+
+  integral = status.integral else return before
+  Kept { output, integral: @next_integral(part, gain, integral) }
+}
+
+fn check_freezing(tick: Tick, part: Part, gain: F64, kept: Kept, was_frozen: Bool) {
+  status = tick.report.loops[part.name]
+  if was_frozen or tick.is_frozen(part.name) { expect status.output == kept.output }
+  if not was_frozen { return }
+
+  integral = status.integral else return
+  proportional = tick.proportional(part, gain)
+  if kept.integral is some(earlier)
+      and (earlier + proportional).clamp(-loop_limit, loop_limit) == kept.output {
+    expect integral.is_near(earlier, 1e-6)
+  } else {
+    expect integral.is_near(kept.output - proportional, 1e-6)
+  }
 }
 
 // Tries to change a part's setpoint or factor, which only works if it's a fixed one.
@@ -350,18 +410,48 @@ fn change_setting(edit rng: Rng, edit controller: Controller, edit part: Part) {
   }
 }
 
-// Takes one measurement away. If the tick needs it, the tick is refused and it's put back.
-fn lose_sensor(
+// Has each instrument that has a sensor take its reading. If one that's a block's input has never
+// been good, the tick is refused, and it's given a valid reading.
+fn read_gauges(
+  edit rng: Rng,
+  edit controller: Controller,
+  parts: [Part],
+  edit gauges: Map<Text, Gauge>,
+  edit measurements: Map<Text, F64>,
+) {
+  var needed = List<Text>()
+  for name, edit gauge in gauges {
+    reading = gauge.any_reading(edit rng, measurements[name])
+    if reading is some(value) {
+      measurements[name] = value
+    } else {
+      _ = measurements.swap_remove(name)
+    }
+
+    is_input = parts.any(part => part.sources.has(:measured(name)))
+    if is_input and gauge.last_good() is none and not is_valid(reading) { needed.push(name) }
+  }
+
+  for name in needed {
+    expect controller.tick(1s, measurements) fails :bad_measurement(_)
+    measurements[name] = 1.0
+  }
+}
+
+// Takes away one measurement that has no sensor. If the tick needs it, the tick is refused and it's
+// put back.
+fn lose_measurement(
   edit rng: Rng,
   edit controller: Controller,
   parts: [Part],
   manual: Set<Text>,
+  gauges: Map<Text, Gauge>,
   edit measurements: Map<Text, F64>,
 ) {
-  lost = measurements.keys()[rng.below(measurements.size)]
+  lost = rng.choice(measurements.keys().filter(name => not gauges.has(name))) else return
   reading = measurements.swap_remove(lost) else panic("it's one of the keys")
   is_needed = parts.any(part => {
-    part.sources.has(:measured(lost)) or part.sensor() == lost and not manual.has(part.name)
+    part.sources.has(:measured(lost)) or part.controls(lost) and not manual.has(part.name)
   })
 
   if is_needed {
@@ -370,15 +460,29 @@ fn lose_sensor(
   }
 }
 
-fn check_random_run(edit rng: Rng) {
+// Gives a sensor to most of the measurements that are read.
+fn any_gauges(edit rng: Rng, parts: [Part]) -> Map<Text, Gauge> {
+  var gauges = Map<Text, Gauge>()
+  for name in meters + parts.map(part => part.measurement) {
+    is_read = parts.any(part => part.controls(name) or part.sources.has(:measured(name)))
+    if is_read and rng.below(3) > 0 { gauges[name] = any_gauge(edit rng) }
+  }
+
+  gauges
+}
+
+fn check_random_run(edit rng: Rng, has_sensors: Bool) {
   var parts = any_wiring(edit rng)
   loops = parts.filter(part => part.shape is :regulator(_))
-  var controller = Controller.new(parts.map(part => part.block()))
+  var gauges = if has_sensors { any_gauges(edit rng, parts) } else { Map() }
+  sensors = gauges.map((name, gauge) => gauge.sensor(name))
+  var controller = Controller.new(parts.map(part => part.block()), sensors)
+  var kept = Map.of(loops, part => (part.name, Kept { output: 0.0, integral: 0.0 }))
   var manual = Set<Text>(), previous: Tick? = none
   for _ in 0..30 {
     // These are the outputs that the next tick has to give, for loops in or just out of manual.
     var held = Map<Text, F64>(), measurements = Map<Text, F64>()
-    for name in sensors + loops.map(part => part.sensor()) {
+    for name in meters + loops.map(part => part.measurement) {
       measurements[name] = any_number(edit rng)
     }
 
@@ -407,14 +511,35 @@ fn check_random_run(edit rng: Rng) {
       change_setting(edit rng, edit controller, edit parts[changed])
     }
 
+    read_gauges(edit rng, edit controller, parts, edit gauges, edit measurements)
     if rng.below(3) == 0 {
-      lose_sensor(edit rng, edit controller, parts, manual, edit measurements)
+      lose_measurement(edit rng, edit controller, parts, manual, gauges, edit measurements)
     }
 
     elapsed = tick_lengths[rng.below(tick_lengths.size)]
     report = controller.tick(elapsed, measurements)
-    tick = Tick { parts, elapsed, measurements, manual, report }
-    for name, output in held { expect report.loops[name].output == output }
+    var failed = Set<Text>()
+    expect report.sensors.size == gauges.size
+    for name, edit gauge in gauges {
+      gauge.record(elapsed, measurements.swap_remove(name))
+      expect report.sensors[name] == gauge.status()
+      if gauge.status() == :failed { failed.add(name) }
+      if gauge.last_good() is some(value) { measurements[name] = value }
+    }
+
+    tick = Tick { parts, elapsed, measurements, failed, manual, report }
+    for name, output in held {
+      expect report.loops[name].output == output
+      kept[name] = Kept { output, integral: none }
+    }
+
+    for part in parts {
+      :regulator(gain) = part.shape else continue
+      was_frozen = previous is some(earlier) and earlier.is_frozen(part.name)
+      check_freezing(tick, part, gain, kept[part.name], was_frozen)
+      kept[part.name] = tick.kept(part, gain, kept[part.name])
+    }
+
     if previous is some(earlier) {
       for part in earlier.parts.filter(part => part.shape is :regulator(_)) {
         if held.has(part.name) { continue }
@@ -430,7 +555,12 @@ fn check_random_run(edit rng: Rng) {
 
 test "random wirings agree with the model" (seed: u64) {
   var rng = random.new(seed)
-  for _ in 0..5 { check_random_run(edit rng) }
+  for _ in 0..5 { check_random_run(edit rng, has_sensors: false) }
+}
+
+test "random wirings whose sensors fail and recover agree with the model" (seed: u64) {
+  var rng = random.new(seed)
+  for _ in 0..5 { check_random_run(edit rng, has_sensors: true) }
 }
 
 data Edge { reader: Int where 0 <= it < 5, feeder: Int where 0 <= it < 5 }
