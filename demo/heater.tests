@@ -23,3 +23,18 @@ test "a long overload takes no longer to recover from than a short one" {
   _ = run(edit heater, edit controller, 200)
   expect heater.temperature.is_near(target_temperature, 0.5)
 }
+
+test "a thermocouple that reads -9999 doesn't overheat the water, and control resumes after it" {
+  var heater = Heater {}, controller = new_controller()
+  _ = run(edit heater, edit controller, 600)
+  heater.is_thermocouple_broken = true
+  for _ in 0..600 {
+    expect heater.run_second(edit controller).sensors["outlet"] != :good
+    expect heater.temperature.is_near(target_temperature, 0.01)
+  }
+
+  heater.is_thermocouple_broken = false
+  heater.load = 1.2
+  expect run(edit heater, edit controller, 600).loops["temperature"].mode == :automatic
+  expect heater.temperature.is_near(target_temperature, 0.01)
+}

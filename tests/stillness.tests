@@ -1,6 +1,6 @@
 // Checks that closing a cascade behind selectors leaves the valve still. It has no idea of which
 // loop tracks or how, and only watches the valve.
-import cascade { Block, Controller, Source, highest, lowest, output, pi_loop, ratio }
+import cascade { Block, Controller, Source, highest, lowest, output, pi_loop, ratio, sensor }
 import random { Rng }
 
 const factors = [-2.0, -0.5, 0.7, 1.0, 3.0]
@@ -94,16 +94,18 @@ fn Plant.meddle(self, edit rng: Rng, edit controller: Controller) {
       controller.set_output(name, any_level(edit rng))
     }
 
-    _ = controller.tick(1s, Map.of(@readings.keys(), sensor => (sensor, any_level(edit rng))))
+    _ = controller.tick(1s, Map.of(@readings.keys(), meter => (meter, any_level(edit rng))))
   }
 
   for name in @loops { controller.set_automatic(name) }
 }
 
-fn check_valve_stays(edit rng: Rng) {
-  plant = any_plant(edit rng)
-  var controller = Controller.new(plant.blocks)
+fn check_valve_stays(edit rng: Rng, loses_sensors: Bool) {
+  var plant = any_plant(edit rng)
+  lost = plant.loops.filter(_ => loses_sensors and rng.below(3) == 0)
+  var controller = Controller.new(plant.blocks, lost.map(name => sensor(name, 0.0, 100.0)))
   _ = controller.tick(1s, plant.readings)
+  for name in lost { plant.readings[name] = -9999.0 }
   controller.set_manual("flow")
   plant.meddle(edit rng, edit controller)
   opening = any_level(edit rng)
@@ -119,5 +121,10 @@ fn check_valve_stays(edit rng: Rng) {
 
 test "whatever the operator did in manual, closing the cascade leaves the valve still" (seed: u64) {
   var rng = random.new(seed)
-  for _ in 0..5 { check_valve_stays(edit rng) }
+  for _ in 0..5 { check_valve_stays(edit rng, loses_sensors: false) }
+}
+
+test "closing the cascade leaves the valve still, whichever outer loops are frozen" (seed: u64) {
+  var rng = random.new(seed)
+  for _ in 0..5 { check_valve_stays(edit rng, loses_sensors: true) }
 }
