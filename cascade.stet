@@ -14,16 +14,17 @@ import ./control/changes {
 }
 import ./control/draining { is_not_drained_through_ratio }
 import ./control/freedom { accumulates_error, does_not_wind_up }
+import ./control/judging { are_judged }
 import ./control/measurements { Measurements, Sensors, refuse_unread, sensors_after }
 import ./control/passes { advance, limits_backward, run_forward }
 import ./control/pi { Loop, Tuning }
 import ./control/problem
 import ./control/range { Range }
-import ./control/report { has_true_status, names_only }
+import ./control/report { has_true_status, names_only, shows_sensors }
 import ./control/selector { Side }
 import ./control/sensor as sensing
 import ./control/tracking { tracks_its_target }
-import ./control/values { can_run, has_true_values, is_true_run }
+import ./control/values { can_run, has_failed, has_true_values, is_true_run }
 import ./control/wiring { Node, has_distinct_names, is_in_order, is_wired_as }
 
 pub type Source = wiring.Source
@@ -114,13 +115,10 @@ pub type Controller { nodes: List<Node>, sensors: Sensors }
 // This lets proved.stet state rules that depend on the wiring.
 internal spec fn Controller.wiring(self) -> [Node] { @nodes }
 
-// The same, for rules that depend on what the blocks would see in the next tick.
-internal spec fn Controller.seen(
-  self,
-  elapsed: Duration,
-  readings: Map<Text, F64>,
-) -> Measurements {
-  Measurements { readings, sensors: sensors_after(@sensors, readings, elapsed) }
+// The same, for rules that depend on what the blocks saw in a tick that has just had these
+// readings.
+internal spec fn Controller.seen(self, readings: Map<Text, F64>) -> Measurements {
+  Measurements { readings, sensors: @sensors }
 }
 
 // Fails if the wiring is circular, if a name is unknown or repeated, if a block leads to no output,
@@ -132,13 +130,23 @@ pub fn Controller.new(blocks: [Block], sensors: [Sensor] = []) -> Controller fai
     }
   }
 
+  claim if succeeds { are_declared(result.sensors, sensors) }
+
   nodes = wiring.connect(blocks.map(block => block.definition))
   declared = by_measurement(sensors)
   refuse_unread(declared, nodes)
   Controller { nodes, sensors: declared }
 }
 
+spec fn are_declared(declared: Sensors, sensors: [Sensor]) -> Bool {
+  declared.size == sensors.size and every given in sensors {
+    declared.get(given.measurement) is some(kept) and identical(kept, given.definition)
+  }
+}
+
 fn by_measurement(sensors: [Sensor]) -> Sensors {
+  claim if succeeds { are_declared(result, sensors) }
+
   var declared = Sensors()
   for given in sensors {
     if declared.has(given.measurement) { fail Problem.duplicate_sensor(given.measurement) }
@@ -153,12 +161,20 @@ fn by_measurement(sensors: [Sensor]) -> Sensors {
 // isn't finite, or if one that's a block's input has never been good.
 pub fn Controller.tick(edit self, elapsed: Duration, measurements: Map<Text, F64>) -> Report
     fails Problem {
-  spec seen = (old self).seen(elapsed, measurements)
+  spec seen = Measurements {
+    readings: measurements,
+    sensors: sensors_after(old @sensors, measurements, elapsed),
+  }
 
   claim if fails { identical(self, old self) }
   claim keeps_settings(old @nodes, @nodes)
   claim succeeds == (elapsed >= 0s and every at in 0..@nodes.size { can_run(old @nodes, seen, at) })
   claim if succeeds { has_true_values(result, old @nodes, seen) }
+  claim if succeeds {
+    identical(@sensors, seen.sensors)
+      and are_judged(old @sensors, measurements, elapsed, @sensors)
+      and shows_sensors(result.sensors, @sensors)
+  }
 
   claim if succeeds {
     run_forward(old @nodes, seen) returns ran
@@ -174,7 +190,7 @@ pub fn Controller.tick(edit self, elapsed: Duration, measurements: Map<Text, F64
   }
 
   claim if succeeds {
-    every at, node in @nodes { is_reported_truly((old @nodes)[at], node, result) }
+    every at, node in @nodes { is_reported_truly((old @nodes)[at], node, seen, result) }
   }
 
   if elapsed < 0s { fail Problem.negative_time }
@@ -189,7 +205,7 @@ pub fn Controller.tick(edit self, elapsed: Duration, measurements: Map<Text, F64
 // An output is reported within its range. A loop that's in manual or frozen, or has just stopped
 // being so, is reported with the output that it was holding. Every loop remembers the output that
 // was reported.
-spec fn is_reported_truly(before: Node, after: Node, shown: Report) -> Bool {
+spec fn is_reported_truly(before: Node, after: Node, seen: Measurements, shown: Report) -> Bool {
   after.name == before.name and match before.kind {
     :output(range) => after.kind is :output(_)
       and shown.outputs.get(before.name) is some(sent)
@@ -199,6 +215,8 @@ spec fn is_reported_truly(before: Node, after: Node, shown: Report) -> Bool {
       and shown.loops.get(before.name) is some(status)
       and status.output == next.output
       and (status.mode == :manual) == (next.state is :manual)
+      and (status.mode == :frozen)
+        == (control.state is not :manual and has_failed(seen, control.measurement))
       and match control.state {
         :manual => next.state is :manual and status.output == control.output
         :starting(held) => next.state is not :manual and status.output == held
@@ -212,6 +230,7 @@ spec fn is_reported_truly(before: Node, after: Node, shown: Report) -> Bool {
 // Holds a loop's output where it is. It still has to pass any selectors and limits downstream.
 pub fn Controller.set_manual(edit self, name: Str) fails Problem {
   claim if fails { identical(self, old self) }
+  claim identical(@sensors, old @sensors)
   claim succeeds == (loop_named(old @nodes, name) is not none)
   claim if loop_named(old @nodes, name) is some(before) {
     changes_only_loop(old @nodes, @nodes, name, Loop { ..before, state: :manual })
@@ -224,6 +243,7 @@ pub fn Controller.set_manual(edit self, name: Str) fails Problem {
 // Moves the output of a loop that's in manual.
 pub fn Controller.set_output(edit self, name: Str, value: F64) fails Problem {
   claim if fails { identical(self, old self) }
+  claim identical(@sensors, old @sensors)
   claim if loop_named(old @nodes, name) is some(before)
       and before.state is :manual
       and before.tuning.range.low <= value <= before.tuning.range.high {
@@ -242,6 +262,7 @@ pub fn Controller.set_output(edit self, name: Str, value: F64) fails Problem {
 // from there.
 pub fn Controller.set_automatic(edit self, name: Str) fails Problem {
   claim if fails { identical(self, old self) }
+  claim identical(@sensors, old @sensors)
   claim succeeds == (loop_named(old @nodes, name) is not none)
   claim if loop_named(old @nodes, name) is some(before) and before.state is :manual {
     changes_only_loop(old @nodes, @nodes, name, Loop { ..before, state: :starting(before.output) })
@@ -256,6 +277,7 @@ pub fn Controller.set_automatic(edit self, name: Str) fails Problem {
 // Changes a loop's :fixed setpoint.
 pub fn Controller.set_setpoint(edit self, name: Str, value: F64) fails Problem {
   claim if fails { identical(self, old self) }
+  claim identical(@sensors, old @sensors)
   claim if succeeds { changes_only_input(old @nodes, @nodes, name, 0, value) }
   claim succeeds
     == (node_named(old @nodes, name) is some(node)
@@ -270,6 +292,7 @@ pub fn Controller.set_setpoint(edit self, name: Str, value: F64) fails Problem {
 // Changes a ratio block's :fixed factor.
 pub fn Controller.set_factor(edit self, name: Str, value: F64) fails Problem {
   claim if fails { identical(self, old self) }
+  claim identical(@sensors, old @sensors)
   claim if succeeds { changes_only_input(old @nodes, @nodes, name, 1, value) }
   claim succeeds
     == (node_named(old @nodes, name) is some(node)

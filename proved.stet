@@ -5,8 +5,8 @@ import ./control/smoothness {
   Start, handing_back_changes_no_value, has_same_outputs, outputs_stay_with_their_loop,
   resting_outputs_stay,
 }
-import ./control/tracking { inner_loop_sets_target, is_cascade }
-import ./control/values { reading, value_of }
+import ./control/tracking { inner_loop_sets_target, is_cascade, target_of }
+import ./control/values { has_true_values, reading, value_of }
 
 // Whatever the wiring and the measurements, going to manual doesn't move a loop's output.
 pub fn going_to_manual_is_smooth(
@@ -65,11 +65,13 @@ pub fn going_to_manual_moves_no_valve(
 ) -> ProofOnly<Bool> {
   claim if succeeds { result }
 
-  spec earlier = Start { nodes: controller.wiring(), measurements: controller.seen(elapsed, first) }
+  spec first_nodes = controller.wiring()
   before = controller.tick(elapsed, first)
+  spec earlier = Start { nodes: first_nodes, measurements: controller.seen(first) }
   controller.set_manual(name)
-  spec later = Start { nodes: controller.wiring(), measurements: controller.seen(elapsed, second) }
+  spec second_nodes = controller.wiring()
   after = controller.tick(elapsed, second)
+  spec later = Start { nodes: second_nodes, measurements: controller.seen(second) }
   prove resting_outputs_stay(name, earlier, later, before, after) by {
     outputs_stay_with_their_loop(name, earlier, later, before, after)
   }
@@ -87,11 +89,13 @@ pub fn returning_from_manual_moves_no_valve(
 ) -> ProofOnly<Bool> {
   claim if succeeds { result }
 
-  spec earlier = Start { nodes: controller.wiring(), measurements: controller.seen(elapsed, first) }
+  spec first_nodes = controller.wiring()
   before = controller.tick(elapsed, first)
+  spec earlier = Start { nodes: first_nodes, measurements: controller.seen(first) }
   controller.set_automatic(name)
-  spec later = Start { nodes: controller.wiring(), measurements: controller.seen(elapsed, second) }
+  spec second_nodes = controller.wiring()
   after = controller.tick(elapsed, second)
+  spec later = Start { nodes: second_nodes, measurements: controller.seen(second) }
   was_manual = before.loops[name].mode == :manual
   proof if was_manual {
     outputs_stay_with_their_loop(name, earlier, later, before, after)
@@ -113,15 +117,18 @@ pub fn returning_from_manual_disturbs_nothing(
   var kept = copy controller, returned = copy controller
   returned.set_automatic(name)
   spec changed = returned.wiring()
-  spec seen = controller.seen(elapsed, measurements)
+  expected = kept.tick(elapsed, measurements)
+  actual = returned.tick(elapsed, measurements)
+  spec seen = kept.seen(measurements)
+  prove identical(seen, returned.seen(measurements))
+  prove has_true_values(expected, controller.wiring(), seen)
+  prove has_true_values(actual, changed, seen)
   prove every at in 0..changed.size {
     identical(value_of(controller.wiring(), seen, at), value_of(changed, seen, at))
   } by {
     handing_back_changes_no_value(controller.wiring(), changed, seen, at)
   }
 
-  expected = kept.tick(elapsed, measurements)
-  actual = returned.tick(elapsed, measurements)
   proof_only(has_same_outputs(actual, expected))
 }
 
@@ -141,8 +148,8 @@ pub fn closing_a_cascade_is_smooth(
   claim if succeeds { result }
 
   spec nodes = controller.wiring()
-  spec seen = controller.seen(elapsed, first)
   before = controller.tick(elapsed, first)
+  spec seen = controller.seen(first)
   proof inner_loop_sets_target(nodes, run_forward(nodes, seen), outer, inner, outer + 1)
   controller.set_automatic(name)
   after = controller.tick(elapsed, second)
@@ -155,6 +162,33 @@ pub fn closing_a_cascade_is_smooth(
       wanted = leader.tuning.range.nearest(reading(seen, follower.measurement))
       after.loops[nodes[outer].name].output == wanted
         and after.loops[nodes[inner].name].setpoint == wanted
+    } else {
+      true
+    }
+  )
+}
+
+// A loop's output doesn't move when it freezes, while it's frozen or when it resumes, unless the
+// tick before gave it a value to track.
+pub fn freezing_and_resuming_are_smooth(
+  edit controller: Controller,
+  at: Size,
+  first_elapsed: Duration,
+  first: Map<Text, F64>,
+  second_elapsed: Duration,
+  second: Map<Text, F64>,
+) -> ProofOnly<Bool> {
+  proved require at < controller.wiring().size and controller.wiring()[at].kind is :pi(_)
+  claim if succeeds { result }
+
+  spec nodes = controller.wiring()
+  before = controller.tick(first_elapsed, first)
+  spec seen = controller.seen(first)
+  after = controller.tick(second_elapsed, second)
+  proof_only(
+    if before.loops[nodes[at].name].mode == :frozen or after.loops[nodes[at].name].mode == :frozen {
+      after.loops[nodes[at].name].output == before.loops[nodes[at].name].output
+        or target_of(nodes, run_forward(nodes, seen), at) is not none
     } else {
       true
     }

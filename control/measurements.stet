@@ -1,4 +1,5 @@
 // The measurements of one tick, as the blocks may see them.
+import ./judging { are_judged }
 import ./problem { Problem }
 import ./range { Finite }
 import ./sensor { Sensor }
@@ -27,7 +28,9 @@ pub fn Measurements.has_failed(self, name: Str) -> Bool { @sensors.get(name)?.st
 
 // The sensors as they are once they've seen a tick's readings.
 pub fn sensors_after(sensors: Sensors, readings: Map<Text, F64>, elapsed: Duration) -> Sensors {
-  var after = Sensors()
+  claim are_judged(sensors, readings, elapsed, result)
+
+  var after = copy sensors
   for name, sensor in sensors { after[name] = sensor.after(readings.get(name), elapsed) }
   after
 }

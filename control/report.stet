@@ -42,6 +42,7 @@ pub fn summary(nodes: [Node], runs: [Run], limits: [Limits], sensors: Sensors) -
 
   claim every at, node in nodes { shows(result, node.name, runs[at], limits[at]) }
   claim names_only(result, nodes, runs)
+  claim shows_sensors(result.sensors, sensors)
 
   var report = Report { outputs: Map(), loops: Map(), sensors: statuses(sensors) }
   for at, node in nodes {
@@ -62,9 +63,15 @@ pub fn summary(nodes: [Node], runs: [Run], limits: [Limits], sensors: Sensors) -
 }
 
 fn statuses(sensors: Sensors) -> Map<Text, SensorStatus> {
+  claim shows_sensors(result, sensors)
+
   var shown = Map<Text, SensorStatus>()
   for name, sensor in sensors { shown[name] = sensor.status }
   shown
+}
+
+pub spec fn shows_sensors(shown: Map<Text, SensorStatus>, sensors: Sensors) -> Bool {
+  every name: Text { shown.get(name) == sensors.get(name)?.status }
 }
 
 pub spec fn shows(report: Report, name: Str, run: Run, limits: Limits) -> Bool {
