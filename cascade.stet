@@ -112,11 +112,11 @@ pub fn sensor(
 pub type Controller { nodes: List<Node>, sensors: Sensors }
   claim is_in_order(@nodes) and has_distinct_names(@nodes)
 
-// This lets proved.stet state rules that depend on the wiring.
+// These let proved.stet state rules that depend on the wiring and the sensors.
 internal spec fn Controller.wiring(self) -> [Node] { @nodes }
+internal spec fn Controller.declared(self) -> Sensors { @sensors }
 
-// The same, for rules that depend on what the blocks saw in a tick that has just had these
-// readings.
+// What the blocks saw in the latest tick, if it had these readings.
 internal spec fn Controller.seen(self, readings: Map<Text, F64>) -> Measurements {
   Measurements { readings, sensors: @sensors }
 }

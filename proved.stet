@@ -1,5 +1,6 @@
 // Rules about several calls, which are only here to be proved. Users can't import this file.
 import ./cascade { Controller }
+import ./control/ignoring { differ_only_in_unused, look_alike, same_runs, sensors_end_alike }
 import ./control/passes { run_forward }
 import ./control/smoothness {
   Start, handing_back_changes_no_value, has_same_outputs, outputs_stay_with_their_loop,
@@ -193,4 +194,31 @@ pub fn freezing_and_resuming_are_smooth(
       true
     }
   )
+}
+
+// Give a bad or ignored reading another value, and the tick has the same report. It also leaves the
+// same controller, so nothing later can differ either.
+pub fn unused_readings_never_show(
+  controller: Controller,
+  elapsed: Duration,
+  first: Map<Text, F64>,
+  second: Map<Text, F64>,
+) -> ProofOnly<Bool> {
+  proved require differ_only_in_unused(controller.declared(), elapsed, first, second)
+  claim if succeeds { result }
+
+  var one = copy controller, other = copy controller
+  expected = one.tick(elapsed, first)
+  actual = other.tick(elapsed, second)
+  spec nodes = controller.wiring()
+  proof sensors_end_alike(controller.declared(), elapsed, first, second)
+  prove identical(one.declared(), other.declared())
+  prove look_alike(one.seen(first), other.seen(second))
+  spec a = run_forward(nodes, one.seen(first))
+  spec b = run_forward(nodes, other.seen(second))
+  proof same_runs(nodes, one.seen(first), other.seen(second), a, b, nodes.size)
+  prove identical(a, b)
+  prove identical(one.wiring(), other.wiring())
+  prove identical(actual, expected)
+  proof_only(identical(actual, expected) and identical(one, other))
 }

@@ -9,7 +9,7 @@ pub spec fn is_bad(sensor: Sensor, reading: F64?) -> Bool {
 
 // A sensor's status in a tick, where `lasted` is how long the run of bad or valid readings is by
 // then.
-spec fn status_of(before: Sensor, reading: F64?, lasted: Duration) -> SensorStatus {
+pub spec fn status_of(before: Sensor, reading: F64?, lasted: Duration) -> SensorStatus {
   if before.status is :failed {
     return if not is_bad(before, reading) and lasted >= before.recovery { :good } else { :failed }
   }

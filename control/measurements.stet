@@ -29,6 +29,7 @@ pub fn Measurements.has_failed(self, name: Str) -> Bool { @sensors.get(name)?.st
 // The sensors as they are once they've seen a tick's readings.
 pub fn sensors_after(sensors: Sensors, readings: Map<Text, F64>, elapsed: Duration) -> Sensors {
   claim are_judged(sensors, readings, elapsed, result)
+  claim result.keys() == sensors.keys()
 
   var after = copy sensors
   for name, sensor in sensors { after[name] = sensor.after(readings.get(name), elapsed) }

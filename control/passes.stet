@@ -53,7 +53,7 @@ pub fn run_forward(nodes: [Node], measurements: Measurements) -> List<Run> {
   runs
 }
 
-fn run_node(nodes: [Node], at: Size, earlier: [Run], measurements: Measurements) -> Run {
+pub fn run_node(nodes: [Node], at: Size, earlier: [Run], measurements: Measurements) -> Run {
   proved require is_in_order(nodes) and earlier.size == at < nodes.size
 
   // If the earlier runs have their blocks' true values, so does this one.
