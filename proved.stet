@@ -2,12 +2,13 @@
 import ./cascade { Controller }
 import ./control/ignoring { differ_only_in_unused, look_alike, same_runs, sensors_end_alike }
 import ./control/passes { run_forward }
+import ./control/report { has_true_status }
 import ./control/smoothness {
-  Start, handing_back_changes_no_value, has_same_outputs, outputs_stay_with_their_loop,
+  Start, handing_back_changes_no_output, has_same_outputs, outputs_stay_with_their_loop,
   resting_outputs_stay,
 }
-import ./control/tracking { inner_loop_sets_target, is_cascade, target_of }
-import ./control/values { has_true_values, reading, value_of }
+import ./control/tracking { inner_loop_sets_target, is_cascade, target_of, tracks_its_target }
+import ./control/values { is_true_run, reading }
 
 // Whatever the wiring and the measurements, going to manual doesn't move a loop's output.
 pub fn going_to_manual_is_smooth(
@@ -122,14 +123,8 @@ pub fn returning_from_manual_disturbs_nothing(
   actual = returned.tick(elapsed, measurements)
   spec seen = kept.seen(measurements)
   prove identical(seen, returned.seen(measurements))
-  prove has_true_values(expected, controller.wiring(), seen)
-  prove has_true_values(actual, changed, seen)
-  prove every at in 0..changed.size {
-    identical(value_of(controller.wiring(), seen, at), value_of(changed, seen, at))
-  } by {
-    handing_back_changes_no_value(controller.wiring(), changed, seen, at)
-  }
-
+  spec runs = run_forward(changed, seen)
+  proof handing_back_changes_no_output(controller.wiring(), changed, seen, runs, expected, actual)
   proof_only(has_same_outputs(actual, expected))
 }
 
@@ -151,7 +146,21 @@ pub fn closing_a_cascade_is_smooth(
   spec nodes = controller.wiring()
   before = controller.tick(elapsed, first)
   spec seen = controller.seen(first)
-  proof inner_loop_sets_target(nodes, run_forward(nodes, seen), outer, inner, outer + 1)
+  spec runs = run_forward(nodes, seen)
+  proof inner_loop_sets_target(nodes, runs, outer, inner, outer + 1)
+  prove is_true_run(nodes, seen, inner, runs[inner]) and has_true_status(before, nodes, runs, inner)
+  prove is_true_run(nodes, seen, outer, runs[outer]) and has_true_status(before, nodes, runs, outer)
+  prove tracks_its_target(nodes, runs, outer, controller.wiring()[outer].kind)
+  prove if nodes[outer].kind is :pi(leader)
+      and nodes[inner].kind is :pi(follower)
+      and before.loops[nodes[outer].name].mode != :manual
+      and before.loops[nodes[inner].name].mode != :automatic
+      and reading(seen, follower.measurement).is_finite() {
+    controller.wiring()[outer].kind is :pi(next)
+      and next.state is :starting(output)
+      and output == leader.tuning.range.nearest(reading(seen, follower.measurement))
+  }
+
   controller.set_automatic(name)
   after = controller.tick(elapsed, second)
   proof_only(

@@ -1,7 +1,8 @@
 // Says which outputs a change of mode must leave still. Only claims use these definitions.
+import ./block { Run }
 import ./changes { keeps_settings }
 import ./measurements { Measurements }
-import ./report { Report }
+import ./report { Report, names_only }
 import ./selector { Side }
 import ./values { best_of, can_run, equal_products, has_true_values, input_of, value_of }
 import ./wiring { Node }
@@ -136,7 +137,29 @@ pub spec fn is_handed_back(kept: [Node], returned: [Node]) -> Bool {
   }
 }
 
-pub proof fn handing_back_changes_no_value(
+pub proof fn handing_back_changes_no_output(
+  kept: [Node],
+  returned: [Node],
+  measurements: Measurements,
+  runs: [Run],
+  expected: Report,
+  actual: Report,
+) {
+  require is_handed_back(kept, returned), names_only(actual, returned, runs)
+  require every at, node in returned { runs[at].is_of(node.kind) }
+  require has_true_values(expected, kept, measurements)
+  require has_true_values(actual, returned, measurements)
+
+  claim has_same_outputs(actual, expected)
+
+  prove every at in 0..kept.size {
+    identical(value_of(kept, measurements, at), value_of(returned, measurements, at))
+  } by {
+    handing_back_changes_no_value(kept, returned, measurements, at)
+  }
+}
+
+proof fn handing_back_changes_no_value(
   kept: [Node],
   returned: [Node],
   measurements: Measurements,
