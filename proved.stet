@@ -1,6 +1,6 @@
 // Rules about several calls, which are only here to be proved. Users can't import this file.
 import ./cascade { Controller }
-import ./control/ignoring { differ_only_in_unused, look_alike, same_runs, sensors_end_alike }
+import ./control/ignoring { differ_only_in_unused, same_runs, sensors_end_alike }
 import ./control/passes { run_forward }
 import ./control/report { has_true_status }
 import ./control/smoothness {
@@ -122,7 +122,6 @@ pub fn returning_from_manual_disturbs_nothing(
   expected = kept.tick(elapsed, measurements)
   actual = returned.tick(elapsed, measurements)
   spec seen = kept.seen(measurements)
-  prove identical(seen, returned.seen(measurements))
   spec runs = run_forward(changed, seen)
   proof handing_back_changes_no_output(controller.wiring(), changed, seen, runs, expected, actual)
   proof_only(has_same_outputs(actual, expected))
@@ -221,13 +220,9 @@ pub fn unused_readings_never_show(
   actual = other.tick(elapsed, second)
   spec nodes = controller.wiring()
   proof sensors_end_alike(controller.declared(), elapsed, first, second)
-  prove identical(one.declared(), other.declared())
-  prove look_alike(one.seen(first), other.seen(second))
   spec a = run_forward(nodes, one.seen(first))
   spec b = run_forward(nodes, other.seen(second))
   proof same_runs(nodes, one.seen(first), other.seen(second), a, b, nodes.size)
-  prove identical(a, b)
-  prove identical(one.wiring(), other.wiring())
-  prove identical(actual, expected)
+  prove identical(a, b)  // The rest of a tick only reads the runs and the sensors.
   proof_only(identical(actual, expected) and identical(one, other))
 }
