@@ -24,8 +24,8 @@ None.
     (rule 9). One that's handed back in the very tick that the cascade is closed starts from the
     output that it held (rule 3). One that's asked for two values, as by two inner loops in manual,
     takes the lower.
-12. The value of a bad or ignored reading never reaches an output, a setpoint or an integral, in that
-    tick or later.
+12. The value of a bad or ignored reading never reaches an output, a setpoint or an integral, in
+    that tick or later.
 13. Unless it's following a tracked value, a loop's output doesn't move when it freezes, while it's
     frozen, or when it resumes.
 
@@ -64,17 +64,12 @@ None.
   and doesn't track. A loop in manual has no measurement while its sensor has failed.
 - A tick in which a number would overflow is refused. Measurements that nothing reads are ignored.
 - An output may feed other blocks, but their limits don't pass back through it.
-- A sensor is refused if an output couldn't have its range, if a time is negative, if its measurement
-  has another sensor, or if nothing reads it. It may share a block's name.
-- A sensor's run of bad or valid readings lasts as long as its ticks add up to, including the present
-  one. A refused tick isn't part of it, and doesn't break it.
+- A sensor is refused if an output couldn't have its range, or if a time is negative. It may share a
+  block's name.
+- A refused tick isn't part of a sensor's run of bad or valid readings, and doesn't break it. A tick
+  that lasts no time adds nothing to it, so a sensor with no grace time can be stale.
 - A sensor's very first reading is good if it's valid, whatever the recovery time.
-- A frozen loop that's asked to track takes the value as its output, even if it's asked to stand off.
-  A loop that freezes just after it tracked still takes the value that was due. One that freezes just
-  after it stood off keeps its last output.
-- A loop that resumes keeps its old integral if that gives the output that it's holding. Otherwise,
-  or if it has been in manual or tracked since it froze, it starts as on a return from manual.
-- A frozen loop's output can only be set in manual. If it's handed back before its sensor recovers,
-  it's frozen at that output.
-- Where a failed sensor is a block's input, its last good reading stands in, however old. If it has
-  none, the tick is refused.
+- A loop that freezes just after it tracked still takes the value that was due. One that freezes
+  just after it stood off keeps its last output.
+- A loop that's handed back before its sensor recovers is frozen at the output that it has.
+- A frozen loop's `can_rise` and `can_fall` say whether a move would get through, as in manual.

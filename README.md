@@ -29,8 +29,8 @@ fn main() {
 }
 ```
 
-demo/ runs that controller on a simulated heater, through an overload and a spell in manual:
-`stet run demo/main.stet`.
+demo/ runs that controller, with a sensor, on a simulated heater, through an overload and a spell in
+manual: `stet run demo/main.stet`.
 
 ## Blocks
 
@@ -47,21 +47,22 @@ List them in any order. An input is `:fixed(number)`, `:measured(name)` or `:fro
 
 | Call | What it does |
 |-|-|
-| `Controller.new(blocks)` | Refuses circular wiring, an unknown or repeated name, and a block that leads to no output. |
-| `tick(elapsed, measurements)` | Runs every block. `outputs[name]` has a `value` and the loop that's `in_command`. `loops[name]` has a `mode`, `setpoint`, `output`, `integral`, `can_rise` and `can_fall`. |
+| `Controller.new(blocks, sensors)` | Refuses circular wiring, an unknown or repeated name, a block that leads to no output, two sensors on one measurement, and a sensor that nothing reads. `sensors` may be left out. |
+| `tick(elapsed, measurements)` | Runs every block. `outputs[name]` has a `value` and the loop that's `in_command`. `loops[name]` has a `mode`, `setpoint`, `output`, `integral`, `can_rise` and `can_fall`. `sensors[measurement]` is a sensor's status. |
 | `set_manual(name)`, `set_output(name, value)` | Holds a loop's output, and moves it. Overrides and limits downstream still apply. |
 | `set_automatic(name)` | Hands the loop back, starting from the output that it has. |
 | `set_setpoint(name, value)`, `set_factor(name, value)` | Changes a loop's or a ratio's `:fixed` input. |
 
-Each fails with a `Problem` that says what's wrong. A tick is refused if a measurement is missing or
-isn't finite, unless only loops in manual control it. To take over a plant that's already running,
-call `set_manual`, `set_output` and `set_automatic` on each loop before the first tick.
+Each fails with a `Problem` that says what's wrong. A tick is refused if a measurement that has no
+sensor is missing or isn't finite, unless only loops in manual control it. To take over a plant
+that's already running, call `set_manual`, `set_output` and `set_automatic` on each loop before the
+first tick.
 
 A loop is *blocked* in a direction if, on every way from it to an output, a move in that direction
-would lose further at a selector, pass the end of a range, or meet a factor of zero or a loop in
-manual. Its integral then can't move that way. Loops that could only move a valve together don't
-wait for each other: if they tie at a selector, or are both zero at a ratio, one of them counts as
-free until it has moved.
+would lose further at a selector, pass the end of a range, or meet a factor of zero or a loop that's
+in manual or frozen. Its integral then can't move that way. Loops that could only move a valve
+together don't wait for each other: if they tie at a selector, or are both zero at a ratio, one of
+them counts as free until it has moved.
 
 If a loop is blocked one way only, an integral that's beyond the limit drains back to it, even with
 no error, so the loop is ready when it's needed. A limit drains through a ratio only if the other
@@ -77,7 +78,58 @@ off*. They're `:tracking` too, but take the measurement as their integral and ad
 term. So an idle override keeps its margin, and one that's past its limit wins. When the cascade is
 closed, each goes on from that integral. An override that's listed first loses its margin.
 
+## Sensors
+
+Declare a sensor on a measurement to keep controlling when its instrument fails:
+
+```stet
+import local/cascade { Controller, output, pi_loop, sensor }
+
+fn main() {
+  blocks = [
+    pi_loop("temperature", "outlet", :fixed(70.0), 2.0, 40s, low: 0.0, high: 100.0, bias: 50.0),
+    output("valve", :from("temperature"), low: 0.0, high: 100.0),
+  ]
+
+  thermocouple = sensor("outlet", low: 0.0, high: 150.0, grace: 1s, recovery: 2s)
+  var controller = Controller.new(blocks, [thermocouple])
+  for outlet in [70.0, -9999.0, -9999.0, 68.0, 68.0] {
+    report = controller.tick(1s, Map<Text, F64>.of_pairs([("outlet", outlet)]))
+
+    // The sensor is good, stale, failed, failed and good. The valve stays at 50%.
+    Console.print("{report.sensors["outlet"]}: {report.outputs["valve"].value}%")
+  }
+}
+```
+
+A reading is *bad* if it's missing, isn't finite or is outside the range, whose ends are valid. Both
+times default to zero, and a run of ticks includes the present one.
+
+| Status | When | What the blocks see |
+|-|-|-|
+| `:good` | Its reading is valid, and it hasn't failed. | That reading. |
+| `:stale` | Its readings have been bad for no longer than `grace`. | Its last good reading. |
+| `:failed` | They've been bad for longer, or it has never been good. This lasts until they've been valid for `recovery`, without a break. | A loop that controls it has no measurement. A `:measured` input gets its last good reading, however old, and if there's none the tick is refused. |
+
+A loop that isn't in manual is `:frozen` while its own sensor has failed. It keeps its output and
+reports no integral. To the other blocks it's like a loop in manual with no measurement: it's in
+command of what it drives, overrides and limits downstream still apply, and loops behind it are
+blocked both ways and don't track. If it's asked to track or to stand off, it takes the value as its
+output. To move it yourself, take it to manual.
+
+It resumes by itself, from the output that it held. It keeps its old integral if that gives this
+output, as at an end of its range. Otherwise, or if it has been in manual or tracked since it froze,
+it starts as on a return from manual.
+
 ## Limits to know about
+
+- **A frozen override protects nothing, but still caps the valve** at the output that it's holding.
+  A real reading beyond the sensor's range freezes it too, so make the range wider than the plant
+  can go, and watch the report's `sensors`.
+- **An override can lose margin on resuming.** It starts from the output that it held, wherever its
+  measurement is by then. If it tracked while frozen, that leaves it no margin at all.
+- **An instrument that skips ticks needs a grace time** that covers the gap. Otherwise its loop
+  freezes at each gap, and every reading only resumes it from the output that it held.
 
 - **An override with a low `bias` can slow a cold start.** An overridden loop's integral never
   follows the winner in the blocked direction. So when the winner climbs past an idle override, the
@@ -85,7 +137,8 @@ closed, each goes on from that integral. An override that's listed first loses i
 - **A loop is blocked only when all its readers block,** and an output counts as a reader. One that
   only displays a loop's value lets it wind up while the real valve is stuck, so read the report
   instead. To limit a setpoint, use a selector, since no limit passes back through an output.
-- **The outermost loop of a cascade is the one `in_command`,** as far as any that's in manual.
+- **The outermost loop of a cascade is the one `in_command`,** as far as any that's in manual or
+  frozen.
 - **A loop in manual holds its own output, even if it's overridden.** That may be far from the
   valve's value, and the valve goes there as soon as the override lets go.
 - **An outer loop that's handed back while its inner loop is in manual** holds its output for one
@@ -94,7 +147,8 @@ closed, each goes on from that integral. An override that's listed first loses i
 - **A loop tracks only if all its readers ask.** An override that also guards a running cascade
   doesn't stand off, so it may take command when the other cascade is closed.
 - **A resuming loop's integral isn't bounded.** It's whatever gives the held output, so one wild
-  reading in that tick, such as -9999, can hold a valve at a limit for several integral times.
+  reading in that tick, such as -9999, can hold a valve at a limit for several integral times. A
+  sensor keeps out those that are beyond its range.
 - **A drain can draw a valve back from its limit** while every loop asks for more, most of all if
   ticks are nearly as long as the integral time.
 
@@ -105,11 +159,31 @@ and proved.stet.
 
 **Values**
 - Every output, setpoint and loop's output in a report is what the table of blocks says, worked out
-  from that same tick's measurements. Every output is a number within its range.
-- A tick is accepted unless its time is negative, a measurement that it needs is missing or isn't
-  finite, or a product, a proportional term or a resuming loop's integral overflows.
+  from that same tick's measurements, or the last good readings that stand in for them. Every output
+  is a number within its range.
+- A tick is accepted unless its time is negative, a measurement that it needs has no sensor and is
+  missing or isn't finite, a sensor on a `:measured` input has never been good, or a product, a
+  proportional term or a resuming loop's integral overflows.
+
+**Sensors**
+- Each tick gives every sensor the status that the table above says, and reports it. A sensor only
+  keeps a reading while it's good.
+- The value of a bad or ignored reading changes nothing, then or later. With any other bad value, or
+  any other valid one that's ignored, an accepted tick has the same report and leaves the same
+  controller.
+- A loop is reported as frozen exactly while it isn't in manual and its own sensor has failed. It
+  lets no move through to the loops behind it, and doesn't ask them to track.
+- A loop's output doesn't move when it freezes, while it's frozen or when it resumes, unless the
+  tick before gave it a value to track.
+- A frozen loop's old integral stays as it was, unless it tracks or goes to manual. It resumes with
+  that integral if it gives the held output, and otherwise with the output less the proportional
+  term.
 
 **Integrals**
+
+These leave out a frozen loop, except for what it tracks. In the tick in which a loop resumes, they
+start from the integral that it resumes with.
+
 - Unless it's tracking, a blocked loop's integral doesn't move in the blocked direction. At a tie,
   or with both of a ratio's operands at zero, who counts as blocked is partly only tested.
 - A loop that's free both ways accumulates exactly the error for the tick's length, up to the ends
@@ -118,10 +192,10 @@ and proved.stet.
 - If a loop directly feeds only ratios whose other operand isn't `:fixed`, no limit drains it. Its
   integral is either held, or moved by exactly the tick's error. This leaves out a loop that's
   tracking, and an integral that's outside the loop's own range.
-- A loop only gives up its integral in manual, or to track. It only tracks while every way from it
-  to an output goes through a loop in manual. Its next output is then the measurement that it
-  follows, divided back through any ratios and kept within its range. If it stands off, that's its
-  next integral instead.
+- A loop only gives up its integral in manual, to track, or on resuming. It only tracks while every
+  way from it to an output goes through a loop in manual. Its next output is then the measurement
+  that it follows, divided back through any ratios and kept within its range. If it stands off and
+  isn't frozen, that's its next integral instead.
 - A loop's reported `mode`, `integral`, `can_rise` and `can_fall` are its real ones.
 
 **Changing mode**
@@ -130,8 +204,8 @@ These are about the first tick after the change. From the second, loops accumula
 as usual.
 
 - A loop's output in the first tick after it goes to manual, or returns from it, is exactly the one
-  that it had, or the one that the operator set. On a return, its integral is the one that gives
-  that output.
+  that it had, or the one that the operator set. On a return, unless it's frozen, its integral is
+  the one that gives that output.
 - Unless the operator has moved it, a valve that the loop drives doesn't move in that tick either.
   Between them there may be ratios whose other operand hasn't changed, and selectors that the loop
   wins both times, but no other loop.
@@ -150,9 +224,10 @@ as usual.
 
 ## What's only tested
 
-- That `pi_loop` and the other functions that make blocks keep the settings that they're given, and
-  refuse senseless ones. The proofs start from the blocks.
-- That good wiring is accepted, that an unused block is refused, and which `Problem` a call gets.
+- That `pi_loop`, `sensor` and the other functions that make blocks keep the settings that they're
+  given, and refuse senseless ones. The proofs start from the blocks and the sensors.
+- That good wiring is accepted, that an unused block or sensor is refused, and which `Problem` a
+  call gets.
 - Which loop is named as in command, which inputs count as having a loop behind them, and how far
   loops in automatic could move an input. Those decide a tie at a selector, whether a ratio's input
   may leave zero, which operand tracks and which input of a selector is the main one. Only the rules
@@ -165,7 +240,8 @@ as usual.
 
 The tests have worked examples, the simulated heater, and a cascade of 50,000 loops. They also run
 random wirings against a separate model that checks every value, integral and tracked value, with
-ticks from 0 to 10 s, changes of mode and setting, and lost sensors. Other random wirings, full
-of ties and zeros, check who is free by moving the loops by hand and watching the valves. Two
-more kinds check that only its own error moves a loop behind a ratio that isn't fixed, and that a
-valve stays still on closing a cascade, whatever an operator did in manual.
+ticks from 0 to 10 s, changes of mode and setting, lost measurements, and sensors that fail and
+recover. Other random wirings, full of ties and zeros, check who is free by moving the loops by hand
+and watching the valves. Two more kinds check that only its own error moves a loop behind a ratio
+that isn't fixed, and that a valve stays still on closing a cascade, whatever an operator did in
+manual and whichever outer loops are frozen.

@@ -256,3 +256,11 @@ test "a loop that freezes just after it tracked takes the value, and one that st
   loops = heater.run(1).loops
   expect loops["temperature"].output == 40.0 and loops["pressure"].output == 70.0
 }
+
+test "with no grace time, an instrument that skips ticks leaves its loop where it was" {
+  var controller = single_loop()
+  for _ in 0..10 {
+    expect read(edit controller, 40.0).outputs["valve"].value == 60.0
+    expect read(edit controller, none).loops["a"].mode == :frozen
+  }
+}
