@@ -159,7 +159,7 @@ pub proof fn handing_back_changes_no_output(
   }
 }
 
-proof fn handing_back_changes_no_value(
+pub proof fn handing_back_changes_no_value(
   kept: [Node],
   returned: [Node],
   measurements: Measurements,
