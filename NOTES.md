@@ -1,7 +1,13 @@
 # Notes
 
 ## Open questions
-None.
+- **What should a loop with a safe output do if it's handed back while its sensor has failed?** It's
+  frozen at once, so rule 14 would send it to its safe output, and rule 3 forbids that jump. Rule 3
+  wins in the tick of the return: the loop keeps the operator's output. If it's still frozen in the
+  next tick, it goes to its safe output, so the valve does step, one tick after the return. It could
+  instead keep the operator's output until the sensor recovers, but that leaves a valve held with
+  nobody watching it, which is what a safe output is there to prevent. Or `set_automatic` could be
+  refused.
 
 ## What must always hold
 1. A loop that is overridden, or blocked by a limit downstream, never accumulates error in the
@@ -26,8 +32,13 @@ None.
     takes the lower.
 12. The value of a bad or ignored reading never reaches an output, a setpoint or an integral, in
     that tick or later.
-13. Unless it's following a tracked value, a loop's output doesn't move when it freezes, while it's
-    frozen, or when it resumes.
+13. Unless it's following a tracked value or going to its safe output, a loop's output doesn't move
+    when it freezes, while it's frozen, or when it resumes.
+14. A frozen loop that has a safe output is at that output, from the tick in which its sensor fails.
+    The one exception is the tick in which it returns from manual (rule 3). It never moves to any
+    other value, so it doesn't track, and it doesn't move when it resumes.
+15. A safe output never moves a loop that's in manual, or whose sensor is good or stale.
+16. A safe output is within its loop's range, and that loop's measurement has a sensor.
 
 ## Other rules
 - A tie at a selector goes to an input that no loop in automatic could move out of the way, such as
@@ -69,7 +80,12 @@ None.
 - A refused tick isn't part of a sensor's run of bad or valid readings, and doesn't break it. A tick
   that lasts no time adds nothing to it, so a sensor with no grace time can be stale.
 - A sensor's very first reading is good if it's valid, whatever the recovery time.
-- A loop that freezes just after it tracked still takes the value that was due. One that freezes
-  just after it stood off keeps its last output.
-- A loop that's handed back before its sensor recovers is frozen at the output that it has.
+- Without a safe output, a loop that freezes just after it tracked still takes the value that was
+  due. One that freezes just after it stood off keeps its last output.
+- A loop that's handed back before its sensor recovers is frozen at the output that it has. With a
+  safe output that lasts one tick, even if the sensor only fails in that very tick.
+- A frozen loop that has a safe output keeps its old integral even while it's asked to track. It has
+  none if it froze just after it tracked, and if it stood off it has the one that it was given.
+- A frozen outer loop isn't in automatic, so rule 11 leaves it out. If it has a safe output, closing
+  the cascade makes no jump, but the inner loop then steers to the setpoint that this output gives.
 - A frozen loop's `can_rise` and `can_fall` say whether a move would get through, as in manual.
