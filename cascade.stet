@@ -219,6 +219,7 @@ spec fn is_reported_truly(before: Node, after: Node, seen: Measurements, shown: 
         == (control.state is not :manual and has_failed(seen, control.measurement))
       and match control.state {
         :manual => next.state is :manual and status.output == control.output
+        :handed_back => next.state is not :manual and status.output == control.output
         :starting(held) => next.state is not :manual and status.output == held
         :running(_) =>
           next.state is not :manual and (status.mode != :frozen or status.output == control.output)
@@ -265,7 +266,7 @@ pub fn Controller.set_automatic(edit self, name: Str) fails Problem {
   claim identical(@sensors, old @sensors)
   claim succeeds == (loop_named(old @nodes, name) is not none)
   claim if loop_named(old @nodes, name) is some(before) and before.state is :manual {
-    changes_only_loop(old @nodes, @nodes, name, Loop { ..before, state: :starting(before.output) })
+    changes_only_loop(old @nodes, @nodes, name, Loop { ..before, state: :handed_back })
   } else {
     identical(self, old self)
   }

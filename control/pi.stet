@@ -11,6 +11,7 @@ pub data Tuning { gain: Finite, integral_time: Duration, range: Range }
 
 pub type State =
   | manual
+  | handed_back       // The next tick keeps the output, and picks the integral that leads to it.
   | starting(Finite)  // The next tick gives this output, and picks the integral that leads to it.
   | running(Finite)   // This holds the integral.
   | frozen(Finite)    // This holds the integral that the loop was running with when it froze.
@@ -24,7 +25,7 @@ pub data Loop { measurement: Text, tuning: Tuning, state: State, output: Finite 
 pub fn Loop.in_manual(self) -> Loop { Loop { ..self, state: :manual } }
 
 pub fn Loop.in_automatic(self) -> Loop {
-  if @state is :manual { Loop { ..self, state: :starting(@output) } } else { self }
+  if @state is :manual { Loop { ..self, state: :handed_back } } else { self }
 }
 
 // The output of a loop that isn't working one out: its latest, unless it's due to start at another.
@@ -42,6 +43,8 @@ pub data Response { output: Finite, terms: Terms? }
 pub spec fn Loop.allows(self, response: Response) -> Bool {
   @tuning.range.has(response.output) and match @state {
     :manual => response.output == @output and response.terms is none
+    :handed_back => response.output == @output
+      and if response.terms is some(terms) { terms.integral == @output - terms.proportional }
     :starting(output) => response.output == output
       and if response.terms is some(terms) { terms.integral == output - terms.proportional }
     :running(integral) => if response.terms is some(terms) {
@@ -119,7 +122,8 @@ pub fn Loop.advanced(self, response: Response, limits: Limits, elapsed: Duration
     (some(target), some(_)) if target.stands_off => :running(@tuning.range.nearest(target.value))
     (some(target), _) => :starting(@tuning.range.nearest(target.value))
     (none, some(terms)) => :running(next_integral(@tuning, terms, limits, elapsed))
-    (none, none) => if @state is :running(integral) { :frozen(integral) } else { @state }
+    (none, none) if @state is :running(integral) | :frozen(integral) => :frozen(integral)
+    (none, none) => :starting(response.output)
   }
 
   Loop { ..self, state, output: response.output }

@@ -132,8 +132,8 @@ pub spec fn is_handed_back(kept: [Node], returned: [Node]) -> Bool {
       or node.kind is :pi(held)
         and held.state is :manual
         and returned[at].kind is :pi(resumed)
-        and resumed.state is :starting(output)
-        and identical(output, held.output)
+        and resumed.state is :handed_back
+        and identical(resumed.output, held.output)
   }
 }
 

@@ -106,8 +106,8 @@ pub spec fn tracks_its_target(nodes: [Node], runs: [Run], at: Int, after: Kind) 
   target = target_of(nodes, runs, at) else {
     if not is_frozen(run) { return control.state is :running(_) }
     return match run.control.state {
-      :running(integral) => control.state is :frozen(kept) and kept == integral
-      else => identical(control.state, run.control.state)
+      :running(integral) | :frozen(integral) => control.state is :frozen(kept) and kept == integral
+      else => control.state is :starting(output) and output == run.response.output
     }
   }
 

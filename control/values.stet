@@ -68,7 +68,7 @@ pub spec fn best_of(
 pub spec fn output_of(control: Loop, setpoint: F64, measurements: Measurements) -> F64 {
   range = control.tuning.range
   match control.state {
-    :manual | :frozen(_) => control.output
+    :manual | :handed_back | :frozen(_) => control.output
     :starting(held) => held
     :running(_) if has_failed(measurements, control.measurement) => control.output
     :running(integral) =>
@@ -101,6 +101,7 @@ pub spec fn can_respond(control: Loop, setpoint: F64, measurements: Measurements
   has_term = reading(measurements, control.measurement).is_finite() and proportional.is_finite()
   match control.state {
     :manual => true
+    :handed_back => has_term and (control.output - proportional).is_finite()
     :starting(held) => has_term and (held - proportional).is_finite()
     :running(_) => has_term
     :frozen(integral) => has_term
