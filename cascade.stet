@@ -43,6 +43,9 @@ pub type Block { definition: wiring.Block }
 //
 // The gain is positive if more output raises the measurement, and negative if it lowers it. The
 // integral begins at `bias`, or else at the number in the range that's nearest to 0.
+//
+// While its measurement's sensor has failed, the loop goes to `safe_output`. Without one it holds
+// still.
 pub fn pi_loop(
   name: Str,
   measurement: Str,
@@ -52,14 +55,16 @@ pub fn pi_loop(
   low: F64,
   high: F64,
   bias: F64? = none,
+  safe_output: F64? = none,
 ) -> Block fails Problem {
   if not gain.is_finite() or gain == 0.0 { fail Problem.bad_gain(name) }
   if integral_time <= 0s { fail Problem.bad_integral_time(name) }
   range = Range.between(low, high) else fail Problem.bad_range(name)
   integral = bias else range.nearest(0.0)
   if not range.has(integral) { fail Problem.out_of_range(name) }
+  if safe_output is some(safe) and not range.has(safe) { fail Problem.out_of_range(name) }
 
-  tuning = Tuning { gain, integral_time, range }
+  tuning = Tuning { gain, integral_time, range, safe_output }
   control = Loop { measurement, tuning, state: :running(integral), output: integral }
   Block { definition: wiring.Block { name, kind: :pi(control), sources: [setpoint] } }
 }
@@ -203,8 +208,8 @@ pub fn Controller.tick(edit self, elapsed: Duration, measurements: Map<Text, F64
 }
 
 // An output is reported within its range. A loop that's in manual or frozen, or has just stopped
-// being so, is reported with the output that it was holding. Every loop remembers the output that
-// was reported.
+// being so, is reported with the output that it was holding, unless it's frozen and goes to its
+// safe output. Every loop remembers the output that was reported.
 spec fn is_reported_truly(before: Node, after: Node, seen: Measurements, shown: Report) -> Bool {
   after.name == before.name and match before.kind {
     :output(range) => after.kind is :output(_)
@@ -220,6 +225,8 @@ spec fn is_reported_truly(before: Node, after: Node, seen: Measurements, shown: 
       and match control.state {
         :manual => next.state is :manual and status.output == control.output
         :handed_back => next.state is not :manual and status.output == control.output
+        _ if status.mode == :frozen and control.tuning.safe_output is some(safe) =>
+          next.state is not :manual and status.output == safe
         :starting(held) => next.state is not :manual and status.output == held
         :running(_) =>
           next.state is not :manual and (status.mode != :frozen or status.output == control.output)

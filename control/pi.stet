@@ -6,8 +6,9 @@
 import ./limits { Limits, Target, dead_end }
 import ./range { Finite, Range }
 
-pub data Tuning { gain: Finite, integral_time: Duration, range: Range }
-  where gain != 0.0 and integral_time > 0s
+pub data Tuning { gain: Finite, integral_time: Duration, range: Range, safe_output: Finite? = none }
+  where gain != 0.0 and integral_time > 0s,
+    if safe_output is some(safe) { range.has(safe) } else { true }
 
 pub type State =
   | manual
@@ -33,14 +34,27 @@ pub fn Loop.held_output(self) -> Finite {
   if @state is :starting(next) { next } else { @output }
 }
 
+// The output of a loop that's frozen. A return from manual never makes an output jump, so a safe
+// output waits for the tick after it.
+fn Loop.frozen_output(self) -> Finite {
+  if @state is :handed_back { @output } else { @tuning.safe_output else @held_output() }
+}
+
 pub data Terms { proportional: Finite, integral: Finite }
 
 // A loop's output for one tick. It has no terms while it's in manual or frozen.
 pub data Response { output: Finite, terms: Terms? }
 
 // Whatever the error, the output is in range, and it doesn't move while the loop is in manual or
-// frozen, or has just stopped being so.
+// frozen, or has just stopped being so. The exception is a frozen loop that goes to its safe
+// output.
 pub spec fn Loop.allows(self, response: Response) -> Bool {
+  if response.terms is none
+      and @state is not (:manual | :handed_back)
+      and @tuning.safe_output is some(safe) {
+    return response.output == safe
+  }
+
   @tuning.range.has(response.output) and match @state {
     :manual => response.output == @output and response.terms is none
     :handed_back => response.output == @output
@@ -70,7 +84,7 @@ pub fn Loop.respond(self, setpoint: Finite, measurement: Finite?) -> Response? {
 
   held = Response { output: @held_output(), terms: none }
   if @state is :manual { return held }
-  actual = measurement else return held
+  actual = measurement else return Response { output: @frozen_output(), terms: none }
   proportional = try Finite.of(@tuning.gain * (setpoint - actual))
   if @state is :running(integral) | :frozen(integral) {
     output = @tuning.range.nearest(integral + proportional)
@@ -118,7 +132,9 @@ pub fn Loop.advanced(self, response: Response, limits: Limits, elapsed: Duration
   }
 
   if @state is :manual { return self }
-  state: State = match (limits.tracking, response.terms) {
+  stays_safe = response.terms is none and @tuning.safe_output is not none
+  tracking = if stays_safe { none } else { limits.tracking }
+  state: State = match (tracking, response.terms) {
     (some(target), some(_)) if target.stands_off => :running(@tuning.range.nearest(target.value))
     (some(target), _) => :starting(@tuning.range.nearest(target.value))
     (none, some(terms)) => :running(next_integral(@tuning, terms, limits, elapsed))

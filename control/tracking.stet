@@ -97,13 +97,14 @@ pub spec fn asked_by(run: Run, position: Int, target: Target?) -> Target? {
 
 // A loop that isn't in manual keeps an integral, unless it has a target. Then it starts the next
 // tick with that target, or as near as its range allows, as its output. If it stands off, that's
-// its integral instead, unless it's frozen.
+// its integral instead, unless it's frozen. A frozen loop that has a safe output takes no target.
 pub spec fn tracks_its_target(nodes: [Node], runs: [Run], at: Int, after: Kind) -> Bool {
   if not 0 <= at < runs.size { return false }
   :pi(run) = runs[at] else return true
   :pi(control) = after else return false
   if run.control.state is :manual { return control.state is :manual }
-  target = target_of(nodes, runs, at) else {
+  can_follow = not is_frozen(run) or run.control.tuning.safe_output is none
+  target = (if can_follow { target_of(nodes, runs, at) } else { none }) else {
     if not is_frozen(run) { return control.state is :running(_) }
     return match run.control.state {
       :running(integral) | :frozen(integral) => control.state is :frozen(kept) and kept == integral

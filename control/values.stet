@@ -67,10 +67,13 @@ pub spec fn best_of(
 
 pub spec fn output_of(control: Loop, setpoint: F64, measurements: Measurements) -> F64 {
   range = control.tuning.range
+  is_lost = has_failed(measurements, control.measurement)
   match control.state {
-    :manual | :handed_back | :frozen(_) => control.output
+    :manual | :handed_back => control.output
+    _ if is_lost and control.tuning.safe_output is some(safe) => safe
+    :frozen(_) => control.output
     :starting(held) => held
-    :running(_) if has_failed(measurements, control.measurement) => control.output
+    :running(_) if is_lost => control.output
     :running(integral) =>
       (integral + proportional_of(control, setpoint, measurements)).clamp(range.low, range.high)
   }

@@ -1,0 +1,105 @@
+// Loops that have a safe output.
+import cascade { Block, Controller, Mode, Problem, Report, pi_loop, sensor }
+import ./helpers { hold, valve }
+
+fn safe_loop(safe_output: F64 = 20.0) -> Block {
+  pi_loop("a", "x", :fixed(50.0), 1.0, 10s, 0.0, 100.0, bias: 50.0, safe_output: safe_output)
+}
+
+fn single_loop(grace: Duration = 0s, recovery: Duration = 0s) -> Controller {
+  Controller.new([safe_loop(), valve("a")], [sensor("x", 0.0, 100.0, grace, recovery)])
+}
+
+fn read(edit controller: Controller, x: F64?) -> Report {
+  hold(edit controller, 1, if x is some(value) { [("x", value)] } else { [] })
+}
+
+fn opening_at(edit controller: Controller, x: F64?) -> F64 {
+  read(edit controller, x).outputs["valve"].value
+}
+
+test "a safe output may be at either end of the loop's range" {
+  safe = each(0.0, 100.0)
+  var controller = Controller.new([safe_loop(safe), valve("a")], [sensor("x", 0.0, 100.0)])
+  expect opening_at(edit controller, none) == safe
+}
+
+test "a safe output outside the loop's range is refused" {
+  expect safe_loop(each(-1.0, 101.0, F64.nan(), F64.infinity())) fails Problem.out_of_range("a")
+}
+
+test "a loop goes to its safe output once its sensor has failed, and resumes from there" {
+  var controller = single_loop(grace: 2s, recovery: 2s)
+  ticks: List<(F64?, Mode, F64, F64?)> = [
+    // These are the reading, the loop's mode, the valve and the loop's integral.
+    (40.0, :automatic, 60.0, 50.0),
+    (none, :automatic, 61.0, 51.0),
+    (none, :automatic, 62.0, 52.0),
+    (none, :frozen, 20.0, none),
+    (45.0, :frozen, 20.0, none),
+    (45.0, :automatic, 20.0, 15.0),
+    (45.0, :automatic, 20.5, 15.5),
+  ]
+
+  for (x, mode, opening, integral) in ticks {
+    report = read(edit controller, x)
+    expect report.outputs["valve"].value == opening
+    expect report.loops["a"].mode == mode and report.loops["a"].integral == integral
+  }
+}
+
+test "a loop can start at its safe output, which the valve's travel still limits" {
+  var controller = Controller.new([safe_loop(), valve("a", low: 30.0)], [sensor("x", 0.0, 100.0)])
+  report = read(edit controller, none)
+  expect report.loops["a"].mode == :frozen and report.loops["a"].output == 20.0
+  expect report.outputs["valve"].value == 30.0
+}
+
+test "a safe output has no effect in manual" {
+  var controller = single_loop()
+  expect opening_at(edit controller, 50.0) == 50.0
+  expect opening_at(edit controller, none) == 20.0
+  controller.set_manual("a")
+  expect opening_at(edit controller, none) == 20.0
+
+  controller.set_output("a", 35.0)
+  readings: List<F64?> = [none, none, none, none, none, 50.0, none]
+  for x in readings { expect opening_at(edit controller, x) == 35.0 }
+}
+
+// The operator has set the output to 35, and handed the loop back after a tick with this reading.
+fn handed_back(x: F64?) -> Controller {
+  var controller = single_loop()
+  controller.set_manual("a")
+  controller.set_output("a", 35.0)
+  _ = read(edit controller, x)
+  controller.set_automatic("a")
+  controller
+}
+
+test "a loop that's frozen as it returns from manual doesn't jump, and is safe a tick later" {
+  var controller = handed_back(each(none, some(50.0)))
+  for opening in [35.0, 20.0, 20.0] {
+    report = read(edit controller, none)
+    expect report.loops["a"].mode == :frozen and report.outputs["valve"].value == opening
+    controller.set_automatic("a")  // It isn't in manual, so this earns it no more time.
+  }
+
+  expect opening_at(edit controller, 45.0) == 20.0
+}
+
+test "a loop whose sensor recovers just after a return resumes from the operator's output" {
+  var controller = handed_back(none)
+  expect opening_at(edit controller, none) == 35.0
+  expect opening_at(edit controller, 45.0) == 35.0
+  expect opening_at(edit controller, 45.0) == 35.5
+}
+
+test "with no grace time, one missed reading sends a loop to its safe output" {
+  var controller = single_loop()
+  expect opening_at(edit controller, 40.0) == 60.0
+  for _ in 0..10 {
+    expect opening_at(edit controller, none) == 20.0
+    expect opening_at(edit controller, 40.0) == 20.0
+  }
+}
