@@ -15,7 +15,9 @@ import ./control/changes {
 import ./control/draining { is_not_drained_through_ratio }
 import ./control/freedom { accumulates_error, does_not_wind_up }
 import ./control/judging { are_judged }
-import ./control/measurements { Measurements, Sensors, refuse_unread, sensors_after }
+import ./control/measurements {
+  Measurements, Sensors, refuse_missing_sensors, refuse_unread, sensors_after,
+}
 import ./control/passes { advance, limits_backward, run_forward }
 import ./control/pi { Loop, Tuning }
 import ./control/problem
@@ -127,7 +129,8 @@ internal spec fn Controller.seen(self, readings: Map<Text, F64>) -> Measurements
 }
 
 // Fails if the wiring is circular, if a name is unknown or repeated, if a block leads to no output,
-// if a measurement has two sensors, or if nothing reads a sensor.
+// if a measurement has two sensors, if nothing reads a sensor, or if a loop has a safe output and
+// its measurement has no sensor.
 pub fn Controller.new(blocks: [Block], sensors: [Sensor] = []) -> Controller fails Problem {
   claim if succeeds {
     result.nodes.size == blocks.size and every block in blocks {
@@ -139,6 +142,7 @@ pub fn Controller.new(blocks: [Block], sensors: [Sensor] = []) -> Controller fai
 
   nodes = wiring.connect(blocks.map(block => block.definition))
   declared = by_measurement(sensors)
+  refuse_missing_sensors(declared, nodes)
   refuse_unread(declared, nodes)
   Controller { nodes, sensors: declared }
 }

@@ -36,6 +36,16 @@ pub fn sensors_after(sensors: Sensors, readings: Map<Text, F64>, elapsed: Durati
   after
 }
 
+// Only a sensor can freeze a loop, so without one a safe output would never act.
+pub fn refuse_missing_sensors(sensors: Sensors, nodes: [Node]) {
+  for node in nodes {
+    :pi(control) = node.kind else continue
+    if control.tuning.safe_output is not none and not sensors.has(control.measurement) {
+      fail Problem.needs_sensor(node.name)
+    }
+  }
+}
+
 // A sensor whose name was misspelled would otherwise seem to work, and guard nothing.
 pub fn refuse_unread(sensors: Sensors, nodes: [Node]) {
   var unread = Set.of(sensors.keys())

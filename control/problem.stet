@@ -17,6 +17,7 @@ pub type Problem =
   | not_in_manual(Text)
   | negative_time
   | overflow(Text)
+  | needs_sensor(Text)
   | bad_sensor_range(Text)  // These four hold the name of the sensor's measurement.
   | bad_sensor_time(Text)
   | duplicate_sensor(Text)
@@ -42,6 +43,7 @@ pub Problem is Shown {
       :not_in_manual(name) => "'{name}' has to be in manual for its output to be set"
       :negative_time => "a tick can't last less than no time"
       :overflow(name) => "a number in '{name}' has grown too large to hold"
+      :needs_sensor(name) => "'{name}' has a safe output, but its measurement has no sensor"
       :bad_sensor_range(name) => "the sensor on '{name}' needs a finite range, with low below high"
       :bad_sensor_time(name) => "the sensor on '{name}' has a negative grace or recovery time"
       :duplicate_sensor(name) => "the measurement '{name}' has two sensors"

@@ -1,6 +1,6 @@
 // Loops that have a safe output.
 import cascade { Block, Controller, Mode, Problem, Report, pi_loop, sensor }
-import ./helpers { hold, valve }
+import ./helpers { hold, regulator, valve }
 
 fn safe_loop(safe_output: F64 = 20.0) -> Block {
   pi_loop("a", "x", :fixed(50.0), 1.0, 10s, 0.0, 100.0, bias: 50.0, safe_output: safe_output)
@@ -26,6 +26,16 @@ test "a safe output may be at either end of the loop's range" {
 
 test "a safe output outside the loop's range is refused" {
   expect safe_loop(each(-1.0, 101.0, F64.nan(), F64.infinity())) fails Problem.out_of_range("a")
+}
+
+test "a safe output is refused unless the loop's own measurement has a sensor" {
+  blocks = [safe_loop(), valve("a"), regulator("b", :fixed(50.0)), valve("b", name: "other")]
+  expect Controller.new(blocks) fails Problem.needs_sensor("a")
+
+  // Another loop reads "b", and nothing reads the other two.
+  elsewhere = sensor(each("b", "a", "y"), 0.0, 100.0)
+  expect Controller.new(blocks, [elsewhere]) fails Problem.needs_sensor("a")
+  expect "{Problem.needs_sensor("a")}".contains("'a'")
 }
 
 test "a loop goes to its safe output once its sensor has failed, and resumes from there" {
