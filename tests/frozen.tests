@@ -1,5 +1,6 @@
 // Loops whose own sensor has failed.
-import cascade { Block, Controller, Problem, Report, SensorStatus, lowest, pi_loop, ratio, sensor }
+import cascade { Controller, Problem, Report, SensorStatus, lowest, pi_loop, ratio, sensor }
+import ./heater { Heater, heater_with_override, open_cascade, open_cascade_at }
 import ./helpers { hold, is_about, regulator, valve }
 
 fn single_loop(grace: Duration = 0s, recovery: Duration = 0s) -> Controller {
@@ -9,39 +10,6 @@ fn single_loop(grace: Duration = 0s, recovery: Duration = 0s) -> Controller {
 
 fn read(edit controller: Controller, x: F64?, ticks: Int = 1) -> Report {
   hold(edit controller, ticks, if x is some(value) { [("x", value)] } else { [] })
-}
-
-// A reading of none is missing.
-data Heater { controller: Controller, outlet: F64? = 70.0, steam: F64? = 50.0, shell: F64? = 3.0 }
-
-// `wiring` has the flow loop, and the blocks that join the loops to the valve.
-fn heater_with(wiring: List<Block>) -> Heater {
-  outer: List<Block> = [
-    pi_loop("temperature", "outlet", :fixed(70.0), 2.0, 40s, 0.0, 100.0, bias: 50.0),
-    pi_loop("pressure", "shell", :fixed(4.0), 20.0, 8s, 0.0, 100.0, bias: 50.0),
-  ]
-
-  sensors = [sensor("outlet", 0.0, 150.0), sensor("steam", 0.0, 100.0), sensor("shell", 0.0, 10.0)]
-  var heater = Heater { controller: Controller.new(outer + wiring, sensors) }
-  _ = heater.run(1)
-  heater
-}
-
-fn heater_with_override() -> Heater {
-  heater_with([
-    pi_loop("flow", "steam", :from("temperature"), 0.5, 4s, 0.0, 100.0, bias: 50.0),
-    lowest("safest", [:from("flow"), :from("pressure")]),
-    valve("safest"),
-  ])
-}
-
-fn Heater.run(edit self, ticks: Int) -> Report {
-  var readings = List<(Text, F64)>()
-  for (name, reading) in [("outlet", @outlet), ("steam", @steam), ("shell", @shell)] {
-    if reading is some(value) { readings.push((name, value)) }
-  }
-
-  hold(edit @controller, ticks, readings)
 }
 
 test "a loop rides out the grace time, freezes, and resumes from the output that it held" {
@@ -186,25 +154,6 @@ test "one failed sensor both freezes a loop and stands in as an input" {
   report = hold(edit controller, 5, [("water", 500.0)])
   expect report.loops["water"].mode == :frozen and report.outputs["valve"].value == 58.0
   expect report.outputs["pump"].value == 16.0
-}
-
-// The lowest of temperature and pressure is the setpoint of flow, which is in manual.
-fn open_cascade() -> Heater {
-  var heater = heater_with([
-    lowest("target", [:from("temperature"), :from("pressure")]),
-    pi_loop("flow", "steam", :from("target"), 0.5, 4s, 0.0, 100.0, bias: 50.0),
-    valve("flow"),
-  ])
-
-  heater.controller.set_manual("flow")
-  heater
-}
-
-fn open_cascade_at(opening: F64) -> Heater {
-  var heater = open_cascade()
-  heater.controller.set_output("flow", opening)
-  heater.steam = opening
-  heater
 }
 
 test "a frozen main loop follows the plant, so closing the cascade leaves the valve still" {

@@ -1,5 +1,6 @@
 // Loops that have a safe output.
 import cascade { Block, Controller, Mode, Problem, Report, pi_loop, sensor }
+import ./heater { SafeOutputs, heater_with_override, open_cascade_at }
 import ./helpers { hold, regulator, valve }
 
 fn safe_loop(safe_output: F64 = 20.0) -> Block {
@@ -111,5 +112,80 @@ test "with no grace time, one missed reading sends a loop to its safe output" {
   for _ in 0..10 {
     expect opening_at(edit controller, none) == 20.0
     expect opening_at(edit controller, 40.0) == 20.0
+  }
+}
+
+test "an override with a low safe output shuts the valve, and nothing winds up behind it" {
+  var heater = heater_with_override(SafeOutputs { pressure: 10.0 })
+  heater.shell = none
+  for _ in 0..5 {
+    report = heater.run(1)
+    expect report.outputs["valve"] == cascade.Output { value: 10.0, in_command: "pressure" }
+    expect report.loops["pressure"].mode == :frozen
+    expect not report.loops["flow"].can_rise and not report.loops["temperature"].can_rise
+  }
+
+  heater.shell = 3.0
+  resumed = heater.run(1)
+  expect resumed.outputs["valve"].value == 10.0 and resumed.loops["pressure"].integral == -10.0
+  expect heater.run(1).outputs["valve"].value == 12.5
+}
+
+test "an override with a high safe output gets out of the way, and keeps its old integral" {
+  var heater = heater_with_override(SafeOutputs { pressure: 100.0 })
+  expect heater.first.loops["pressure"].output == 70.0
+  expect heater.first.outputs["valve"].value == 50.0
+  heater.shell = none
+  for _ in 0..5 {
+    report = heater.run(1)
+    expect report.loops["pressure"].mode == :frozen and report.loops["pressure"].output == 100.0
+    expect report.outputs["valve"].value == 50.0
+  }
+
+  heater.shell = 1.0
+  resumed = heater.run(1)
+  pressure = resumed.loops["pressure"]
+  expect pressure.mode == :automatic and pressure.output == 100.0 and pressure.integral == 50.0
+  expect resumed.outputs["valve"].value == 50.0
+}
+
+test "an override still takes command from a loop that's at its safe output" {
+  var heater = heater_with_override(SafeOutputs { temperature: 80.0 })
+  heater.outlet = none
+  expect heater.run(1).outputs["valve"] == cascade.Output { value: 65.0, in_command: "temperature" }
+  heater.shell = 4.5
+  expect heater.run(1).outputs["valve"] == cascade.Output { value: 40.0, in_command: "pressure" }
+}
+
+test "a loop at its safe output doesn't track, even if a value was due, until it has resumed" {
+  var heater = open_cascade_at(40.0, SafeOutputs { temperature: 20.0 })
+  ticks: List<(F64?, Mode, F64)> = [
+    // These are the outlet's reading, and the temperature loop's mode and output.
+    (70.0, :tracking, 50.0),
+    (70.0, :tracking, 40.0),
+    (70.0, :tracking, 40.0),
+    (none, :frozen, 20.0),
+    (none, :frozen, 20.0),
+    (none, :frozen, 20.0),
+    (70.0, :tracking, 20.0),
+    (70.0, :tracking, 40.0),
+  ]
+
+  for (outlet, mode, output) in ticks {
+    heater.outlet = outlet
+    report = heater.run(1)
+    expect report.loops["temperature"].mode == mode and report.loops["temperature"].output == output
+    expect report.outputs["valve"].value == 40.0
+  }
+}
+
+test "closing a cascade on a safe output makes no jump, and then steers to that setpoint" {
+  var heater = open_cascade_at(40.0, SafeOutputs { temperature: 20.0 })
+  heater.outlet = none
+  _ = heater.run(3)
+  heater.controller.set_automatic("flow")
+  for opening in [40.0, 37.5, 35.0] {
+    report = heater.run(1)
+    expect report.loops["flow"].setpoint == 20.0 and report.outputs["valve"].value == opening
   }
 }
