@@ -7,7 +7,13 @@ import ./gauge { Gauge, any_gauge, is_valid }
 type Shape = regulator(F64) | ratio | lowest | highest | output
 
 // `measurement` is the one that a loop controls.
-data Part { name: Text, shape: Shape, sources: List<Source>, measurement: Text = "" }
+data Part {
+  name: Text,
+  shape: Shape,
+  sources: List<Source>,
+  measurement: Text = "",
+  safe_output: F64? = none,
+}
 
 // There are few numbers, so that ties, zeros and limits all come up often.
 const numbers = [-6.0, -2.0, -1.0, 0.0, 0.5, 1.0, 2.0, 3.0, 6.0]
@@ -65,6 +71,7 @@ fn Part.block(self) -> Block {
       integral_time,
       -loop_limit,
       loop_limit,
+      safe_output: @safe_output,
     )
     :ratio => cascade.ratio(@name, @sources[0], @sources[1])
     :lowest => cascade.lowest(@name, @sources)
@@ -90,6 +97,11 @@ fn Tick.is_frozen(self, name: Str) -> Bool {
 
 // To the other blocks, a frozen loop is like one in manual.
 fn Tick.is_held(self, name: Str) -> Bool { @manual.has(name) or @is_frozen(name) }
+
+// A frozen loop that has a safe output ignores any value that it's asked to follow.
+fn Tick.fails_safe(self, part: Part) -> Bool {
+  @is_frozen(part.name) and part.safe_output is not none
+}
 
 fn Tick.part(self, name: Str) -> Part {
   @parts.first_where(part => part.name == name) else panic("every source is a part")
@@ -338,7 +350,7 @@ fn check_integral(tick: Tick, part: Part, next: LoopStatus) {
 // integral if it stood off, and otherwise its output. A frozen loop doesn't stand off.
 fn check_tracking(tick: Tick, part: Part, next: Tick) {
   :regulator(gain) = part.shape else return
-  if tick.manual.has(part.name) { return }
+  if tick.manual.has(part.name) or tick.fails_safe(part) or next.fails_safe(part) { return }
   followed = (tick.target(part) else return).clamp(-loop_limit, loop_limit)
   status = next.report.loops[part.name]
   if not tick.stands_off(part) or tick.is_frozen(part.name) {
@@ -352,14 +364,15 @@ fn check_tracking(tick: Tick, part: Part, next: Tick) {
   if status.mode == :automatic { expect status.integral == followed }
 }
 
-// What a loop would have if it were frozen in the next tick. It has no old integral once it has
-// been in manual, or has followed a value.
+// What a loop would have if it were frozen in the next tick, apart from any safe output. It has no
+// old integral once it has been in manual, or has followed a value.
 data Kept { output: F64, integral: F64? }
 
 fn Tick.kept(self, part: Part, gain: F64, before: Kept) -> Kept {
   status = @report.loops[part.name]
   output = status.output
   if @manual.has(part.name) { return Kept { output, integral: none } }
+  if @fails_safe(part) { return Kept { output, integral: before.integral } }
   if @target(part) is some(target) {
     followed = target.clamp(-loop_limit, loop_limit)
     if @stands_off(part) and not @is_frozen(part.name) {
@@ -471,10 +484,20 @@ fn any_gauges(edit rng: Rng, parts: [Part]) -> Map<Text, Gauge> {
   gauges
 }
 
-fn check_random_run(edit rng: Rng, has_sensors: Bool) {
+// Gives a safe output to most of the loops that have a sensor.
+fn add_safe_outputs(edit rng: Rng, edit parts: List<Part>, gauges: Map<Text, Gauge>) {
+  for edit part in parts {
+    if part.shape is :regulator(_) and gauges.has(part.measurement) and rng.below(3) > 0 {
+      part.safe_output = rng.choice(numbers[..] + [-loop_limit, loop_limit])
+    }
+  }
+}
+
+fn check_random_run(edit rng: Rng, has_sensors: Bool, has_safe_outputs: Bool = false) {
   var parts = any_wiring(edit rng)
   loops = parts.filter(part => part.shape is :regulator(_))
   var gauges = if has_sensors { any_gauges(edit rng, parts) } else { Map() }
+  if has_safe_outputs { add_safe_outputs(edit rng, edit parts, gauges) }
   sensors = gauges.map((name, gauge) => gauge.sensor(name))
   var controller = Controller.new(parts.map(part => part.block()), sensors)
   var kept = Map.of(loops, part => (part.name, Kept { output: 0.0, integral: 0.0 }))
@@ -536,7 +559,12 @@ fn check_random_run(edit rng: Rng, has_sensors: Bool) {
     for part in parts {
       :regulator(gain) = part.shape else continue
       was_frozen = previous is some(earlier) and earlier.is_frozen(part.name)
-      check_freezing(tick, part, gain, kept[part.name], was_frozen)
+      if tick.fails_safe(part) and not held.has(part.name) {
+        expect report.loops[part.name].output == part.safe_output
+      } else {
+        check_freezing(tick, part, gain, kept[part.name], was_frozen)
+      }
+
       kept[part.name] = tick.kept(part, gain, kept[part.name])
     }
 
@@ -561,6 +589,13 @@ test "random wirings agree with the model" (seed: u64) {
 test "random wirings whose sensors fail and recover agree with the model" (seed: u64) {
   var rng = random.new(seed)
   for _ in 0..5 { check_random_run(edit rng, has_sensors: true) }
+}
+
+test "random wirings with safe outputs agree with the model" (seed: u64) {
+  var rng = random.new(seed)
+  for _ in 0..5 {
+    check_random_run(edit rng, has_sensors: true, has_safe_outputs: true)
+  }
 }
 
 // The twin is given other values for the readings that aren't believed, and must never differ.
