@@ -38,3 +38,25 @@ test "a thermocouple that reads -9999 doesn't overheat the water, and control re
   expect run(edit heater, edit controller, 600).loops["temperature"].mode == :automatic
   expect heater.temperature.is_near(target_temperature, 0.01)
 }
+
+test "an overload can't pass the pressure limit while the gauge is broken" {
+  var heater = Heater {}, controller = new_controller()
+
+  // An earlier overload leaves the override with an output that wouldn't be safe to hold.
+  for load in [1.8, 1.0] {
+    heater.load = load
+    _ = run(edit heater, edit controller, 600)
+  }
+
+  heater.is_gauge_broken = true
+  heater.load = 1.8
+  for _ in 0..600 {
+    _ = heater.run_second(edit controller)
+    expect heater.pressure < pressure_limit
+  }
+
+  heater.is_gauge_broken = false
+  heater.load = 1.0
+  expect run(edit heater, edit controller, 600).outputs["valve"].in_command == "temperature"
+  expect heater.temperature.is_near(target_temperature, 0.01)
+}
