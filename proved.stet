@@ -2,13 +2,14 @@
 import ./cascade { Controller }
 import ./control/ignoring { differ_only_in_unused, same_runs, sensors_end_alike }
 import ./control/passes { run_forward }
-import ./control/report { has_true_status }
+import ./control/report { Report, has_true_status }
 import ./control/smoothness {
   Start, handing_back_changes_no_output, has_same_outputs, outputs_stay_with_their_loop,
   resting_outputs_stay,
 }
 import ./control/tracking { inner_loop_sets_target, is_cascade, target_of, tracks_its_target }
 import ./control/values { is_true_run, reading }
+import ./control/wiring { Node }
 
 // Whatever the wiring and the measurements, going to manual doesn't move a loop's output.
 pub fn going_to_manual_is_smooth(
@@ -127,9 +128,16 @@ pub fn returning_from_manual_disturbs_nothing(
   proof_only(has_same_outputs(actual, expected))
 }
 
+// Whether a block is a loop that has a safe output, and is reported as frozen.
+spec fn fails_safe(node: Node, report: Report) -> Bool {
+  node.kind is :pi(control)
+    and control.tuning.safe_output is not none
+    and report.loops.get(node.name)?.mode == :frozen
+}
+
 // When a cascade is closed again, the outer loop asks for what the inner loop last measured, or as
 // near as its range allows, whatever its own error. The inner loop may have been in manual itself,
-// or tracking one further in.
+// or tracking one further in. This leaves out an outer loop that fails safe in either tick.
 pub fn closing_a_cascade_is_smooth(
   edit controller: Controller,
   name: Str,
@@ -153,6 +161,7 @@ pub fn closing_a_cascade_is_smooth(
   prove if nodes[outer].kind is :pi(leader)
       and nodes[inner].kind is :pi(follower)
       and before.loops[nodes[outer].name].mode != :manual
+      and not fails_safe(nodes[outer], before)
       and before.loops[nodes[inner].name].mode != :automatic
       and reading(seen, follower.measurement).is_finite() {
     controller.wiring()[outer].kind is :pi(next)
@@ -166,6 +175,8 @@ pub fn closing_a_cascade_is_smooth(
     if nodes[outer].kind is :pi(leader)
         and nodes[inner].kind is :pi(follower)
         and before.loops[nodes[outer].name].mode != :manual
+        and not fails_safe(nodes[outer], before)
+        and not fails_safe(nodes[outer], after)
         and before.loops[nodes[inner].name].mode != :automatic
         and reading(seen, follower.measurement).is_finite() {
       wanted = leader.tuning.range.nearest(reading(seen, follower.measurement))
@@ -178,7 +189,7 @@ pub fn closing_a_cascade_is_smooth(
 }
 
 // A loop's output doesn't move when it freezes, while it's frozen or when it resumes, unless the
-// tick before gave it a value to track.
+// tick before gave it a value to track, or it fails safe.
 pub fn freezing_and_resuming_are_smooth(
   edit controller: Controller,
   at: Size,
@@ -198,6 +209,7 @@ pub fn freezing_and_resuming_are_smooth(
     if before.loops[nodes[at].name].mode == :frozen or after.loops[nodes[at].name].mode == :frozen {
       after.loops[nodes[at].name].output == before.loops[nodes[at].name].output
         or target_of(nodes, run_forward(nodes, seen), at) is not none
+        or fails_safe(nodes[at], after)
     } else {
       true
     }
