@@ -16,7 +16,8 @@ import ./control/draining { is_not_drained_through_ratio }
 import ./control/freedom { accumulates_error, does_not_wind_up }
 import ./control/judging { are_judged }
 import ./control/measurements {
-  Measurements, Sensors, refuse_missing_sensors, refuse_unread, sensors_after,
+  Measurements, Sensors, refuse_missing_sensors, refuse_unread, safe_outputs_have_sensors,
+  sensors_after,
 }
 import ./control/passes { advance, limits_backward, run_forward }
 import ./control/pi { Loop, Tuning }
@@ -139,6 +140,7 @@ pub fn Controller.new(blocks: [Block], sensors: [Sensor] = []) -> Controller fai
   }
 
   claim if succeeds { are_declared(result.sensors, sensors) }
+  claim if succeeds { safe_outputs_have_sensors(result.sensors, result.nodes) }
 
   nodes = wiring.connect(blocks.map(block => block.definition))
   declared = by_measurement(sensors)

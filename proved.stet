@@ -1,7 +1,10 @@
 // Rules about several calls, which are only here to be proved. Users can't import this file.
 import ./cascade { Controller }
 import ./control/ignoring { differ_only_in_unused, same_runs, sensors_end_alike }
+import ./control/limits { Limits }
 import ./control/passes { run_forward }
+import ./control/pi { Loop, Tuning }
+import ./control/range { Finite }
 import ./control/report { Report, has_true_status }
 import ./control/smoothness {
   Start, handing_back_changes_no_output, has_same_outputs, outputs_stay_with_their_loop,
@@ -214,6 +217,57 @@ pub fn freezing_and_resuming_are_smooth(
       true
     }
   )
+}
+
+// Whatever a loop did in one tick, even if it tracked or had just been handed back, it's at its
+// safe output in the next if it's frozen then. If it resumes instead, it doesn't move.
+pub fn a_frozen_loop_is_at_its_safe_output(
+  edit controller: Controller,
+  at: Size,
+  first_elapsed: Duration,
+  first: Map<Text, F64>,
+  second_elapsed: Duration,
+  second: Map<Text, F64>,
+) -> ProofOnly<Bool> {
+  proved require at < controller.wiring().size
+  claim if succeeds { result }
+
+  spec node = controller.wiring()[at]
+  before = controller.tick(first_elapsed, first)
+  after = controller.tick(second_elapsed, second)
+  proof_only(
+    if node.kind is :pi(control) and control.tuning.safe_output is some(safe) {
+      if after.loops[node.name].mode == :frozen {
+        after.loops[node.name].output == safe
+      } else {
+        before.loops[node.name].mode != :frozen
+          or after.loops[node.name].output == before.loops[node.name].output
+      }
+    } else {
+      true
+    }
+  )
+}
+
+// Take away the safe output of a loop that's in manual, or has a measurement, and a tick gives it
+// the same output and leaves it in the same state.
+pub proof fn a_safe_output_waits_for_a_failure(
+  control: Loop,
+  setpoint: Finite,
+  measurement: Finite?,
+  limits: Limits,
+  elapsed: Duration,
+) {
+  require control.state is :manual or measurement is not none
+
+  spec plain = Loop { ..control, tuning: Tuning { ..control.tuning, safe_output: none } }
+  claim identical(control.respond(setpoint, measurement), plain.respond(setpoint, measurement))
+  claim if control.respond(setpoint, measurement) is some(response) {
+    identical(
+      control.advanced(response, limits, elapsed).state,
+      plain.advanced(response, limits, elapsed).state,
+    )
+  }
 }
 
 // Give a bad or ignored reading another value, and the tick has the same report. It also leaves the

@@ -36,8 +36,18 @@ pub fn sensors_after(sensors: Sensors, readings: Map<Text, F64>, elapsed: Durati
   after
 }
 
+pub spec fn safe_outputs_have_sensors(sensors: Sensors, nodes: [Node]) -> Bool {
+  every node in nodes {
+    if node.kind is :pi(control) and control.tuning.safe_output is not none {
+      sensors.has(control.measurement)
+    }
+  }
+}
+
 // Only a sensor can freeze a loop, so without one a safe output would never act.
 pub fn refuse_missing_sensors(sensors: Sensors, nodes: [Node]) {
+  claim succeeds == safe_outputs_have_sensors(sensors, nodes)
+
   for node in nodes {
     :pi(control) = node.kind else continue
     if control.tuning.safe_output is not none and not sensors.has(control.measurement) {
