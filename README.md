@@ -29,8 +29,8 @@ fn main() {
 }
 ```
 
-demo/ runs that controller, with a sensor, on a simulated heater, through an overload and a spell in
-manual: `stet run demo/main.stet`.
+demo/ runs that controller, with sensors and a safe output, on a simulated heater, through an
+overload and a spell in manual: `stet run demo/main.stet`.
 
 ## Blocks
 
@@ -38,7 +38,7 @@ List them in any order. An input is `:fixed(number)`, `:measured(name)` or `:fro
 
 | Block | Its value |
 |-|-|
-| `pi_loop(name, measurement, setpoint, gain, integral_time, low, high, bias)` | `gain × (setpoint − measurement)`, plus an integral that adds as much again in each `integral_time`, kept from `low` to `high`. Use a negative gain if more output lowers the measurement. The integral starts at `bias`, or without one as near to 0 as the range allows. |
+| `pi_loop(name, measurement, setpoint, gain, integral_time, low, high, bias, safe_output)` | `gain × (setpoint − measurement)`, plus an integral that adds as much again in each `integral_time`, kept from `low` to `high`. Use a negative gain if more output lowers the measurement. The integral starts at `bias`, or without one as near to 0 as the range allows. `safe_output` may be left out too, and is described below. |
 | `ratio(name, input, factor)` | `input × factor`. A loop may drive either. |
 | `lowest(name, inputs)`, `highest(name, inputs)` | The lowest or the highest input. |
 | `output(name, input, low, high)` | Its input, kept within the actuator's travel. |
@@ -47,7 +47,7 @@ List them in any order. An input is `:fixed(number)`, `:measured(name)` or `:fro
 
 | Call | What it does |
 |-|-|
-| `Controller.new(blocks, sensors)` | Refuses circular wiring, an unknown or repeated name, a block that leads to no output, two sensors on one measurement, and a sensor that nothing reads. `sensors` may be left out. |
+| `Controller.new(blocks, sensors)` | Refuses circular wiring, an unknown or repeated name, a block that leads to no output, two sensors on one measurement, a sensor that nothing reads, and a loop with a safe output whose measurement has no sensor. `sensors` may be left out. |
 | `tick(elapsed, measurements)` | Runs every block. `outputs[name]` has a `value` and the loop that's `in_command`. `loops[name]` has a `mode`, `setpoint`, `output`, `integral`, `can_rise` and `can_fall`. `sensors[measurement]` is a sensor's status. |
 | `set_manual(name)`, `set_output(name, value)` | Holds a loop's output, and moves it. Overrides and limits downstream still apply. |
 | `set_automatic(name)` | Hands the loop back, starting from the output that it has. |
@@ -111,26 +111,69 @@ times default to zero, and a run of ticks includes the present one.
 | `:stale` | Its readings have been bad for no longer than `grace`. | Its last good reading. |
 | `:failed` | They've been bad for longer, or it has never been good. This lasts until they've been valid for `recovery`, without a break. | A loop that controls it has no measurement. A `:measured` input gets its last good reading, however old, and if there's none the tick is refused. |
 
-A loop that isn't in manual is `:frozen` while its own sensor has failed. It keeps its output and
-reports no integral. To the other blocks it's like a loop in manual with no measurement: it's in
-command of what it drives, overrides and limits downstream still apply, and loops behind it are
-blocked both ways and don't track. If it's asked to track or to stand off, it takes the value as its
-output. To move it yourself, take it to manual.
+A loop that isn't in manual is `:frozen` while its own sensor has failed. It reports no integral. To
+the other blocks it's like a loop in manual with no measurement: it's in command of what it drives,
+overrides and limits downstream still apply, and loops behind it are blocked both ways and don't
+track. Unless it has a safe output, it keeps its output, and if it's asked to track or to stand off,
+it takes the value as its output. To move it yourself, take it to manual.
 
 It resumes by itself, from the output that it held. It keeps its old integral if that gives this
 output, as at an end of its range. Otherwise, or if it has been in manual or tracked since it froze,
 it starts as on a return from manual.
 
+## Safe outputs
+
+Holding still isn't always safe. Give a loop a `safe_output` to say where it goes when its sensor
+fails:
+
+```stet
+import local/cascade { Controller, lowest, output, pi_loop, sensor }
+
+fn main() {
+  blocks = [
+    pi_loop("temperature", "outlet", :fixed(70.0), 2.0, 40s, low: 0.0, high: 100.0, bias: 50.0),
+    pi_loop("pressure", "shell", :fixed(4.0), 20.0, 8s, 0.0, 100.0, bias: 50.0, safe_output: 0.0),
+    lowest("safest", [:from("temperature"), :from("pressure")]),
+    output("valve", :from("safest"), low: 0.0, high: 100.0),
+  ]
+
+  var controller = Controller.new(blocks, [sensor("shell", low: 0.0, high: 10.0, grace: 1s)])
+  for shell in [3.0, -9999.0, -9999.0, 3.0, 3.0] {
+    report = controller.tick(1s, Map<Text, F64>.of_pairs([("outlet", 70.0), ("shell", shell)]))
+
+    // The sensor is good, stale, failed, good and good. The valve is at 50, 50, 0, 0 and 2.5%.
+    Console.print("{report.sensors["shell"]}: {report.outputs["valve"].value}%")
+  }
+}
+```
+
+It has to be within the loop's range, whose ends are allowed, and the loop's measurement needs a
+sensor. The loop goes there in one step, in the tick in which the sensor fails, and stays there
+while it's frozen. It doesn't track, even if a value was already due. Otherwise it's a frozen loop
+like any other, and resumes from the output that it had. A safe output has no effect in manual, or
+while the sensor is only stale.
+
+**At a lowest selector, a low safe output shuts the valve. One at the top of the range takes a
+failed override out of the way, and protects nothing.** At a highest selector, a high one opens the
+valve, and one at the bottom gets out of the way.
+
 ## Limits to know about
 
-- **A frozen override protects nothing, but still caps the valve** at the output that it's holding.
-  A real reading beyond the sensor's range freezes it too, so make the range wider than the plant
-  can go, and watch the report's `sensors`.
+- **A frozen override with no safe output protects nothing, but still caps the valve** at the output
+  that it's holding. A real reading beyond the sensor's range freezes it too, so make the range
+  wider than the plant can go, and watch the report's `sensors`.
+- **A loop that's handed back while its sensor has failed goes to its safe output one tick later.**
+  The return itself makes no jump. To keep your own output, leave the loop in manual until the
+  sensor has recovered.
+- **Closing a cascade whose outer loop is at its safe output can move the valve.** There's no jump,
+  but that loop hasn't tracked, so the inner loop steers to the setpoint that it gives.
 - **An override can lose margin on resuming.** It starts from the output that it held, wherever its
-  measurement is by then. If it tracked while frozen, that leaves it no margin at all.
+  measurement is by then. If it tracked while frozen, that leaves it no margin at all. One that
+  resumes from a safe output at the top of its range has to come down from there, even if it's
+  already past its limit.
 - **An instrument that skips ticks needs a grace time** that covers the gap. Otherwise its loop
-  freezes at each gap, and every reading only resumes it from the output that it held.
-
+  freezes at each gap, and every reading only resumes it from the output that it held. With a safe
+  output, a single missed reading sends it there.
 - **An override with a low `bias` can slow a cold start.** An overridden loop's integral never
   follows the winner in the blocked direction. So when the winner climbs past an idle override, the
   override takes command until it has caught up.
@@ -174,10 +217,18 @@ and proved.stet.
 - A loop is reported as frozen exactly while it isn't in manual and its own sensor has failed. It
   lets no move through to the loops behind it, and doesn't ask them to track.
 - A loop's output doesn't move when it freezes, while it's frozen or when it resumes, unless the
-  tick before gave it a value to track.
+  tick before gave it a value to track, or it's going to its safe output.
 - A frozen loop's old integral stays as it was, unless it tracks or goes to manual. It resumes with
   that integral if it gives the held output, and otherwise with the output less the proportional
   term.
+
+**Safe outputs**
+- A frozen loop that has a safe output is at that output, whatever it's asked to track. The one
+  exception is the tick in which it returns from manual, when it doesn't move.
+- It doesn't move when it resumes.
+- While a loop is in manual, or has a good or stale measurement, a tick gives it the output and the
+  integral that it would give without the safe output.
+- A controller is only accepted if every loop with a safe output has a sensor on its measurement.
 
 **Integrals**
 
@@ -195,13 +246,14 @@ start from the integral that it resumes with.
 - A loop only gives up its integral in manual, to track, or on resuming. It only tracks while every
   way from it to an output goes through a loop in manual. Its next output is then the measurement
   that it follows, divided back through any ratios and kept within its range. If it stands off and
-  isn't frozen, that's its next integral instead.
+  isn't frozen, that's its next integral instead. This leaves out a loop that has a safe output
+  and is frozen in either tick.
 - A loop's reported `mode`, `integral`, `can_rise` and `can_fall` are its real ones.
 
 **Changing mode**
 
-These are about the first tick after the change. From the second, loops accumulate, drain and track
-as usual.
+These are about the first tick after the change. From the second, loops accumulate, drain, track
+and go to their safe outputs as usual.
 
 - A loop's output in the first tick after it goes to manual, or returns from it, is exactly the one
   that it had, or the one that the operator set. On a return, unless it's frozen, its integral is
@@ -213,7 +265,8 @@ as usual.
   the loop had stayed in manual.
 - When a cascade is closed again, the inner loop's first setpoint is what it last measured, or as
   near as the outer loop's range allows. This is for an outer loop that isn't in manual and feeds
-  only the inner one, directly, and for an inner loop that had a measurement.
+  only the inner one, directly, and for an inner loop that had a measurement. It leaves out an outer
+  loop that has a safe output and is frozen in that tick or the one before.
 
 **Wiring and settings**
 - Wiring that's accepted has each block once, wired as it was given, after all that feed it. So it
@@ -225,7 +278,8 @@ as usual.
 ## What's only tested
 
 - That `pi_loop`, `sensor` and the other functions that make blocks keep the settings that they're
-  given, and refuse senseless ones. The proofs start from the blocks and the sensors.
+  given, and refuse senseless ones, such as a safe output that's out of range. The proofs start from
+  the blocks and the sensors.
 - That good wiring is accepted, that an unused block or sensor is refused, and which `Problem` a
   call gets.
 - Which loop is named as in command, which inputs count as having a loop behind them, and how far
@@ -240,8 +294,8 @@ as usual.
 
 The tests have worked examples, the simulated heater, and a cascade of 50,000 loops. They also run
 random wirings against a separate model that checks every value, integral and tracked value, with
-ticks from 0 to 10 s, changes of mode and setting, lost measurements, and sensors that fail and
-recover. Other random wirings, full of ties and zeros, check who is free by moving the loops by hand
-and watching the valves. Two more kinds check that only its own error moves a loop behind a ratio
-that isn't fixed, and that a valve stays still on closing a cascade, whatever an operator did in
-manual and whichever outer loops are frozen.
+ticks from 0 to 10 s, changes of mode and setting, lost measurements, sensors that fail and recover,
+and safe outputs. Other random wirings, full of ties and zeros, check who is free by moving the
+loops by hand and watching the valves. Two more kinds check that only its own error moves a loop
+behind a ratio that isn't fixed, and that a valve stays still on closing a cascade, whatever an
+operator did in manual and whichever outer loops are frozen, if they have no safe output.
