@@ -200,13 +200,18 @@ valve, and one at the bottom gets out of the way.
 These hold for any wiring, any measurements and any length of tick. The claims are in cascade.stet
 and proved.stet.
 
+**A refused tick gives no outputs,** fails no sensor and sends no loop to its safe output. Except where
+they mention refusal, these rules are about ticks that are accepted.
+
 **Values**
 - Every output, setpoint and loop's output in a report is what the table of blocks says, worked out
   from that same tick's measurements, or the last good readings that stand in for them. Every output
   is a number within its range.
-- A tick is accepted unless its time is negative, a measurement that it needs has no sensor and is
-  missing or isn't finite, a sensor on a `:measured` input has never been good, or a product, a
-  proportional term or a resuming loop's integral overflows.
+- A tick is refused for just four reasons:
+  - Its time is negative.
+  - It needs a measurement that has no sensor, and that's missing or isn't finite.
+  - A sensor on a `:measured` input has never been good.
+  - A product, a proportional term or a loop's new integral overflows.
 
 **Sensors**
 - Each tick gives every sensor the status that the table above says, and reports it. A sensor only
@@ -224,7 +229,8 @@ and proved.stet.
 
 **Safe outputs**
 - A frozen loop that has a safe output is at that output, whatever it's asked to track. The one
-  exception is the tick in which it returns from manual, when it doesn't move.
+  exception is its first tick back from manual, when it doesn't move. This is the loop's own output:
+  what reaches the valve still depends on the blocks downstream.
 - It doesn't move when it resumes.
 - While a loop is in manual, or has a good or stale measurement, a tick gives it the output and the
   integral that it would give without the safe output.
@@ -232,8 +238,9 @@ and proved.stet.
 
 **Integrals**
 
-These leave out a frozen loop, except for what it tracks. In the tick in which a loop resumes, they
-start from the integral that it resumes with.
+When a loop resumes after freezing, tracking or manual, it first takes an integral that gives its
+output. That can be far from its old one, even in a blocked direction, and these rules start from
+there. The first three leave out a frozen loop.
 
 - Unless it's tracking, a blocked loop's integral doesn't move in the blocked direction. At a tie,
   or with both of a ratio's operands at zero, who counts as blocked is partly only tested.
@@ -243,11 +250,11 @@ start from the integral that it resumes with.
 - If a loop directly feeds only ratios whose other operand isn't `:fixed`, no limit drains it. Its
   integral is either held, or moved by exactly the tick's error. This leaves out a loop that's
   tracking, and an integral that's outside the loop's own range.
-- A loop only gives up its integral in manual, to track, or on resuming. It only tracks while every
-  way from it to an output goes through a loop in manual. Its next output is then the measurement
-  that it follows, divided back through any ratios and kept within its range. If it stands off and
-  isn't frozen, that's its next integral instead. This leaves out a loop that has a safe output
-  and is frozen in either tick.
+- A loop only gives up its integral in manual, to track, or on resuming.
+- A loop only tracks while every way from it to an output goes through a loop in manual.
+- A tracking loop's next output is the measurement that it follows, divided back through any ratios
+  and kept within its range. If it stands off and isn't frozen, that's its next integral instead. A
+  frozen loop that has a safe output takes neither.
 - A loop's reported `mode`, `integral`, `can_rise` and `can_fall` are its real ones.
 
 **Changing mode**
@@ -255,18 +262,20 @@ start from the integral that it resumes with.
 These are about the first tick after the change. From the second, loops accumulate, drain, track
 and go to their safe outputs as usual.
 
-- A loop's output in the first tick after it goes to manual, or returns from it, is exactly the one
-  that it had, or the one that the operator set. On a return, unless it's frozen, its integral is
-  the one that gives that output.
-- Unless the operator has moved it, a valve that the loop drives doesn't move in that tick either.
-  Between them there may be ratios whose other operand hasn't changed, and selectors that the loop
-  wins both times, but no other loop.
-- In the tick after a return, every valve and every loop has the output that it would have had if
-  the loop had stayed in manual.
+- A loop that goes to manual, or returns from it, keeps exactly the output that it had, or the one
+  that the operator set. On a return, unless it's frozen, its integral is the one that gives that
+  output.
+- A valve that the loop drives doesn't move either, unless the operator has set a new output. The
+  way to the valve may pass ratios whose other operand hasn't changed, and selectors that the loop
+  wins before and after, but no other loop.
+- On a return, every valve and every loop has the output that it would have had if the loop had
+  stayed in manual.
 - When a cascade is closed again, the inner loop's first setpoint is what it last measured, or as
-  near as the outer loop's range allows. This is for an outer loop that isn't in manual and feeds
-  only the inner one, directly, and for an inner loop that had a measurement. It leaves out an outer
-  loop that has a safe output and is frozen in that tick or the one before.
+  near as the outer loop's range allows. This needs all of these:
+  - The outer loop feeds the inner one directly, and nothing else.
+  - A tick has run with the cascade open. In the last such tick the inner loop had a measurement,
+    and the outer loop wasn't in manual. So it doesn't cover handing both loops back at once.
+  - The outer loop isn't frozen at a safe output, in that tick or on closing.
 
 **Wiring and settings**
 - Wiring that's accepted has each block once, wired as it was given, after all that feed it. So it
