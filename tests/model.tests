@@ -200,17 +200,52 @@ fn Tick.passes(self, reader: Part, position: Int, direction: F64) -> Bool {
   }
 }
 
-// Whether every way from a part to an output goes through a loop that's in manual.
-fn Tick.is_cut_off(self, part: Part) -> Bool {
-  readers = @parts.filter(reader => reader.sources.has(:from(part.name)))
-  readers.all(
-    reader => reader.shape is not :output and (@manual.has(reader.name) or @is_cut_off(reader))
-  )
+// A part that a way enters, and the position of the input that it enters by.
+type Step = (Part, Int)
+
+// Every way from a part, as far as its first output.
+fn Tick.ways(self, part: Part) -> List<List<Step>> {
+  @readers(part).flat_map(step => @ways_through(step))
 }
 
-// Every input that a part feeds, as the reader and the input's position.
-fn Tick.readers(self, part: Part) -> List<(Part, Int)> {
-  var readers = List<(Part, Int)>()
+fn Tick.ways_through(self, step: Step) -> List<List<Step>> {
+  start: List<Step> = [step]
+  if step.0.shape is :output { [start] } else { @ways(step.0).map(rest => start + rest) }
+}
+
+fn other_operand(step: Step) -> Source? {
+  (reader, position) = step
+  if reader.shape is :ratio { reader.sources[1 - position] } else { none }
+}
+
+fn meets_fixed_zero(way: [Step]) -> Bool {
+  way.any(step => other_operand(step) == Source.fixed(0.0))
+}
+
+// Whether every way from a part meets a loop that's in manual, or a fixed zero.
+fn Tick.is_cut_off(self, part: Part) -> Bool {
+  @ways(part).all(way => meets_fixed_zero(way) or way.any(step => @manual.has(step.0.name)))
+}
+
+// Whether a way neither asks for a value nor prevents tracking.
+fn Tick.has_no_say(self, way: [Step]) -> Bool {
+  if meets_fixed_zero(way) { return true }
+  end = way.find_where(step => @manual.has(step.0.name)) else return false
+  meter = way[end].0.measurement
+  @failed.has(meter) or not @measurements.has(meter) or way[..end].any(step => {
+    step.0.shape is :regulator(_) and @is_frozen(step.0.name)
+      or other_operand(step) is some(other) and @value(other) == 0.0
+  })
+}
+
+// The inputs that a part feeds, leaving out those whose ways all have no say in its tracking.
+fn Tick.readers_with_a_say(self, part: Part) -> List<Step> {
+  @readers(part).filter(step => not @ways_through(step).all(way => @has_no_say(way)))
+}
+
+// Every input that a part feeds.
+fn Tick.readers(self, part: Part) -> List<Step> {
+  var readers = List<Step>()
   for reader in @parts {
     for position, source in reader.sources {
       if source == :from(part.name) { readers.push((reader, position)) }
@@ -226,10 +261,13 @@ fn Tick.has_loop(self, source: Source) -> Bool {
   part.shape is :regulator(_) or part.sources.any(input => @has_loop(input))
 }
 
-// The value that a part should follow, if all its readers ask for one.
+// The value that a part should follow, if all its readers that have a say ask for one.
 fn Tick.target(self, part: Part) -> F64? {
   var targets = List<F64>()
-  for (reader, position) in @readers(part) { targets.push(try @asked_by(reader, position)) }
+  for (reader, position) in @readers_with_a_say(part) {
+    targets.push(try @asked_by(reader, position))
+  }
+
   targets.min()
 }
 
@@ -251,9 +289,9 @@ fn Tick.asked_by(self, reader: Part, position: Int) -> F64? {
 }
 
 // Whether every way from a part that tracks, up to the next loop, enters some selector by an input
-// that isn't its main one.
+// that isn't its main one. This leaves out the ways that have no say.
 fn Tick.stands_off(self, part: Part) -> Bool {
-  @readers(part).all(((reader, position)) => match reader.shape {
+  @readers_with_a_say(part).all(((reader, position)) => match reader.shape {
     :regulator(_) | :output => false
     :ratio => @stands_off(reader)
     :lowest | :highest =>

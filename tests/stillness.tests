@@ -13,8 +13,17 @@ const loop_limit = 10_000.0
 // This is enough for a reading to reach the outermost loop, since each follows one tick late.
 const settling_ticks = 6
 
-// `readings` has each measurement as it is once the plant has settled.
-data Plant { blocks: List<Block> = [], loops: List<Text> = [], readings: Map<Text, F64> = Map() }
+data Plant {
+  blocks: List<Block> = [],
+  loops: List<Text> = [],            // These are the outer loops.
+  signals: List<Source> = [],        // These are all the blocks on the way to the inner loop.
+  readings: Map<Text, F64> = Map(),  // Each is as it is once the plant has settled.
+  parked: List<Text> = [],           // These loops of standby units stay in manual.
+  unmetered: List<Text> = [],        // These have a sensor, and never a reading.
+}
+
+// One block of a standby unit.
+type Stage = automatic | frozen | manual | meter_off | factor | measured_zero | fixed_zero | limit
 
 fn any_of(edit rng: Rng, numbers: [F64]) -> F64 { numbers[rng.below(numbers.size)] }
 
@@ -23,13 +32,16 @@ fn any_level(edit rng: Rng) -> F64 { F64(rng.below(101)) }
 // `lean` is the way in which the loops behind the source would like to move it. It's 0 for the main
 // loop, which is at its setpoint. An override that isn't past its limit leans away from winning.
 fn Plant.any_source(edit self, edit rng: Rng, depth: Int, lean: F64) -> Source {
-  if depth == 0 { return @add_loop(edit rng, lean, none) }
-  match rng.below(5) {
+  shape = if depth == 0 { 0 } else { rng.below(5) }
+  source = match shape {
     0 => @add_loop(edit rng, lean, none)
     1 => @add_loop(edit rng, lean, depth - 1)
     2 => @add_ratio(edit rng, depth - 1, lean)
     else => @add_selector(edit rng, depth - 1, lean)
   }
+
+  @signals.push(source)
+  source
 }
 
 // With a depth, the loop's setpoint comes from further loops.
@@ -74,10 +86,50 @@ fn Plant.add_selector(edit self, edit rng: Rng, depth: Int, lean: F64) -> Source
   :from(name)
 }
 
+// Whether a unit is out of service, and has no reading that could be followed back through it.
+fn is_standby(stages: [Stage]) -> Bool {
+  if stages.has(:fixed_zero) { return true }
+  parked = stages.find_where(stage => stage is :manual | :meter_off) else return false
+  stages[..parked + 1].any(stage => stage is :meter_off | :frozen | :measured_zero)
+}
+
+// Any block on the way to the inner loop also feeds a standby unit, which has its own valve.
+fn Plant.add_standby(edit self, edit rng: Rng) {
+  var stages = List<Stage>()
+  while not is_standby(stages) {
+    stages = List.filled_by(1 + rng.below(4), _ => Stage.all[rng.below(Stage.all.size)])
+  }
+
+  var signal = @signals[rng.below(@signals.size)]
+  for stage in stages { signal = @add_stage(edit rng, stage, signal) }
+  @blocks.push(output("standby {@blocks.size}", signal, 0.0, 100.0))
+}
+
+fn Plant.add_stage(edit self, edit rng: Rng, stage: Stage, signal: Source) -> Source {
+  name = "standby {@blocks.size}"
+  if stage is :manual | :meter_off { @parked.push(name) }
+  match stage {
+    :frozen | :meter_off => @unmetered.push(name)
+    :measured_zero => @readings[name] = 0.0
+    else => @readings[name] = any_of(edit rng, factors)
+  }
+
+  other: Source = if stage is :fixed_zero { :fixed(0.0) } else { :measured(name) }
+  (first, second) = if rng.below(2) == 0 { (signal, other) } else { (other, signal) }
+  @blocks.push(match stage {
+    :factor | :measured_zero | :fixed_zero => ratio(name, first, second)
+    :limit => lowest(name, [first, second])
+    else => pi_loop(name, name, signal, 1.0, 8s, 0.0, 100.0)
+  })
+
+  :from(name)
+}
+
 fn any_plant(edit rng: Rng) -> Plant {
   var plant = Plant {}
   depth = rng.below(3)
   target = plant.add_selector(edit rng, depth, 0.0)
+  plant.signals.push(target)
   plant.blocks.push(pi_loop("flow", "flow", target, 0.5, 4s, 0.0, 100.0))
   plant.blocks.push(output("valve", :from("flow"), 0.0, 100.0))
   plant.readings["flow"] = any_level(edit rng)
@@ -100,10 +152,13 @@ fn Plant.meddle(self, edit rng: Rng, edit controller: Controller) {
   for name in @loops { controller.set_automatic(name) }
 }
 
-fn check_valve_stays(edit rng: Rng, loses_sensors: Bool) {
+fn check_valve_stays(edit rng: Rng, loses_sensors: Bool, standbys: Int = 0) {
   var plant = any_plant(edit rng)
+  for _ in 0..standbys { plant.add_standby(edit rng) }
   lost = plant.loops.filter(_ => loses_sensors and rng.below(3) == 0)
-  var controller = Controller.new(plant.blocks, lost.map(name => sensor(name, 0.0, 100.0)))
+  sensors = (lost + plant.unmetered).map(name => sensor(name, 0.0, 100.0))
+  var controller = Controller.new(plant.blocks, sensors)
+  for name in plant.parked { controller.set_manual(name) }
   _ = controller.tick(1s, plant.readings)
   for name in lost { plant.readings[name] = -9999.0 }
   controller.set_manual("flow")
@@ -127,4 +182,11 @@ test "whatever the operator did in manual, closing the cascade leaves the valve 
 test "closing the cascade leaves the valve still, whichever outer loops are frozen" (seed: u64) {
   var rng = random.new(seed)
   for _ in 0..5 { check_valve_stays(edit rng, loses_sensors: true) }
+}
+
+test "closing the cascade leaves the valve still, whatever standby units are fed too" (seed: u64) {
+  var rng = random.new(seed)
+  for standbys in 1..=5 {
+    check_valve_stays(edit rng, loses_sensors: standbys % 2 == 0, standbys)
+  }
 }
