@@ -8,6 +8,11 @@
   instead keep the operator's output until the sensor recovers, but that leaves a valve held with
   nobody watching it, which is what a safe output is there to prevent. Or `set_automatic` could be
   refused.
+- **Should a loop track an inner loop in manual that only drives a fixed zero?** It doesn't, since a
+  way that meets a fixed zero anywhere before an output asks for nothing. So a standby that's
+  switched off after its loop can't drag the duty unit's demand down. But after changing that
+  factor, an operator has to let a tick pass before closing the cascade. The way could instead end
+  at the loop in manual.
 
 ## What must always hold
 1. A loop that is overridden, or blocked by a limit downstream, never accumulates error in the
@@ -20,7 +25,7 @@
 6. An output is always a number within its range.
 7. A call that's refused changes nothing.
 8. A `set_` call that succeeds changes only what it names.
-9. A loop only tracks while loops in manual cut it off from every output.
+9. A loop only tracks while loops in manual, or fixed zeros, cut it off from every output.
 10. A limit beyond a ratio whose other operand isn't fixed never drains the loop that drives that
     ratio.
 11. Whatever the operator did in manual, closing a cascade behind a selector leaves the valve still,
@@ -62,17 +67,18 @@
   already passed a ratio that only holds.
 - A factor of exactly zero passes no limit back, even if it's measured. So a loop that feeds another
   block too is drained by that block's limit while a flow is zero, though not while it's a trickle.
-- A loop tracks only if all its readers ask it to. If they ask for different values, it takes the
-  lowest, and it stands off only if they all ask for that. It takes the value one tick late, divided
-  back through any ratios, and within its own range.
+- If a loop's ways ask it for different values, it takes the lowest, and it stands off only if all
+  those that bring a value ask for that. It takes the value one tick late, divided back through any
+  ratios, and within its own range.
+- Only a ratio's own `:fixed` operand is a fixed zero, and not a block whose value is always zero.
 - Standing off carries back through further selectors and ratios. A loop that sets the setpoint of
   one that stands off follows that loop's measurement.
 - A selector's main input is the first listed that has a loop behind it, even if that loop can't
   track, as when it's in manual or behind an output. The others still stand off.
 - At a ratio, the input tracks if it has a loop behind it, and otherwise the factor does. If the
   input's loop can't track, the factor still doesn't.
-- If an inner loop is frozen, or is in manual with no measurement, the outer loop keeps its integral
-  and doesn't track. A loop in manual has no measurement while its sensor has failed.
+- If an inner loop is frozen, or is in manual with no measurement, an outer loop that feeds nothing
+  else keeps its integral. A loop in manual has no measurement while its sensor has failed.
 - A tick in which a number would overflow is refused. Measurements that nothing reads are ignored.
 - An output may feed other blocks, but their limits don't pass back through it.
 - A sensor is refused if an output couldn't have its range, or if a time is negative. It may share a

@@ -72,6 +72,12 @@ keeps its value through a trickle. A limit that's met before that ratio still dr
 While an inner loop is in manual, the outer loop is `:tracking`: its output follows the inner loop's
 measurement. At a ratio only one operand tracks, and NOTES.md says which.
 
+A loop that feeds several blocks tracks if at least one way from it asks for a value, and the others
+either ask too or are of these two kinds, as the way to a standby unit is:
+- It meets a ratio whose other operand is a `:fixed` zero, before any output.
+- It reaches a loop in manual before any output, but brings no value back, because that loop has no
+  measurement, or because a frozen loop or any factor of zero lies between.
+
 **List the main loop first at a selector.** If the selector sets that inner loop's setpoint, the
 first input with a loop behind it follows the measurement, and the loops behind the others *stand
 off*. They're `:tracking` too, but take the measurement as their integral and add their proportional
@@ -187,8 +193,10 @@ valve, and one at the bottom gets out of the way.
 - **An outer loop that's handed back while its inner loop is in manual** holds its output for one
   tick, and then steps to the value that it tracks. That's tracking, and no valve moves. Let a tick
   pass before you close the cascade, or it starts from the output that it held.
-- **A loop tracks only if all its readers ask.** An override that also guards a running cascade
-  doesn't stand off, so it may take command when the other cascade is closed.
+- **A loop that still drives something live doesn't track.** An override that also guards a running
+  cascade doesn't stand off, so it may take command when the other cascade is closed. A measured
+  zero or a frozen loop may end in any tick, so a way through one is live too, unless there's a loop
+  in manual or a fixed zero beyond it.
 - **A resuming loop's integral isn't bounded.** It's whatever gives the held output, so one wild
   reading in that tick, such as -9999, can hold a valve at a limit for several integral times. A
   sensor keeps out those that are beyond its range.
@@ -251,7 +259,8 @@ there. The first three leave out a frozen loop.
   integral is either held, or moved by exactly the tick's error. This leaves out a loop that's
   tracking, and an integral that's outside the loop's own range.
 - A loop only gives up its integral in manual, to track, or on resuming.
-- A loop only tracks while every way from it to an output goes through a loop in manual.
+- A loop only tracks while every way from it to an output goes through a loop in manual, or a ratio
+  with a fixed zero.
 - A tracking loop's next output is the measurement that it follows, divided back through any ratios
   and kept within its range. If it stands off and isn't frozen, that's its next integral instead. A
   frozen loop that has a safe output takes neither.
@@ -273,6 +282,7 @@ and go to their safe outputs as usual.
 - When a cascade is closed again, the inner loop's first setpoint is what it last measured, or as
   near as the outer loop's range allows. This needs all of these:
   - The outer loop feeds the inner one directly, and nothing else.
+  - Some way from the inner loop reaches an output without meeting a fixed zero.
   - A tick has run with the cascade open. In the last such tick the inner loop had a measurement,
     and the outer loop wasn't in manual. So it doesn't cover handing both loops back at once.
   - The outer loop isn't frozen at a safe output, in that tick or on closing.

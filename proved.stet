@@ -10,7 +10,10 @@ import ./control/smoothness {
   Start, handing_back_changes_no_output, has_same_outputs, outputs_stay_with_their_loop,
   resting_outputs_stay,
 }
-import ./control/tracking { inner_loop_sets_target, is_cascade, target_of, tracks_its_target }
+import ./control/tracking {
+  inner_loop_sets_target, is_cascade, is_zeroed, target_of, tracks_its_target,
+  zeroing_takes_fixed_zeros,
+}
 import ./control/values { is_true_run, reading }
 import ./control/wiring { Node }
 
@@ -140,7 +143,8 @@ spec fn fails_safe(node: Node, report: Report) -> Bool {
 
 // When a cascade is closed again, the outer loop asks for what the inner loop last measured, or as
 // near as its range allows, whatever its own error. The inner loop may have been in manual itself,
-// or tracking one further in. This leaves out an outer loop that fails safe in either tick.
+// or tracking one further in. This leaves out an outer loop that fails safe in either tick, and an
+// inner loop that only drives fixed zeros.
 pub fn closing_a_cascade_is_smooth(
   edit controller: Controller,
   name: Str,
@@ -158,6 +162,7 @@ pub fn closing_a_cascade_is_smooth(
   spec seen = controller.seen(first)
   spec runs = run_forward(nodes, seen)
   proof inner_loop_sets_target(nodes, runs, outer, inner, outer + 1)
+  proof zeroing_takes_fixed_zeros(nodes, runs, inner)
   prove is_true_run(nodes, seen, inner, runs[inner]) and has_true_status(before, nodes, runs, inner)
   prove is_true_run(nodes, seen, outer, runs[outer]) and has_true_status(before, nodes, runs, outer)
   prove tracks_its_target(nodes, runs, outer, controller.wiring()[outer].kind)
@@ -165,6 +170,7 @@ pub fn closing_a_cascade_is_smooth(
       and nodes[inner].kind is :pi(follower)
       and before.loops[nodes[outer].name].mode != :manual
       and not fails_safe(nodes[outer], before)
+      and not is_zeroed(nodes, inner)
       and before.loops[nodes[inner].name].mode != :automatic
       and reading(seen, follower.measurement).is_finite() {
     controller.wiring()[outer].kind is :pi(next)
@@ -180,6 +186,7 @@ pub fn closing_a_cascade_is_smooth(
         and before.loops[nodes[outer].name].mode != :manual
         and not fails_safe(nodes[outer], before)
         and not fails_safe(nodes[outer], after)
+        and not is_zeroed(nodes, inner)
         and before.loops[nodes[inner].name].mode != :automatic
         and reading(seen, follower.measurement).is_finite() {
       wanted = leader.tuning.range.nearest(reading(seen, follower.measurement))

@@ -114,7 +114,7 @@ pub fn Run.input_limits(self, position: Size, downstream: Limits) -> Limits {
     )
   }
 
-  claim identical(result.tracking, asked_by(self, position, downstream.tracking))
+  claim identical(result.request, asked_by(self, position, downstream.request))
   claim if self is :ratio(product) {
     other = if position == 0 { product.factor } else { product.input }
     other.is_fixed or result.never_drains()

@@ -2,8 +2,9 @@
 // definitions.
 import ./block { Kind, Run }
 import ./pi { accumulated }
+import ./signal { Signal }
 import ./tracking { target_of }
-import ./wiring { Node }
+import ./wiring { Node, Wire }
 
 // Whether every block that reads this one is a ratio whose other operand isn't fixed.
 pub spec fn drives_only_unfixed_ratios(nodes: [Node], at: Int) -> Bool {
@@ -36,10 +37,18 @@ pub spec fn is_not_drained_through_ratio(
   integral == terms.integral or integral == accumulated(tuning, terms, elapsed)
 }
 
-// A ratio's run knows which of its operands are fixed.
+// A ratio's run knows which of its operands are fixed, and at what.
 pub spec fn knows_fixed_operands(node: Node, run: Run) -> Bool {
   :ratio(product) = run else return true
   node.wires.size == 2
-    and product.input.is_fixed == (node.wires[0] is :fixed(_))
-    and product.factor.is_fixed == (node.wires[1] is :fixed(_))
+    and is_fixed_as(product.input, node.wires[0])
+    and is_fixed_as(product.factor, node.wires[1])
+}
+
+spec fn is_fixed_as(operand: Signal, wire: Wire) -> Bool {
+  if wire is :fixed(value) {
+    operand.is_fixed and operand.value == value
+  } else {
+    not operand.is_fixed
+  }
 }

@@ -72,7 +72,8 @@ pub spec fn lets_through(
     }
     :ratio(product) => {
       // Of two zeros, the input counts on whatever loops in automatic could make the factor.
-      if position == 0 and product.input.value == 0.0 and product.factor.value == 0.0 {
+      are_both_zero = product.input.value == 0.0 and product.factor.value == 0.0
+      if position == 0 and are_both_zero and not product.factor.is_fixed {
         span = product.factor.span
         return span.most > 0.0 and is_free_along or span.least < 0.0 and is_free_against
       }
@@ -106,7 +107,7 @@ pub spec fn opposite(direction: Direction) -> Direction {
 
 // A loop that's blocked in a direction, whether downstream or by its own range, ends the tick with
 // an integral that hasn't moved that way. It may only give up its integral, and track, if loops in
-// manual cut it off from every output.
+// manual, or fixed zeros, cut it off from every output.
 pub spec fn does_not_wind_up(nodes: [Node], runs: [Run], at: Int, after: Kind) -> Bool {
   if not 0 <= at < runs.size { return false }
   :pi(run) = runs[at] else return true

@@ -1,18 +1,14 @@
 // What a block tells the block that feeds it, against the flow of the signals.
 import ./range { Range }
+import ./request { Request, Target }
 
 // A ceiling says that raising a signal would move no output, and a floor says the same of lowering
 // it. Each holds the level at which the signal would begin to matter again, which an integral
 // drains to. A ceiling of infinity, or a floor of minus infinity, blocks without draining anything.
 //
-// `tracking` says that a loop in manual ignores the signal.
-pub data Limits { ceiling: F64? = none, floor: F64? = none, tracking: Target? = none }
-  where tracking is none or (ceiling is not none and floor is not none)
-
-// The value that would match what the plant is doing, so that closing the cascade would leave the
-// plant undisturbed. A loop takes it as its output. One that stands off takes it as its integral,
-// so its proportional term still says how far it is from its limit.
-pub data Target { value: F64, stands_off: Bool = false }
+// `request` says whether the loops behind the signal should track.
+pub data Limits { ceiling: F64? = none, floor: F64? = none, request: Request = :live }
+  where request is :live or (ceiling is not none and floor is not none)
 
 pub fn Limits.can_rise(self) -> Bool { @ceiling is none }
 pub fn Limits.can_fall(self) -> Bool { @floor is none }
@@ -64,9 +60,9 @@ pub fn Limits.through_range(self, range: Range, value: F64) -> Limits {
 pub fn Limits.mapped(self, is_reversed: Bool, convert: fn(F64) -> F64) -> Limits {
   ceiling = @ceiling.map(convert)
   floor = @floor.map(convert)
-  tracking = @tracking.map(target => Target { ..target, value: convert(target.value) })
-  if is_reversed { return Limits { ceiling: floor, floor: ceiling, tracking } }
-  Limits { ceiling, floor, tracking }
+  request = @request.mapped(target => Target { ..target, value: convert(target.value) })
+  if is_reversed { return Limits { ceiling: floor, floor: ceiling, request } }
+  Limits { ceiling, floor, request }
 }
 
 // Limits that block the same moves, but only hold an integral where it is.
@@ -86,8 +82,7 @@ pub spec fn Limits.never_drains(self) -> Bool {
     or ceiling == -F64.infinity() and floor == F64.infinity()
 }
 
-// The limits on a signal that goes two ways. It's free in a direction if either way is, and
-// it only tracks, or stands off, if both ask it to.
+// The limits on a signal that goes two ways. It's free in a direction if either way is.
 pub fn Limits.merged(self, other: Limits) -> Limits {
   claim result.can_rise() == (@can_rise() or other.can_rise())
   claim result.can_fall() == (@can_fall() or other.can_fall())
@@ -96,32 +91,26 @@ pub fn Limits.merged(self, other: Limits) -> Limits {
   Limits {
     ceiling: combined(@ceiling, other.ceiling, max),
     floor: combined(@floor, other.floor, min),
-    tracking: combined(@tracking, other.tracking, lower_target),
+    request: @request.merged(other.request),
   }
 }
 
-fn combined<T: Plain>(first: T?, second: T?, choose: fn(T, T) -> T) -> T? {
+fn combined(first: F64?, second: F64?, choose: fn(F64, F64) -> F64) -> F64? {
   choose(try first, try second)
 }
 
-fn lower_target(first: Target, second: Target) -> Target {
-  Target {
-    value: min(first.value, second.value),
-    stands_off: first.stands_off and second.stands_off,
-  }
-}
-
 pub fn Limits.standing_off(self) -> Limits {
-  Limits { ..self, tracking: @tracking.map(target => Target { ..target, stands_off: true }) }
+  Limits { ..self, request: @request.mapped(target => Target { ..target, stands_off: true }) }
 }
 
-pub fn Limits.without_tracking(self) -> Limits { Limits { ..self, tracking: none } }
+pub fn Limits.withholding(self) -> Limits {
+  if @request is :follow(_) { Limits { ..self, request: :withheld } } else { self }
+}
 
 // The limits on a signal that has no effect at any level.
-pub const dead_end = Limits { ceiling: -F64.infinity(), floor: F64.infinity() }
+pub fn dead_end(request: Request) -> Limits {
+  Limits { ceiling: -F64.infinity(), floor: F64.infinity(), request }
+}
 
 // Where merging starts, since merging other limits with these leaves them as they are.
-pub const unread = Limits {
-  ..dead_end,
-  tracking: Target { value: F64.infinity(), stands_off: true },
-}
+pub const unread = dead_end(:zeroed)

@@ -8,8 +8,8 @@ import ./measurements { Measurements }
 import ./problem { Problem }
 import ./signal { Signal }
 import ./tracking {
-  earlier_blocks_ask_nothing, is_cut_off, only_cut_off_blocks_track, target_from, target_of,
-  target_through,
+  earlier_blocks_ask_nothing, is_cut_off, only_cut_off_blocks_track, request_from, request_of,
+  request_through,
 }
 import ./values {
   can_run, equal_products, equal_responses, input_of, is_true_run, unbeaten_is_best, value_of,
@@ -117,8 +117,8 @@ pub fn limits_backward(nodes: [Node], runs: [Run]) -> List<Limits> {
     }
   }
 
-  claim every at in 0..nodes.size { identical(result[at].tracking, target_of(nodes, runs, at)) }
-  claim every at in 0..nodes.size { result[at].tracking is none or is_cut_off(nodes, at) } by {
+  claim every at in 0..nodes.size { identical(result[at].request, request_of(nodes, runs, at)) }
+  claim every at in 0..nodes.size { result[at].request is :live or is_cut_off(nodes, at) } by {
     only_cut_off_blocks_track(nodes, runs, at)
   }
 
@@ -134,7 +134,7 @@ pub fn limits_backward(nodes: [Node], runs: [Run]) -> List<Limits> {
     }
 
     invariant every at in 0..nodes.size {
-      identical(limits[at].tracking, target_from(nodes, runs, at, reader))
+      identical(limits[at].request, request_from(nodes, runs, at, reader))
     }
 
     downstream = limits[reader]
@@ -148,7 +148,7 @@ pub fn limits_backward(nodes: [Node], runs: [Run]) -> List<Limits> {
       }
 
       invariant every at in 0..nodes.size {
-        identical(limits[at].tracking, target_through(nodes, runs, at, reader, position))
+        identical(limits[at].request, request_through(nodes, runs, at, reader, position))
       }
 
       :from(feeder) = wire else continue
@@ -164,9 +164,9 @@ pub fn limits_backward(nodes: [Node], runs: [Run]) -> List<Limits> {
     earlier_blocks_free_nothing(nodes, runs, at, :down, 0)  // Both directions go the same way.
   }
 
-  // The same goes for the targets.
+  // The same goes for the requests.
   prove every at in 0..nodes.size {
-    identical(target_from(nodes, runs, at, 0), target_of(nodes, runs, at))
+    identical(request_from(nodes, runs, at, 0), request_of(nodes, runs, at))
   } by {
     earlier_blocks_ask_nothing(nodes, runs, at, 0)
   }

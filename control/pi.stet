@@ -3,8 +3,9 @@
 // A tick has two halves. `respond` works out the output, and `advanced` accumulates the error once
 // the blocks downstream have said what became of that output. So a limit holds the integral on the
 // very tick that it's met.
-import ./limits { Limits, Target, dead_end }
+import ./limits { Limits, dead_end }
 import ./range { Finite, Range }
+import ./request { Request, Target }
 
 pub data Tuning { gain: Finite, integral_time: Duration, range: Range, safe_output: Finite? = none }
   where gain != 0.0 and integral_time > 0s,
@@ -104,7 +105,7 @@ pub fn Loop.respond(self, setpoint: Finite, measurement: Finite?) -> Response? {
 // The limits on a loop's setpoint, given those on its output. While the output is stuck, the
 // measurement is as far as the setpoint can usefully go.
 pub fn Loop.setpoint_limits(self, limits: Limits, measurement: Finite?) -> Limits {
-  claim if @state is :manual or measurement is none or limits.tracking is not none {
+  claim if @state is :manual or measurement is none or limits.request is not :live {
     not result.can_rise() and not result.can_fall()
   } else if @tuning.gain > 0.0 {
     result.can_rise() == limits.can_rise() and result.can_fall() == limits.can_fall()
@@ -112,19 +113,27 @@ pub fn Loop.setpoint_limits(self, limits: Limits, measurement: Finite?) -> Limit
     result.can_rise() == limits.can_fall() and result.can_fall() == limits.can_rise()
   }
 
-  actual = measurement else return dead_end
-  if @state is :manual or limits.tracking is not none {
-    return Limits { ..dead_end, tracking: Target { value: actual } }
+  if @state is :manual {
+    return dead_end(request_in_manual(limits.request, measurement))
   }
 
+  actual = measurement else return dead_end(limits.request.silenced())
+  if limits.request is :follow(_) { return dead_end(:follow(Target { value: actual })) }
   limits.mapped(is_reversed: @tuning.gain < 0.0, _ => actual)
+}
+
+// A loop in manual asks for its measurement as its setpoint, unless it only drives fixed zeros.
+fn request_in_manual(downstream: Request, measurement: Finite?) -> Request {
+  if downstream is :zeroed { return :zeroed }
+  actual = measurement else return :silent
+  :follow(Target { value: actual })
 }
 
 // The loop as it is after a tick, where limits includes those of its own range.
 pub fn Loop.advanced(self, response: Response, limits: Limits, elapsed: Duration) -> Loop {
   require @tuning.range.has(response.output)
 
-  claim if limits.tracking is none
+  claim if limits.request is not :follow(_)
       and response.terms is some(terms)
       and result.state is :running(integral) {
     (limits.can_rise() or integral <= terms.integral)
@@ -133,7 +142,7 @@ pub fn Loop.advanced(self, response: Response, limits: Limits, elapsed: Duration
 
   if @state is :manual { return self }
   stays_safe = response.terms is none and @tuning.safe_output is not none
-  tracking = if stays_safe { none } else { limits.tracking }
+  tracking = if stays_safe { none } else { limits.request.target() }
   state: State = match (tracking, response.terms) {
     (some(target), some(_)) if target.stands_off => :running(@tuning.range.nearest(target.value))
     (some(target), _) => :starting(@tuning.range.nearest(target.value))

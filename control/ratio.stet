@@ -22,7 +22,7 @@ pub fn Product.signal(self) -> Signal {
 }
 
 pub fn Product.input_limits(self, downstream: Limits) -> Limits {
-  if @input.value == 0.0 and @factor.value == 0.0 {
+  if @input.value == 0.0 and @factor.value == 0.0 and not @factor.is_fixed {
     return limits_at_zero(@factor.span, downstream)
   }
 
@@ -31,7 +31,7 @@ pub fn Product.input_limits(self, downstream: Limits) -> Limits {
 
 pub fn Product.factor_limits(self, downstream: Limits) -> Limits {
   // If both operands tracked, each would make the whole correction, and they'd never settle.
-  limits = if @input.has_loop { downstream.without_tracking() } else { downstream }
+  limits = if @input.has_loop { downstream.withholding() } else { downstream }
   operand_limits(@input, limits)
 }
 
@@ -44,7 +44,10 @@ fn operand_limits(other: Signal, downstream: Limits) -> Limits {
   claim other.is_fixed or result.never_drains()
 
   // Nothing that this operand does can move a product of zero.
-  if other.value == 0.0 { return dead_end }
+  if other.value == 0.0 {
+    return dead_end(if other.is_fixed { :zeroed } else { downstream.request.silenced() })
+  }
+
   limits = downstream.mapped(is_reversed: other.value < 0.0, level => level / other.value)
 
   // A level is only right for the value that it was divided by. An integral that had drained to it
@@ -55,13 +58,14 @@ fn operand_limits(other: Signal, downstream: Limits) -> Limits {
 // When both operands are zero, one has to be left free, or each would wait for the other forever.
 // So the input may leave zero in any way that would be of use once the factor had followed.
 fn limits_at_zero(factor: Span, downstream: Limits) -> Limits {
-  var limits = dead_end
+  beyond = Limits { ..downstream, request: downstream.request.silenced() }
+  var limits = dead_end(beyond.request)
   if factor.most > 0.0 {
-    limits = limits.merged(downstream.mapped(is_reversed: false, _ => 0.0).only_holding())
+    limits = limits.merged(beyond.mapped(is_reversed: false, _ => 0.0).only_holding())
   }
 
   if factor.least < 0.0 {
-    limits = limits.merged(downstream.mapped(is_reversed: true, _ => 0.0).only_holding())
+    limits = limits.merged(beyond.mapped(is_reversed: true, _ => 0.0).only_holding())
   }
 
   limits

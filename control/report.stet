@@ -84,7 +84,7 @@ pub spec fn shows(report: Report, name: Str, run: Run, limits: Limits) -> Bool {
       and (shown.mode == :automatic)
         == (loop_run.control.state is not :manual
           and not is_frozen(loop_run)
-          and limits.tracking is none)
+          and limits.request is not :follow(_))
       and shown.can_rise == (limits.can_rise() and can_move(loop_run, :up))
       and shown.can_fall == (limits.can_fall() and can_move(loop_run, :down))
       and shown.integral
@@ -137,5 +137,5 @@ fn status(run: LoopRun, downstream: Limits) -> LoopStatus {
 fn mode_of(run: LoopRun, limits: Limits) -> Mode {
   if run.control.state is :manual { return :manual }
   if run.measurement is none { return :frozen }
-  if limits.tracking is none { :automatic } else { :tracking }
+  if limits.request is :follow(_) { :tracking } else { :automatic }
 }

@@ -1,11 +1,12 @@
 // Says when a loop tracks and what it follows, without using Limits. Only claims use these
 // definitions, and the backward pass is proved to agree with them.
 import ./block { Kind, Run }
+import ./draining { knows_fixed_operands }
 import ./freedom { is_frozen }
-import ./limits { Target }
+import ./request { Request, Target }
 import ./wiring { Node, is_in_order }
 
-// Whether every way from a block to an output goes through a loop that's in manual.
+// Whether every way from a block meets a loop in manual, or a fixed zero, before any output.
 pub spec fn is_cut_off(nodes: [Node], at: Int) -> Bool {
   decreases nodes.size - at
 
@@ -13,9 +14,27 @@ pub spec fn is_cut_off(nodes: [Node], at: Int) -> Bool {
   every reader in at + 1..nodes.size {
     if reads(nodes[reader], at) {
       is_in_manual(nodes[reader])
+        or has_fixed_zero(nodes[reader])
         or nodes[reader].kind is not :output(_) and is_cut_off(nodes, reader)
     }
   }
+}
+
+// Whether every way from a block meets a fixed zero before any output.
+pub spec fn is_zeroed(nodes: [Node], at: Int) -> Bool {
+  decreases nodes.size - at
+
+  if at < 0 { return false }
+  every reader in at + 1..nodes.size {
+    if reads(nodes[reader], at) {
+      has_fixed_zero(nodes[reader])
+        or nodes[reader].kind is not :output(_) and is_zeroed(nodes, reader)
+    }
+  }
+}
+
+spec fn has_fixed_zero(node: Node) -> Bool {
+  node.kind is :ratio and any wire in node.wires { wire is :fixed(value) and value == 0.0 }
 }
 
 pub spec fn reads(node: Node, at: Int) -> Bool {
@@ -34,64 +53,81 @@ pub spec fn is_cascade(nodes: [Node], outer: Int, inner: Int) -> Bool {
     and every reader, node in nodes { reads(node, outer) == (reader == inner) }
 }
 
-// The target of a block that has no readers, which gives way to that of any reader.
-const unasked = Target { value: F64.infinity(), stands_off: true }
-
-// The lowest value that a block's readers ask it to follow, or none unless they all ask. It stands
-// off only if they all ask for that.
+// The value that a block should follow, if any.
 pub spec fn target_of(nodes: [Node], runs: [Run], at: Int) -> Target? {
+  if request_of(nodes, runs, at) is :follow(target) { target } else { none }
+}
+
+// What all of a block's readers ask of it.
+pub spec fn request_of(nodes: [Node], runs: [Run], at: Int) -> Request {
   decreases (nodes.size - at, 2, 0)
 
-  target_from(nodes, runs, at, at + 1)
+  request_from(nodes, runs, at, at + 1)
 }
 
 // The same, counting only the readers from `first` on.
-pub spec fn target_from(nodes: [Node], runs: [Run], at: Int, first: Int) -> Target? {
+pub spec fn request_from(nodes: [Node], runs: [Run], at: Int, first: Int) -> Request {
   decreases (nodes.size - first + 1, 1, 0)
 
-  if not 0 <= first < nodes.size { return unasked }
-  target_through(nodes, runs, at, first, nodes[first].wires.size)
+  if not 0 <= first < nodes.size { return :zeroed }
+  request_through(nodes, runs, at, first, nodes[first].wires.size)
 }
 
 // The same, counting the first few wires of one reader, and all the readers after it.
-pub spec fn target_through(
+pub spec fn request_through(
   nodes: [Node],
   runs: [Run],
   at: Int,
   reader: Int,
   count: Int,
-) -> Target? {
+) -> Request {
   decreases (nodes.size - reader + 1, 0, count)
 
-  if not 0 <= reader < min(nodes.size, runs.size) { return none }
-  if not 0 < count <= nodes[reader].wires.size { return target_from(nodes, runs, at, reader + 1) }
+  if not 0 <= reader < min(nodes.size, runs.size) { return :live }
+  if not 0 < count <= nodes[reader].wires.size { return request_from(nodes, runs, at, reader + 1) }
   position = count - 1
-  others = target_through(nodes, runs, at, reader, position)
+  others = request_through(nodes, runs, at, reader, position)
   if not (nodes[reader].wires[position] is :from(feeder) and feeder == at) { return others }
-  rest = try others
-  asked = try asked_by(runs[reader], position, target_of(nodes, runs, reader))
-  Target { value: min(rest.value, asked.value), stands_off: rest.stands_off and asked.stands_off }
+  asked_by_both(others, asked_by(runs[reader], position, request_of(nodes, runs, reader)))
 }
 
-// What a block asks one of its inputs to follow, given what it's asked to follow itself.
-pub spec fn asked_by(run: Run, position: Int, target: Target?) -> Target? {
+// Either reader can prevent tracking, and one that's zeroed or silent leaves it to the other. Of
+// two values the lower counts, and the block stands off only if both ask for that.
+spec fn asked_by_both(first: Request, second: Request) -> Request {
+  if first is :live or second is :live { return :live }
+  if first is :withheld or second is :withheld { return :withheld }
+  if first is :zeroed and second is :zeroed { return :zeroed }
+  :follow(one) = first else return if second is :follow(_) { second } else { :silent }
+  :follow(other) = second else return first
+  stands_off = one.stands_off and other.stands_off
+  :follow(Target { value: min(one.value, other.value), stands_off })
+}
+
+// What a block asks of one of its inputs, given what's asked of the block itself.
+pub spec fn asked_by(run: Run, position: Int, request: Request) -> Request {
   match run {
+    :output(_) => :live
+    _ if request is :zeroed => :zeroed
     :pi(loop_run) => {
-      if loop_run.control.state is not :manual and target is none { return none }
-      Target { value: try loop_run.measurement, stands_off: false }
+      is_manual = loop_run.control.state is :manual
+      if not is_manual and request is :live { return :live }
+      value = loop_run.measurement else return :silent
+      if not is_manual and request is not :follow(_) { return request }
+      :follow(Target { value, stands_off: false })
     }
     :ratio(product) => {
-      other = if position == 0 { product.factor.value } else { product.input.value }
-      if other == 0.0 or position != 0 and product.input.has_loop { return none }
-      asked = try target
-      Target { value: asked.value / other, stands_off: asked.stands_off }
+      other = if position == 0 { product.factor } else { product.input }
+      if other.value == 0.0 and other.is_fixed { return :zeroed }
+      if other.value == 0.0 and request is not :live { return :silent }
+      :follow(asked) = request else return request
+      if position != 0 and product.input.has_loop { return :withheld }
+      :follow(Target { value: asked.value / other.value, stands_off: asked.stands_off })
     }
     :selector(selection) => {
-      asked = try target
+      :follow(asked) = request else return request
       is_main = selection.main is some(main) and main == position
-      Target { value: asked.value, stands_off: asked.stands_off or not is_main }
+      :follow(Target { value: asked.value, stands_off: asked.stands_off or not is_main })
     }
-    :output(_) => none
   }
 }
 
@@ -125,13 +161,17 @@ pub proof fn earlier_blocks_ask_nothing(nodes: [Node], runs: [Run], at: Int, fir
   require is_in_order(nodes), runs.size == nodes.size, 0 <= first <= at + 1 <= nodes.size
   decreases at + 1 - first
 
-  claim identical(target_from(nodes, runs, at, first), target_of(nodes, runs, at))
+  claim identical(request_from(nodes, runs, at, first), request_of(nodes, runs, at))
 
   if first <= at { earlier_blocks_ask_nothing(nodes, runs, at, first + 1) }
 }
 
-// A block only has a target if every one of its readers asks.
-proof fn every_reader_asks(
+// Whether a request is live if one that went into it is, and zeroed only if that one is.
+spec fn heeds(whole: Request, part: Request) -> Bool {
+  (whole is :live or part is not :live) and (whole is not :zeroed or part is :zeroed)
+}
+
+proof fn every_reader_is_heeded(
   nodes: [Node],
   runs: [Run],
   at: Int,
@@ -141,12 +181,14 @@ proof fn every_reader_asks(
 ) {
   require 0 <= first <= reader < nodes.size == runs.size, 0 <= position < nodes[reader].wires.size
   require nodes[reader].wires[position] is :from(feeder) and feeder == at
-  require target_from(nodes, runs, at, first) is not none
   decreases reader - first
 
-  claim asked_by(runs[reader], position, target_of(nodes, runs, reader)) is not none
+  claim heeds(
+    request_from(nodes, runs, at, first),
+    asked_by(runs[reader], position, request_of(nodes, runs, reader)),
+  )
 
-  fewer_wires_ask(
+  fewer_wires_are_heeded(
     nodes,
     runs,
     at,
@@ -155,38 +197,78 @@ proof fn every_reader_asks(
     if first == reader { position + 1 } else { 0 },
   )
   if first < reader {
-    every_reader_asks(nodes, runs, at, first + 1, reader, position)
+    every_reader_is_heeded(nodes, runs, at, first + 1, reader, position)
   }
 }
 
-proof fn fewer_wires_ask(nodes: [Node], runs: [Run], at: Int, reader: Int, count: Int, fewer: Int) {
+proof fn fewer_wires_are_heeded(
+  nodes: [Node],
+  runs: [Run],
+  at: Int,
+  reader: Int,
+  count: Int,
+  fewer: Int,
+) {
   require 0 <= reader < nodes.size == runs.size, 0 <= fewer <= count <= nodes[reader].wires.size
-  require target_through(nodes, runs, at, reader, count) is not none
   decreases count
 
-  claim target_through(nodes, runs, at, reader, fewer) is not none
+  claim heeds(
+    request_through(nodes, runs, at, reader, count),
+    request_through(nodes, runs, at, reader, fewer),
+  )
 
-  if fewer < count { fewer_wires_ask(nodes, runs, at, reader, count - 1, fewer) }
+  if fewer < count {
+    fewer_wires_are_heeded(nodes, runs, at, reader, count - 1, fewer)
+  }
 }
 
 pub proof fn only_cut_off_blocks_track(nodes: [Node], runs: [Run], at: Int) {
   require 0 <= at < nodes.size == runs.size
-  require every index, node in nodes { runs[index].is_of(node.kind) }
+  require every index, node in nodes {
+    runs[index].is_of(node.kind) and knows_fixed_operands(node, runs[index])
+  }
+
   decreases nodes.size - at
 
-  claim if target_of(nodes, runs, at) is not none { is_cut_off(nodes, at) }
+  claim if request_of(nodes, runs, at) is not :live { is_cut_off(nodes, at) }
 
-  if target_of(nodes, runs, at) is not none {
+  if request_of(nodes, runs, at) is not :live {
     prove every reader in at + 1..nodes.size {
       every position, wire in nodes[reader].wires {
         if wire is :from(feeder) and feeder == at {
           is_in_manual(nodes[reader])
+            or has_fixed_zero(nodes[reader])
             or nodes[reader].kind is not :output(_) and is_cut_off(nodes, reader)
         }
       }
     } by {
-      every_reader_asks(nodes, runs, at, at + 1, reader, position)
+      every_reader_is_heeded(nodes, runs, at, at + 1, reader, position)
       only_cut_off_blocks_track(nodes, runs, reader)
+    }
+  }
+}
+
+pub proof fn zeroing_takes_fixed_zeros(nodes: [Node], runs: [Run], at: Int) {
+  require 0 <= at < nodes.size == runs.size
+  require every index, node in nodes {
+    runs[index].is_of(node.kind) and knows_fixed_operands(node, runs[index])
+  }
+
+  decreases nodes.size - at
+
+  claim if request_of(nodes, runs, at) is :zeroed { is_zeroed(nodes, at) }
+
+  if request_of(nodes, runs, at) is :zeroed {
+    prove every reader in at + 1..nodes.size {
+      every position, wire in nodes[reader].wires {
+        if wire is :from(feeder) and feeder == at {
+          has_fixed_zero(nodes[reader])
+            or nodes[reader].kind is not :output(_) and is_zeroed(nodes, reader)
+        }
+      }
+    } by {
+      every_reader_is_heeded(nodes, runs, at, at + 1, reader, position)
+      zeroing_takes_fixed_zeros(nodes, runs, reader)
     }
   }
 }
@@ -203,11 +285,11 @@ pub proof fn inner_loop_sets_target(
   decreases nodes.size - first
 
   claim identical(
-    target_from(nodes, runs, outer, first),
+    request_from(nodes, runs, outer, first),
     if first <= inner {
-      asked_by(runs[inner], 0, target_of(nodes, runs, inner))
+      asked_by(runs[inner], 0, request_of(nodes, runs, inner))
     } else {
-      some(unasked)
+      Request.zeroed
     },
   )
 

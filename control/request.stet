@@ -1,0 +1,47 @@
+// What the ways from a signal ask of the loops behind it. A way ends at its first output.
+
+// The value that would match what the plant is doing, so that closing the cascade would leave the
+// plant undisturbed. A loop takes it as its output. One that stands off takes it as its integral,
+// so its proportional term still says how far it is from its limit.
+pub data Target { value: F64, stands_off: Bool = false }
+
+// A loop only tracks on :follow. In every case but :live, loops in manual or fixed zeros cut it off
+// from every output.
+pub type Request =
+  | zeroed          // Every way meets a fixed zero.
+  | silent          // No way brings a value back, or prevents tracking.
+  | follow(Target)  // Some way brings a value back, and none prevents tracking.
+  | withheld        // Some way enters a ratio by its factor, and the value goes to the input.
+  | live            // Some way isn't cut off.
+
+pub fn Request.target(self) -> Target? {
+  if self is :follow(target) { target } else { none }
+}
+
+// The request on a signal that goes two ways. The case that's listed later wins.
+pub fn Request.merged(self, other: Request) -> Request {
+  match (self, other) {
+    (:live, _) | (_, :live) => :live
+    (:withheld, _) | (_, :withheld) => :withheld
+    (:follow(first), :follow(second)) => :follow(lower_target(first, second))
+    (:follow(_), _) | (_, :zeroed) => self
+    else => other
+  }
+}
+
+fn lower_target(first: Target, second: Target) -> Target {
+  Target {
+    value: min(first.value, second.value),
+    stands_off: first.stands_off and second.stands_off,
+  }
+}
+
+pub fn Request.mapped(self, change: fn(Target) -> Target) -> Request {
+  if self is :follow(target) { :follow(change(target)) } else { self }
+}
+
+// The request behind a frozen loop or a zero that isn't fixed, which let no value back. Either may
+// end in any tick, so it doesn't cut a live way off.
+pub fn Request.silenced(self) -> Request {
+  if self is :follow(_) | :withheld { :silent } else { self }
+}
