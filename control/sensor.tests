@@ -42,9 +42,10 @@ test "a first reading that's valid needs no recovery" {
   expect gauge(recovery: 1h).statuses([40.0]) == [:good]
 }
 
-test "a bad reading starts the recovery time again, whatever the grace time" {
-  statuses = gauge(grace: 1s, recovery: 2s).statuses([40.0, none, none, 45.0, none, 45.0, 45.0])
-  expect statuses == [:good, :stale, :failed, :failed, :failed, :failed, :good]
+test "bad readings start the recovery time again only if they outlast the grace time" {
+  recovering = gauge(grace: 1s, recovery: 2s).after(40.0, 1s).after(none, 2s).after(45.0, 1s)
+  expect recovering.statuses([none, 45.0]) == [:failed, :good]
+  expect recovering.statuses([none, none, 45.0, 45.0]) == [:failed, :failed, :failed, :good]
 }
 
 test "a failed sensor ignores valid readings until the one that it recovers with" {

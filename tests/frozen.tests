@@ -23,10 +23,10 @@ test "a loop rides out the grace time, freezes, and resumes from the output that
     (45.0, :failed, 62.0, none),
     (45.0, :failed, 62.0, none),
     (101.0, :failed, 62.0, none),
-    (45.0, :failed, 62.0, none),
-    (45.0, :failed, 62.0, none),
     (45.0, :good, 62.0, 57.0),
     (45.0, :good, 62.5, 57.5),
+    (45.0, :good, 63.0, 58.0),
+    (45.0, :good, 63.5, 58.5),
   ]
 
   for (x, status, opening, integral) in ticks {
