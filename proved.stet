@@ -6,6 +6,7 @@ import ./control/passes { run_forward }
 import ./control/pi { Loop, Tuning }
 import ./control/range { Finite }
 import ./control/report { Report, has_true_status }
+import ./control/sensor { Sensor }
 import ./control/smoothness {
   Start, handing_back_changes_no_output, has_same_outputs, outputs_stay_with_their_loop,
   resting_outputs_stay,
@@ -298,4 +299,30 @@ pub fn unused_readings_never_show(
   proof same_runs(nodes, one.seen(first), other.seen(second), a, b, nodes.size)
   prove identical(a, b)  // The rest of a tick only reads the runs and the sensors.
   proof_only(identical(actual, expected) and identical(one, other))
+}
+
+pub data Sample { reading: F64?, elapsed: Duration } where elapsed >= 0s
+
+fn Sample.is_valid(self, sensor: Sensor) -> Bool {
+  @reading is some(value) and sensor.range.has(value)
+}
+
+// Follow a failed sensor from its first valid reading. Once it has had one at or after its recovery
+// time, it isn't failed, for as long as no gap outlasts its grace time.
+pub fn short_gaps_keep_no_sensor_failed(start: Sensor, samples: [Sample]) -> Bool {
+  proved require start.status == :failed and start.run == 0s
+  proved require samples.size > 0 and samples[0].is_valid(start)
+  claim result
+
+  var sensor = start, total = 0s, gap = 0s, is_due = false
+  for sample in samples {
+    sensor = sensor.after(sample.reading, sample.elapsed)
+    total += sample.elapsed
+    gap = if sample.is_valid(start) { 0s } else { gap + sample.elapsed }
+    if gap > start.grace { break }
+    if sample.is_valid(start) and total >= start.recovery { is_due = true }
+    if is_due and sensor.status == :failed { return false }
+  }
+
+  true
 }

@@ -32,19 +32,37 @@ pub fn is_valid(reading: F64?) -> Bool {
   reading is some(value) and value.is_finite() and value >= low and value <= high
 }
 
-pub fn Gauge.record(edit self, elapsed: Duration, reading: F64?) {
-  var run = elapsed
-  for sample in reverse @history {
-    if is_valid(sample.reading) != is_valid(reading) { break }
-    run += sample.elapsed
+// How long the readings at the end of a history have been bad.
+fn last_gap(history: [Sample]) -> Duration {
+  valid = history.find_last_where(sample => is_valid(sample.reading)) else -1
+  length_of(history[valid + 1..])
+}
+
+fn length_of(samples: [Sample]) -> Duration {
+  var length = 0s
+  for sample in samples { length += sample.elapsed }
+  length
+}
+
+// How long it has been since the first valid reading that came after the failure, and after every
+// gap that outlasted the grace time.
+fn Gauge.time_recovering(self) -> Duration {
+  var first = @history.size
+  for at, sample in reverse @history {
+    if sample.status != :failed or last_gap(@history[..at + 1]) > @grace { break }
+    if is_valid(sample.reading) { first = at }
   }
 
+  length_of(@history[first..])
+}
+
+pub fn Gauge.record(edit self, elapsed: Duration, reading: F64?) {
   status: SensorStatus = if @status() == :failed {
-    if is_valid(reading) and run >= @recovery { :good } else { :failed }
+    if is_valid(reading) and @time_recovering() + elapsed >= @recovery { :good } else { :failed }
   } else if is_valid(reading) {
     :good
   } else {
-    if run > @grace or @last_good() is none { :failed } else { :stale }
+    if last_gap(@history) + elapsed > @grace or @last_good() is none { :failed } else { :stale }
   }
 
   @history.push(Sample { elapsed, reading, status })
