@@ -44,6 +44,7 @@
     other value, so it doesn't track, and it doesn't move when it resumes.
 15. A safe output never moves a loop that's in manual, or whose sensor is good or stale.
 16. A safe output is within its loop's range, and that loop's measurement has a sensor.
+17. A sensor whose gaps never outlast its grace time doesn't stay failed.
 
 ## Other rules
 - A tie at a selector goes to an input that no loop in automatic could move out of the way, such as
@@ -83,8 +84,8 @@
 - An output may feed other blocks, but their limits don't pass back through it.
 - A sensor is refused if an output couldn't have its range, or if a time is negative. It may share a
   block's name.
-- A refused tick isn't part of a sensor's run of bad or valid readings, and doesn't break it. A tick
-  that lasts no time adds nothing to it, so a sensor with no grace time can be stale.
+- A refused tick isn't part of a sensor's gap or its recovery, and breaks neither. A tick that
+  lasts no time adds nothing to them, so a sensor with no grace time can be stale.
 - A sensor's very first reading is good if it's valid, whatever the recovery time.
 - Without a safe output, a loop that freezes just after it tracked still takes the value that was
   due. One that freezes just after it stood off keeps its last output.

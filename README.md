@@ -115,7 +115,12 @@ times default to zero, and a run of ticks includes the present one.
 |-|-|-|
 | `:good` | Its reading is valid, and it hasn't failed. | That reading. |
 | `:stale` | Its readings have been bad for no longer than `grace`. | Its last good reading. |
-| `:failed` | They've been bad for longer, or it has never been good. This lasts until they've been valid for `recovery`, without a break. | A loop that controls it has no measurement. A `:measured` input gets its last good reading, however old, and if there's none the tick is refused. |
+| `:failed` | They've been bad for longer, or it has never been good. This lasts until it recovers. | A loop that controls it has no measurement. A `:measured` input gets its last good reading, however old, and if there's none the tick is refused. |
+
+Recovery is timed from a failed sensor's first valid reading, and it recovers at the first valid one
+at or after `recovery`. A *gap* is a run of bad readings, of any kind. One that lasts no longer than
+`grace` counts toward the recovery. After a longer one, timing starts again at the next valid
+reading.
 
 A loop that isn't in manual is `:frozen` while its own sensor has failed. It reports no integral. To
 the other blocks it's like a loop in manual with no measurement: it's in command of what it drives,
@@ -180,6 +185,9 @@ valve, and one at the bottom gets out of the way.
 - **An instrument that skips ticks needs a grace time** that covers the gap. Otherwise its loop
   freezes at each gap, and every reading only resumes it from the output that it held. With a safe
   output, a single missed reading sends it there.
+- **A flickering instrument can recover too.** A sensor can't tell one that skips ticks from a
+  broken one that strays into range now and then. If its gaps are within `grace`, it recovers and
+  those readings are believed, however long `recovery` is. So keep `grace` as short as you can.
 - **An override with a low `bias` can slow a cold start.** An overridden loop's integral never
   follows the winner in the blocked direction. So when the winner climbs past an idle override, the
   override takes command until it has caught up.
@@ -222,8 +230,10 @@ they mention refusal, these rules are about ticks that are accepted.
   - A product, a proportional term or a loop's new integral overflows.
 
 **Sensors**
-- Each tick gives every sensor the status that the table above says, and reports it. A sensor only
+- Each tick gives every sensor the status that the rules above say, and reports it. A sensor only
   keeps a reading while it's good.
+- A failed sensor whose gaps don't outlast its grace time has recovered by the first valid reading
+  at or after its recovery time, and doesn't fail again until one does.
 - The value of a bad or ignored reading changes nothing, then or later. With any other bad value, or
   any other valid one that's ignored, an accepted tick has the same report and leaves the same
   controller.

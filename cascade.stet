@@ -104,7 +104,8 @@ pub type Sensor { measurement: Text, definition: sensing.Sensor }
 
 // A sensor whose readings are bad if they're missing or outside low..=high. Its last good reading
 // stands in until they've been bad for longer than `grace`. It has then failed, and the loops that
-// control it are frozen until its readings have been valid for `recovery`.
+// control it are frozen. It recovers at a valid reading, once it has been reading again for
+// `recovery` with no gap longer than `grace`.
 pub fn sensor(
   measurement: Str,
   low: F64,

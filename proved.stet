@@ -310,12 +310,22 @@ fn Sample.is_valid(self, sensor: Sensor) -> Bool {
 // Follow a failed sensor from its first valid reading. Once it has had one at or after its recovery
 // time, it isn't failed, for as long as no gap outlasts its grace time.
 pub fn short_gaps_keep_no_sensor_failed(start: Sensor, samples: [Sample]) -> Bool {
-  proved require start.status == :failed and start.run == 0s
+  proved require start.status == :failed and start.recovering is none
   proved require samples.size > 0 and samples[0].is_valid(start)
   claim result
 
   var sensor = start, total = 0s, gap = 0s, is_due = false
-  for sample in samples {
+  for done, sample in samples {
+    invariant identical(sensor.range, start.range)
+    invariant sensor.grace == start.grace and sensor.recovery == start.recovery
+    invariant if done == 0 {
+      identical(sensor, start) and total == 0s and not is_due
+    } else if is_due {
+      sensor.gap == gap and sensor.status != :failed and sensor.last_good is not none
+    } else {
+      sensor.gap == gap and sensor.recovering == total
+    }
+
     sensor = sensor.after(sample.reading, sample.elapsed)
     total += sample.elapsed
     gap = if sample.is_valid(start) { 0s } else { gap + sample.elapsed }

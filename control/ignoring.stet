@@ -17,7 +17,7 @@ pub spec fn differ_only_in_unused(
     identical(first.get(name), second.get(name))
       or sensors.get(name) is some(sensor)
         and is_bad(sensor, first.get(name)) == is_bad(sensor, second.get(name))
-        and status_of(sensor, first.get(name), sensor.run + elapsed) is not :good
+        and status_of(sensor, first.get(name), elapsed) is not :good
   }
 }
 

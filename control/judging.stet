@@ -7,25 +7,39 @@ pub spec fn is_bad(sensor: Sensor, reading: F64?) -> Bool {
   not value.is_finite() or value < sensor.range.low or value > sensor.range.high
 }
 
-// A sensor's status in a tick, where `lasted` is how long the run of bad or valid readings is by
-// then.
-pub spec fn status_of(before: Sensor, reading: F64?, lasted: Duration) -> SensorStatus {
+// How long the readings have been bad by the end of a tick.
+spec fn gap_of(before: Sensor, reading: F64?, elapsed: Duration) -> Duration {
+  if is_bad(before, reading) { before.gap + elapsed } else { 0s }
+}
+
+// How long a failed sensor has been recovering by then. A valid reading begins a recovery, and only
+// a gap that outlasts the grace time breaks one.
+spec fn recovery_of(before: Sensor, reading: F64?, elapsed: Duration) -> Duration? {
+  lasted = (before.recovering else 0s) + elapsed
+  goes_on = before.recovering is not none and gap_of(before, reading, elapsed) <= before.grace
+  if goes_on or not is_bad(before, reading) { lasted } else { none }
+}
+
+// A sensor's status in a tick.
+pub spec fn status_of(before: Sensor, reading: F64?, elapsed: Duration) -> SensorStatus {
   if before.status is :failed {
-    return if not is_bad(before, reading) and lasted >= before.recovery { :good } else { :failed }
+    is_due = recovery_of(before, reading, elapsed) is some(lasted) and lasted >= before.recovery
+    return if is_due and not is_bad(before, reading) { :good } else { :failed }
   }
 
   if not is_bad(before, reading) { return :good }
-  if lasted > before.grace or before.last_good is none { :failed } else { :stale }
+  is_too_long = gap_of(before, reading, elapsed) > before.grace
+  if is_too_long or before.last_good is none { :failed } else { :stale }
 }
 
 // The sensor has the right status, and keeps the reading only if that's good. It goes on timing a
-// run that may yet change its status. Its settings are as they were.
+// gap, and a recovery while it's failed. Its settings are as they were.
 pub spec fn is_judged(before: Sensor, reading: F64?, elapsed: Duration, after: Sensor) -> Bool {
-  lasted = before.run + elapsed
-  is_timing = after.status is :stale or after.status is :failed and not is_bad(before, reading)
-  after.status == status_of(before, reading, lasted)
+  recovering = if after.status is :failed { recovery_of(before, reading, elapsed) } else { none }
+  after.status == status_of(before, reading, elapsed)
     and identical(after.last_good, if after.status is :good { reading } else { before.last_good })
-    and after.run == (if is_timing { lasted } else { 0s })
+    and after.gap == gap_of(before, reading, elapsed)
+    and after.recovering == recovering
     and identical(after.range, before.range)
     and after.grace == before.grace
     and after.recovery == before.recovery

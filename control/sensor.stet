@@ -6,29 +6,38 @@ import ./range { Finite, Range }
 // readings are ignored until it recovers.
 pub type SensorStatus = good | stale | failed
 
-// `run` is how long a stale sensor's readings have been bad, or a failed one's have been valid.
+// `gap` is how long the readings have been bad. `recovering` is how long a failed sensor's recovery
+// has lasted, if one has begun.
 pub data Sensor {
   range: Range,
   grace: Duration,
   recovery: Duration,
   status: SensorStatus = :good,
-  run: Duration = 0s,
+  gap: Duration = 0s,
+  recovering: Duration? = none,
   last_good: Finite? = none,
-} where if last_good is some(value) { range.has(value) } else { true }
+}
+  where recovering is none or status == :failed,
+    if last_good is some(value) { range.has(value) } else { true }
 
 // The sensor as it is after a tick, where `reading` is none if it's missing.
 pub fn Sensor.after(self, reading: F64?, elapsed: Duration) -> Sensor {
   claim is_judged(self, reading, elapsed, result)
 
-  run = @run + elapsed
   if reading is some(value) and @range.has(value) {
-    if @status == :failed and run < @recovery { return Sensor { ..self, run } }
-    return Sensor { ..self, status: :good, run: 0s, last_good: value }
+    recovering = (@recovering else 0s) + elapsed
+    if @status == :failed and recovering < @recovery {
+      return Sensor { ..self, gap: 0s, recovering }
+    }
+
+    return Sensor { ..self, status: :good, gap: 0s, recovering: none, last_good: value }
   }
 
-  if @status != :failed and @last_good is not none and run <= @grace {
-    return Sensor { ..self, status: :stale, run }
+  gap = @gap + elapsed
+  if gap > @grace {
+    return Sensor { ..self, status: :failed, gap, recovering: none }
   }
 
-  Sensor { ..self, status: :failed, run: 0s }
+  if @status != :failed and @last_good is not none { return Sensor { ..self, status: :stale, gap } }
+  Sensor { ..self, status: :failed, gap, recovering: @recovering.map(lasted => lasted + elapsed) }
 }

@@ -84,7 +84,7 @@ test "a failed sensor's last good reading stands in as a block's input" {
   ignored = hold(edit controller, 1, [("water", 80.0), ("conc", 1.0)])
   expect ignored.sensors["water"] == :failed and is_about(ignored.outputs["pump"].value, 21.0)
 
-  // A tick that's refused doesn't break the run of valid readings.
+  // A tick that's refused doesn't break the recovery.
   expect hold(edit controller, 1, []) fails Problem.bad_measurement("conc")
   recovered = hold(edit controller, 1, [("water", 80.0), ("conc", 1.0)])
   expect recovered.sensors["water"] == :good and is_about(recovered.outputs["pump"].value, 42.0)
