@@ -1,6 +1,6 @@
 // Closing a cascade whose setpoint comes from a selector.
-import cascade { Controller, Report, Source, highest, lowest, pi_loop, ratio }
-import ./helpers { hold, regulator, valve }
+import cascade { Controller, Report, Source, highest, lowest, pi_loop, ratio, sensor }
+import ./helpers { hold, regulator, slow_regulator, valve }
 
 // The outlet is always at its setpoint, and the steam follows the operator's moves.
 data Heater { controller: Controller, steam: F64 = 50.0, shell: F64 = 3.0 }
@@ -120,4 +120,65 @@ test "an override that's handed back keeps its output for a tick, and then stand
   heater.controller.set_automatic("pressure")
   expect heater.run(1).loops["pressure"].output == 10.0
   expect heater.run(1).loops["pressure"].output == 60.0
+}
+
+// The loop "limit" sets the setpoint of the override "ov". The inner loop "a" is in manual.
+fn cascaded_override() -> Controller {
+  blocks = [
+    slow_regulator("main", :fixed(50.0)),
+    slow_regulator("limit", :fixed(80.0)),
+    slow_regulator("ov", :from("limit")),
+    lowest("demand", [:from("main"), :from("ov")]),
+    slow_regulator("a", :from("demand")),
+    valve("a"),
+  ]
+
+  var controller = Controller.new(blocks, [sensor("limit", 0.0, 100.0), sensor("ov", 0.0, 100.0)])
+  _ = run(edit controller, 1)
+  controller.set_manual("a")
+  controller
+}
+
+fn run(edit controller: Controller, ticks: Int, limit: F64 = 40.0, ov: F64 = 20.0) -> Report {
+  hold(edit controller, ticks, [("main", 50.0), ("limit", limit), ("ov", ov), ("a", 50.0)])
+}
+
+test "an override that's itself a cascade keeps its margin through a spell in manual" {
+  var controller = cascaded_override()
+  open = run(edit controller, 10).loops
+  for (name, output) in [("main", 50.0), ("limit", 60.0), ("ov", 90.0)] {
+    expect open[name].mode == :tracking and open[name].output == output
+  }
+
+  controller.set_automatic("a")
+  for _ in 0..100 {
+    expect run(edit controller, 1).outputs["valve"].value == 50.0
+  }
+
+  later = run(edit controller, 1, ov: 30.0)
+  expect later.loops["ov"].output == 80.0
+  expect later.outputs["valve"] == cascade.Output { value: 50.0, in_command: "main" }
+}
+
+test "an override that's itself a cascade wins in manual if it's past its limit" {
+  var controller = cascaded_override()
+  open = run(edit controller, 10, limit: 90.0).loops
+  expect open["limit"].output == 10.0 and open["ov"].output == 40.0
+}
+
+test "an override's outer loop takes the measurement as its output if it's frozen" {
+  var controller = cascaded_override()
+  limit = run(edit controller, 10, limit: -9999.0).loops["limit"]
+  expect limit.mode == :frozen and limit.output == 20.0
+}
+
+test "an override's outer loop doesn't stand off if the override is frozen or in manual" {
+  var controller = cascaded_override()
+  before = run(edit controller, 1, ov: -9999.0).loops["limit"]
+  held = run(edit controller, 10, ov: -9999.0).loops["limit"]
+  expect held.mode == :automatic and held.integral == before.integral
+
+  controller.set_manual("ov")
+  following = run(edit controller, 10).loops["limit"]
+  expect following.mode == :tracking and following.output == 20.0
 }

@@ -153,7 +153,7 @@ test "standing off carries back through a further selector, even to its first in
   expect loops["first"].output == 40.0 and loops["second"].output == 50.0
 }
 
-test "a loop that sets the setpoint of one that stands off follows that loop's measurement" {
+test "a loop that sets the setpoint of one that stands off stands off from its measurement" {
   var controller = Controller.new([
     regulator("main", :fixed(0.0)),
     regulator("outer", :fixed(10.0)),
@@ -166,7 +166,7 @@ test "a loop that sets the setpoint of one that stands off follows that loop's m
   controller.set_manual("flow")
   readings: List<(Text, F64)> = [("main", 0.0), ("outer", 0.0), ("override", 70.0), ("flow", 30.0)]
   outer = hold(edit controller, 2, readings).loops["outer"]
-  expect outer.mode == :tracking and outer.output == 70.0
+  expect outer.mode == :tracking and outer.output == 80.0
 }
 
 // The loop "shared" has a proportional term of 5, and is an override of the loop "first".
