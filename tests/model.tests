@@ -288,11 +288,12 @@ fn Tick.asked_by(self, reader: Part, position: Int) -> F64? {
   }
 }
 
-// Whether every way from a part that tracks, up to the next loop, enters some selector by an input
-// that isn't its main one. This leaves out the ways that have no say.
+// Whether every way from a part that tracks, up to a loop in manual, enters some selector by an
+// input that isn't its main one. This leaves out the ways that have no say.
 fn Tick.stands_off(self, part: Part) -> Bool {
   @readers_with_a_say(part).all(((reader, position)) => match reader.shape {
-    :regulator(_) | :output => false
+    :output => false
+    :regulator(_) => not @manual.has(reader.name) and @stands_off(reader)
     :ratio => @stands_off(reader)
     :lowest | :highest =>
       reader.sources[..position].any(source => @has_loop(source)) or @stands_off(reader)

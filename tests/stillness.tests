@@ -4,7 +4,6 @@ import cascade { Block, Controller, Source, highest, lowest, output, pi_loop, ra
 import random { Rng }
 
 const factors = [-2.0, -0.5, 0.7, 1.0, 3.0]
-const margins = [0.0, 1.0, 20.0]
 const tick_lengths = [100ms, 1s, 4s]
 
 // No loop needs more than this to follow the plant, through any of the ratios.
@@ -14,8 +13,10 @@ const loop_limit = 10_000.0
 const settling_ticks = 6
 
 data Plant {
+  margins: List<F64>,  // Each override is one of these short of its limit.
   blocks: List<Block> = [],
   loops: List<Text> = [],            // These are the outer loops.
+  overrides: List<Text> = [],        // These are the outer loops that are part of an override.
   signals: List<Source> = [],        // These are all the blocks on the way to the inner loop.
   readings: Map<Text, F64> = Map(),  // Each is as it is once the plant has settled.
   parked: List<Text> = [],           // These loops of standby units stay in manual.
@@ -50,13 +51,14 @@ fn Plant.add_loop(edit self, edit rng: Rng, lean: F64, depth: Int?) -> Source {
   reading = any_level(edit rng)
   setpoint: Source = match depth {
     some(left) => @any_source(edit rng, left, lean * gain.sign())
-    none => :fixed(reading + lean * gain.sign() * any_of(edit rng, margins))
+    none => :fixed(reading + lean * gain.sign() * any_of(edit rng, @margins))
   }
 
   name = "loop {@blocks.size}"
   bias = any_level(edit rng)
   @blocks.push(pi_loop(name, name, setpoint, gain, 8s, -loop_limit, loop_limit, bias: bias))
   @loops.push(name)
+  if lean != 0.0 { @overrides.push(name) }
   @readings[name] = reading
   :from(name)
 }
@@ -125,8 +127,8 @@ fn Plant.add_stage(edit self, edit rng: Rng, stage: Stage, signal: Source) -> So
   :from(name)
 }
 
-fn any_plant(edit rng: Rng) -> Plant {
-  var plant = Plant {}
+fn any_plant(edit rng: Rng, margins: [F64] = [0.0, 1.0, 20.0]) -> Plant {
+  var plant = Plant { margins }
   depth = rng.below(3)
   target = plant.add_selector(edit rng, depth, 0.0)
   plant.signals.push(target)
@@ -189,4 +191,25 @@ test "closing the cascade leaves the valve still, whatever standby units are fed
   for standbys in 1..=5 {
     check_valve_stays(edit rng, loses_sensors: standbys % 2 == 0, standbys)
   }
+}
+
+// No gains or factors on the way can shrink a margin of 20 to the size of the nudge.
+fn check_margins_are_kept(edit rng: Rng) {
+  var plant = any_plant(edit rng, margins: [20.0])
+  var controller = Controller.new(plant.blocks)
+  controller.set_manual("flow")
+  plant.meddle(edit rng, edit controller)
+  controller.set_output("flow", 50.0)
+  for _ in 0..settling_ticks { _ = controller.tick(1s, plant.readings) }
+
+  controller.set_automatic("flow")
+  for _ in 0..=rng.below(20) { _ = controller.tick(1s, plant.readings) }
+  nudged = plant.overrides[rng.below(plant.overrides.size)]
+  plant.readings[nudged] += any_of(edit rng, [1.0, -1.0])
+  expect controller.tick(1s, plant.readings).outputs["valve"].value.is_near(50.0, 1e-9)
+}
+
+test "after manual, a nudge to any reading of an idle override leaves the valve still" (seed: u64) {
+  var rng = random.new(seed)
+  for _ in 0..5 { check_margins_are_kept(edit rng) }
 }
