@@ -72,8 +72,7 @@
   those that bring a value ask for that. It takes the value one tick late, divided back through any
   ratios, and within its own range.
 - Only a ratio's own `:fixed` operand is a fixed zero, and not a block whose value is always zero.
-- Standing off carries back through further selectors and ratios. A loop that sets the setpoint of
-  one that stands off follows that loop's measurement.
+- Standing off carries back through further selectors and ratios, but not through a loop in manual.
 - A selector's main input is the first listed that has a loop behind it, even if that loop can't
   track, as when it's in manual or behind an output. The others still stand off.
 - At a ratio, the input tracks if it has a loop behind it, and otherwise the factor does. If the

@@ -82,7 +82,8 @@ either ask too or are of these two kinds, as the way to a standby unit is:
 first input with a loop behind it follows the measurement, and the loops behind the others *stand
 off*. They're `:tracking` too, but take the measurement as their integral and add their proportional
 term. So an idle override keeps its margin, and one that's past its limit wins. When the cascade is
-closed, each goes on from that integral. An override that's listed first loses its margin.
+closed, each goes on from that integral. An override that's listed first loses its margin. A loop
+that sets the setpoint of one that stands off stands off too, from that loop's measurement.
 
 ## Sensors
 

@@ -118,7 +118,10 @@ pub fn Loop.setpoint_limits(self, limits: Limits, measurement: Finite?) -> Limit
   }
 
   actual = measurement else return dead_end(limits.request.silenced())
-  if limits.request is :follow(_) { return dead_end(:follow(Target { value: actual })) }
+  if limits.request is :follow(target) {
+    return dead_end(:follow(Target { ..target, value: actual }))
+  }
+
   limits.mapped(is_reversed: @tuning.gain < 0.0, _ => actual)
 }
 

@@ -112,8 +112,9 @@ pub spec fn asked_by(run: Run, position: Int, request: Request) -> Request {
       is_manual = loop_run.control.state is :manual
       if not is_manual and request is :live { return :live }
       value = loop_run.measurement else return :silent
-      if not is_manual and request is not :follow(_) { return request }
-      :follow(Target { value, stands_off: false })
+      if is_manual { return :follow(Target { value, stands_off: false }) }
+      :follow(asked) = request else return request
+      :follow(Target { value, stands_off: asked.stands_off })
     }
     :ratio(product) => {
       other = if position == 0 { product.factor } else { product.input }
