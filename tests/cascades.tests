@@ -1,5 +1,5 @@
-import cascade { Controller, Problem, output, pi_loop }
-import ./helpers { hold, is_about, regulator, valve }
+import cascade { Controller, Problem, output, pi_loop, ratio, sensor }
+import ./helpers { hold, is_about, regulator, slow_regulator, valve }
 
 test "an outer loop's output is the inner loop's setpoint in the same tick" {
   var controller = Controller.new([
@@ -54,6 +54,27 @@ test "an outer loop drains to what a stuck inner loop achieves" {
 
   report = hold(edit controller, 200, [("outer", 70.0), ("inner", 30.0)])
   expect is_about(report.loops["outer"].integral, 30.0)
+}
+
+test "a cascade that ends at a frozen loop or a zero doesn't keep an integral from draining" {
+  is_frozen = each(true, false)
+  var blocks: List<cascade.Block> = [
+    slow_regulator("o", :fixed(50.0), bias: 90.0),
+    valve("o", high: 50.0),
+    slow_regulator("m", :from("o")),
+    slow_regulator("i", :from(if is_frozen { "m" } else { "nothing" })),
+    valve("i", name: "other valve"),
+  ]
+
+  var readings: List<(Text, F64)> = [("m", 80.0)]
+  if not is_frozen {
+    blocks.push(ratio("nothing", :from("m"), :fixed(0.0)))
+    readings.push(("i", 0.0))
+  }
+
+  var controller = Controller.new(blocks, [sensor("i", 0.0, 100.0)])
+  expect is_about(hold(edit controller, 300, readings + [("o", 50.0)]).loops["o"].integral, 50.0)
+  expect is_about(hold(edit controller, 1, readings + [("o", 51.0)]).outputs["valve"].value, 49.0)
 }
 
 test "a loop that feeds two valves is held only when both are at their limits" {

@@ -74,6 +74,18 @@ test "an outer loop drains to an inner loop that's stuck behind a measured facto
   expect is_about(second_integral([inner, doubled, valve("doubled", high: 40.0)]), 45.2)
 }
 
+test "a way that passes a ratio that only holds still counts in a drain, though it meets a zero" {
+  (factor, integral) = each((Source.fixed(2.0), 45.1), (Source.measured("two"), 45.2))
+  readers: List<Block> = [
+    pi_loop("inner", "two", :from("a"), 1.0, 10s, 0.0, 100.0),
+    ratio("doubled", :from("inner"), factor),
+    ratio("nothing", :from("doubled"), :fixed(0.0)),
+    valve("nothing"),
+    valve("a", high: 1.0, name: "other"),
+  ]
+  expect is_about(second_integral(readers), integral)
+}
+
 test "a limit that's met before a measured factor still drains, and a tighter one after doesn't" {
   capped = lowest("capped", [:from("a"), :fixed(30.0)])
   doubled = ratio("doubled", :from("capped"), :measured("two"))
