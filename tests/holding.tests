@@ -1,5 +1,6 @@
 // Checks that nothing beyond a ratio can drain the loop that drives it, unless the other operand is
-// fixed. It needs no definition of "blocked", since it only asks what moved the integral.
+// fixed, and that a way to a dead end has no part in a drain. It needs no definition of "blocked",
+// since it only asks what moved the integral.
 import cascade { Block, Controller, Source, highest, lowest, output, pi_loop, ratio }
 import random { Rng }
 
@@ -40,8 +41,8 @@ fn add_ratio(edit rng: Rng, edit blocks: List<Block>, signal: Source, other: Sou
   :from(name)
 }
 
-// Takes a signal through any few blocks to a valve.
-fn add_limits(edit rng: Rng, edit blocks: List<Block>, first: Source) {
+// Takes a signal through any few selectors, fixed ratios and loops.
+fn add_links(edit rng: Rng, edit blocks: List<Block>, first: Source) -> Source {
   var signal = first
   for _ in 0..rng.below(4) {
     name = "block {blocks.size}"
@@ -56,6 +57,12 @@ fn add_limits(edit rng: Rng, edit blocks: List<Block>, first: Source) {
     signal = :from(name)
   }
 
+  signal
+}
+
+// Takes a signal through any few blocks to a valve.
+fn add_limits(edit rng: Rng, edit blocks: List<Block>, first: Source) {
+  signal = add_links(edit rng, edit blocks, first)
   low = any_number(edit rng)
   blocks.push(output("block {blocks.size}", signal, low, low + 2.0))
 }
@@ -88,4 +95,44 @@ fn check_only_error_moves(edit rng: Rng) {
 test "behind a ratio that isn't fixed, only a loop's own error moves its integral" (seed: u64) {
   var rng = random.new(seed)
   for _ in 0..20 { check_only_error_moves(edit rng) }
+}
+
+type DeadEnd = fixed_zero | measured_zero | manual | frozen
+
+// The blocks with one more way from `fork`, which comes to a dead end after any few blocks.
+fn with_dead_end(edit rng: Rng, take blocks: List<Block>, fork: Source) -> Controller {
+  end = DeadEnd.all[rng.below(DeadEnd.all.size)]
+  signal = add_links(edit rng, edit blocks, fork)
+  blocks.push(match end {
+    :fixed_zero => ratio("end", signal, :fixed(0.0))
+    :measured_zero => ratio("end", signal, :measured("zero"))
+    :manual | :frozen => any_loop(edit rng, "end", "lost", signal)
+  })
+
+  add_limits(edit rng, edit blocks, :from("end"))
+  if end is :frozen {
+    return Controller.new(blocks, [cascade.sensor("lost", 0.0, 1.0)])
+  }
+
+  var controller = Controller.new(blocks)
+  if end is :manual { controller.set_manual("end") }
+  controller
+}
+
+fn check_dead_end_is_left_out(edit rng: Rng) {
+  var blocks: List<Block> = [any_loop(edit rng, "trim", "trim", :fixed(0.0))]
+  fork = add_links(edit rng, edit blocks, :from("trim"))
+  add_limits(edit rng, edit blocks, fork)
+  var plain = Controller.new(blocks), forked = with_dead_end(edit rng, blocks, fork)
+  for _ in 0..12 {
+    var measurements = Map.of(sensors + ["trim"], name => (name, any_number(edit rng)))
+    measurements["zero"] = 0.0
+    actual = forked.tick(1s, measurements).loops
+    for name, status in plain.tick(1s, measurements).loops { expect actual[name] == status }
+  }
+}
+
+test "every loop drains as it would without a way that comes to a dead end" (seed: u64) {
+  var rng = random.new(seed)
+  for _ in 0..20 { check_dead_end_is_left_out(edit rng) }
 }

@@ -300,6 +300,21 @@ fn Tick.stands_off(self, part: Part) -> Bool {
   })
 }
 
+// Whether a way meets a factor of zero, or a loop that's held or tracking, before any ratio that
+// only holds.
+fn Tick.is_dead_end(self, way: [Step]) -> Bool {
+  for (reader, position) in way {
+    match reader.shape {
+      :regulator(_) if @is_held(reader.name) or @target(reader) is not none => return true
+      :ratio if @multipliers(reader, position).all(value => value == 0.0) => return true
+      :ratio if reader.sources[1 - position] is not :fixed(_) => return false
+      else => {}
+    }
+  }
+
+  false
+}
+
 // How far a part's value can usefully go in a direction. It's counted along that direction, so a
 // floor of 3 is a reach of -3. A limit that only holds has an infinite reach.
 fn Tick.reach(self, part: Part, direction: F64) -> F64 {
@@ -311,13 +326,12 @@ fn Tick.reach(self, part: Part, direction: F64) -> F64 {
 
 fn Tick.reach_into(self, reader: Part, position: Int, direction: F64) -> F64 {
   if @passes(reader, position, direction) { return F64.infinity() }
+  if @ways_through((reader, position)).all(way => @is_dead_end(way)) { return -F64.infinity() }
   match reader.shape {
     :output => output_limit
-    :regulator(_) if @is_held(reader.name) or @target(reader) is not none => -F64.infinity()
     :regulator(_) => @measurements[reader.measurement] * direction
     :ratio => {
       other = @value(reader.sources[1 - position])
-      if @multipliers(reader, position).all(value => value == 0.0) { return -F64.infinity() }
       if reader.sources[1 - position] is not :fixed(_) { return F64.infinity() }
       @reach(reader, direction * other.sign()) / other.abs()
     }
