@@ -64,8 +64,8 @@
   to that loop's measurement.
 - Of several limits in a row, an integral drains to the tightest. If the loop feeds several blocks,
   it drains to the loosest of theirs, and a limit that only holds counts as the loosest. A way
-  that meets a factor of zero, or a loop that's in manual or frozen, is left out, unless it has
-  already passed a ratio that only holds.
+  that meets a factor of zero, or a loop that's in manual or frozen, is left out, even if loops in
+  automatic lie between, unless it has already passed a ratio that only holds.
 - A factor of exactly zero passes no limit back, even if it's measured. So a loop that feeds another
   block too is drained by that block's limit while a flow is zero, though not while it's a trickle.
 - If a loop's ways ask it for different values, it takes the lowest, and it stands off only if all

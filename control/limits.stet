@@ -112,5 +112,7 @@ pub fn dead_end(request: Request) -> Limits {
   Limits { ceiling: -F64.infinity(), floor: F64.infinity(), request }
 }
 
+pub fn Limits.is_dead_end(self) -> Bool { @ceiling == -F64.infinity() and @floor == F64.infinity() }
+
 // Where merging starts, since merging other limits with these leaves them as they are.
 pub const unread = dead_end(:zeroed)

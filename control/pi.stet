@@ -103,7 +103,8 @@ pub fn Loop.respond(self, setpoint: Finite, measurement: Finite?) -> Response? {
 }
 
 // The limits on a loop's setpoint, given those on its output. While the output is stuck, the
-// measurement is as far as the setpoint can usefully go.
+// measurement is as far as the setpoint can usefully go. If no output would have any effect, no
+// setpoint would either.
 pub fn Loop.setpoint_limits(self, limits: Limits, measurement: Finite?) -> Limits {
   claim if @state is :manual or measurement is none or limits.request is not :live {
     not result.can_rise() and not result.can_fall()
@@ -122,6 +123,7 @@ pub fn Loop.setpoint_limits(self, limits: Limits, measurement: Finite?) -> Limit
     return dead_end(:follow(Target { ..target, value: actual }))
   }
 
+  if limits.is_dead_end() { return limits }
   limits.mapped(is_reversed: @tuning.gain < 0.0, _ => actual)
 }
 
