@@ -296,6 +296,7 @@ and go to their safe outputs as usual.
   - Some way from the inner loop reaches an output without meeting a fixed zero.
   - A tick has run with the cascade open. In the last such tick the inner loop had a measurement,
     and the outer loop wasn't in manual. So it doesn't cover handing both loops back at once.
+  - The outer loop wasn't standing off with the inner one, as in an override that's a cascade.
   - The outer loop isn't frozen at a safe output, in that tick or on closing.
 
 **Wiring and settings**

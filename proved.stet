@@ -144,8 +144,8 @@ spec fn fails_safe(node: Node, report: Report) -> Bool {
 
 // When a cascade is closed again, the outer loop asks for what the inner loop last measured, or as
 // near as its range allows, whatever its own error. The inner loop may have been in manual itself,
-// or tracking one further in. This leaves out an outer loop that fails safe in either tick, and an
-// inner loop that only drives fixed zeros.
+// or tracking one further in. This leaves out an outer loop that fails safe in either tick, or
+// stands off with the inner one, and an inner loop that only drives fixed zeros.
 pub fn closing_a_cascade_is_smooth(
   edit controller: Controller,
   name: Str,
@@ -162,6 +162,9 @@ pub fn closing_a_cascade_is_smooth(
   before = controller.tick(elapsed, first)
   spec seen = controller.seen(first)
   spec runs = run_forward(nodes, seen)
+  spec stands_off = before.loops[nodes[outer].name].mode == :tracking
+    and before.loops[nodes[inner].name].mode == :tracking
+    and target_of(nodes, runs, inner)?.stands_off == true
   proof inner_loop_sets_target(nodes, runs, outer, inner, outer + 1)
   proof zeroing_takes_fixed_zeros(nodes, runs, inner)
   prove is_true_run(nodes, seen, inner, runs[inner]) and has_true_status(before, nodes, runs, inner)
@@ -171,6 +174,7 @@ pub fn closing_a_cascade_is_smooth(
       and nodes[inner].kind is :pi(follower)
       and before.loops[nodes[outer].name].mode != :manual
       and not fails_safe(nodes[outer], before)
+      and not stands_off
       and not is_zeroed(nodes, inner)
       and before.loops[nodes[inner].name].mode != :automatic
       and reading(seen, follower.measurement).is_finite() {
@@ -187,6 +191,7 @@ pub fn closing_a_cascade_is_smooth(
         and before.loops[nodes[outer].name].mode != :manual
         and not fails_safe(nodes[outer], before)
         and not fails_safe(nodes[outer], after)
+        and not stands_off
         and not is_zeroed(nodes, inner)
         and before.loops[nodes[inner].name].mode != :automatic
         and reading(seen, follower.measurement).is_finite() {
