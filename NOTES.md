@@ -30,11 +30,12 @@
     ratio.
 11. Whatever the operator did in manual, closing a cascade behind a selector leaves the valve still,
     if readings have settled, the outer loops are in automatic and within their ranges, the main
-    loop is at its setpoint, and no override is past its limit. There are three exceptions. An outer
+    loop is at its setpoint, and no override is past its limit. There are four exceptions. An outer
     loop that also drives something live, or reaches the selector through an output, may not track
     (rule 9). One that's handed back in the very tick that the cascade is closed starts from the
     output that it held (rule 3). One that's asked for two values, as by two inner loops in manual,
-    takes the lower.
+    takes the lower. One that's behind a ratio's factor doesn't track if any loop is behind the
+    input, even itself or an idle override.
 12. The value of a bad or ignored reading never reaches an output, a setpoint or an integral, in
     that tick or later.
 13. Unless it's following a tracked value or going to its safe output, a loop's output doesn't move
@@ -76,7 +77,8 @@
 - A selector's main input is the first listed that has a loop behind it, even if that loop can't
   track, as when it's in manual or behind an output. The others still stand off.
 - At a ratio, the input tracks if it has a loop behind it, and otherwise the factor does. If the
-  input's loop can't track, the factor still doesn't.
+  input's loop can't track, the factor still doesn't. But a way to a standby unit is left out
+  whichever operand it enters by, so the factor's loop may then track for another of its ways.
 - If an inner loop is frozen, or is in manual with no measurement, an outer loop that feeds nothing
   else keeps its integral. A loop in manual has no measurement while its sensor has failed.
 - A tick in which a number would overflow is refused. Measurements that nothing reads are ignored.

@@ -206,6 +206,11 @@ valve, and one at the bottom gets out of the way.
   cascade doesn't stand off, so it may take command when the other cascade is closed. A measured
   zero or a frozen loop may end in any tick, so a way through one is live too, unless there's a loop
   in manual or a fixed zero beyond it.
+- **A loop behind a ratio's factor doesn't track if any loop is behind the input,** even an idle
+  override, or the loop itself, as when it's squared. Closing its cascade can then ramp the valve.
+  To avoid that, put the loop in manual, set the output that makes the inner loop's setpoint match
+  its measurement, and hand both loops back before the next tick. If that setpoint is
+  main × main × 0.02 and the inner loop reads 72, set main to 60.
 - **A resuming loop's integral isn't bounded.** It's whatever gives the held output, so one wild
   reading in that tick, such as -9999, can hold a valve at a limit for several integral times. A
   sensor keeps out those that are beyond its range.

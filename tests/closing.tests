@@ -1,6 +1,6 @@
 // Closing a cascade whose setpoint comes from a selector.
 import cascade { Controller, Report, Source, highest, lowest, pi_loop, ratio, sensor }
-import ./helpers { hold, regulator, slow_regulator, valve }
+import ./helpers { hold, is_about, regulator, slow_regulator, valve }
 
 // The outlet is always at its setpoint, and the steam follows the operator's moves.
 data Heater { controller: Controller, steam: F64 = 50.0, shell: F64 = 3.0 }
@@ -181,4 +181,46 @@ test "an override's outer loop doesn't stand off if the override is frozen or in
   controller.set_manual("ov")
   following = run(edit controller, 10).loops["limit"]
   expect following.mode == :tracking and following.output == 20.0
+}
+
+fn run_at(edit controller: Controller, ticks: Int, a: F64) -> Report {
+  hold(edit controller, ticks, [("main", 50.0), ("ov", 50.0), ("a", a)])
+}
+
+// The operator has moved the plant from 50 to 72, and the squared main loop hasn't followed.
+fn squared_in_manual() -> Controller {
+  var controller = Controller.new([
+    slow_regulator("main", :fixed(50.0)),
+    slow_regulator("ov", :fixed(70.0)),
+    ratio("squared", :from("main"), :from("main")),
+    ratio("scaled", :from("squared"), :fixed(0.02)),
+    lowest("demand", [:from("scaled"), :from("ov")]),
+    slow_regulator("a", :from("demand")),
+    valve("a"),
+  ])
+
+  _ = run_at(edit controller, 1, a: 50.0)
+  controller.set_manual("a")
+  controller.set_output("a", 72.0)
+  main = run_at(edit controller, 60, a: 72.0).loops["main"]
+  expect main.mode == :automatic and main.output == 50.0
+  controller
+}
+
+test "a squared main loop doesn't track, so closing its cascade moves the valve" {
+  var controller = squared_in_manual()
+  controller.set_automatic("a")
+  for opening in [72.0, 69.8] {
+    expect is_about(run_at(edit controller, 1, a: 72.0).outputs["valve"].value, opening)
+  }
+}
+
+test "the valve stays still if the operator matches a squared main loop, and hands both back" {
+  var controller = squared_in_manual()
+  controller.set_manual("main")
+  controller.set_output("main", 60.0)
+  for name in ["main", "a"] { controller.set_automatic(name) }
+  for _ in 0..30 {
+    expect is_about(run_at(edit controller, 1, a: 72.0).outputs["valve"].value, 72.0)
+  }
 }
