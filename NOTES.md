@@ -1,13 +1,6 @@
 # Notes
 
 ## Open questions
-- **What should a loop with a safe output do if it's handed back while its sensor has failed?** It's
-  frozen at once, so rule 14 would send it to its safe output, and rule 3 forbids that jump. Rule 3
-  wins in the tick of the return: the loop keeps the operator's output. If it's still frozen in the
-  next tick, it goes to its safe output, so the valve does step, one tick after the return. It could
-  instead keep the operator's output until the sensor recovers, but that leaves a valve held with
-  nobody watching it, which is what a safe output is there to prevent. Or `set_automatic` could be
-  refused.
 - **Should a loop track an inner loop in manual that only drives a fixed zero?** It doesn't, since a
   way that meets a fixed zero anywhere before an output asks for nothing. So a standby that's
   switched off after its loop can't drag the duty unit's demand down. But after changing that

@@ -325,13 +325,19 @@ and go to their safe outputs as usual.
 - The level that an integral drains to, and how fast. It's only proved that a selector's losers meet
   the winner's value, and that the tighter of two limits in a row holds. That a ratio only holds a
   loop is also just tested if there are blocks between the two, or the loop feeds others too.
-- That the valve stays still when a cascade behind a selector is closed.
+- That the valve stays still when a cascade behind a selector is closed, and that an idle override
+  still has its margin afterward.
+- That the ways left out of tracking are exactly the two kinds above. The proofs go block by block,
+  and of whole ways they only show that a tracking loop is cut off.
 - That loops never wait for each other forever, and that a plant settles at its setpoint.
 
 The tests have worked examples, the simulated heater, and a cascade of 50,000 loops. They also run
 random wirings against a separate model that checks every value, integral and tracked value, with
 ticks from 0 to 10 s, changes of mode and setting, lost measurements, sensors that fail and recover,
 and safe outputs. Other random wirings, full of ties and zeros, check who is free by moving the
-loops by hand and watching the valves. Two more kinds check that only its own error moves a loop
-behind a ratio that isn't fixed, and that a valve stays still on closing a cascade, whatever an
-operator did in manual and whichever outer loops are frozen, if they have no safe output.
+loops by hand and watching the valves. Further kinds check that:
+- Only its own error moves a loop behind a ratio that isn't fixed.
+- One more way, to a zero or to a loop that's frozen or in manual, changes no drain.
+- A valve stays still on closing a cascade, whatever an operator did in manual, whatever standby
+  units are fed too, and whichever outer loops are frozen, if they have no safe output.
+- After a spell in manual, a small change in any reading of an idle override doesn't move the valve.
