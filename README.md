@@ -123,11 +123,11 @@ at or after `recovery`. A *gap* is a run of bad readings, of any kind. One that 
 `grace` counts toward the recovery. After a longer one, timing starts again at the next valid
 reading.
 
-A loop that isn't in manual is `:frozen` while its own sensor has failed. It reports no integral. To
-the other blocks it's like a loop in manual with no measurement: it's in command of what it drives,
-overrides and limits downstream still apply, and loops behind it are blocked both ways and don't
-track. Unless it has a safe output, it keeps its output, and if it's asked to track or to stand off,
-it takes the value as its output. To move it yourself, take it to manual.
+A loop that isn't in manual is `:frozen` while its own sensor has failed. It reports no integral. As
+in manual, it's in command of what it drives, and overrides and limits downstream still apply. It
+lets no move through from the loops behind it, and gives them no value to track. Unless it has a
+safe output, it keeps its output, and if it's asked to track or to stand off, it takes the value as
+its output. To move it yourself, take it to manual.
 
 It resumes by itself, from the output that it held. It keeps its old integral if that gives this
 output, as at an end of its range. Otherwise, or if it has been in manual or tracked since it froze,
