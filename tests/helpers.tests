@@ -7,8 +7,13 @@ pub fn regulator(name: Str, setpoint: Source, gain: F64 = 1.0, bias: F64 = 50.0)
 }
 
 // The same with a gain of 1, and an integral that moves by a tenth of the proportional term.
-pub fn slow_regulator(name: Str, setpoint: Source, bias: F64 = 50.0) -> Block {
-  pi_loop(name, name, setpoint, 1.0, integral_time: 10s, low: 0.0, high: 100.0, bias: bias)
+pub fn slow_regulator(
+  name: Str,
+  setpoint: Source,
+  bias: F64 = 50.0,
+  safe_output: F64? = none,
+) -> Block {
+  pi_loop(name, name, setpoint, 1.0, 10s, 0.0, 100.0, bias, safe_output)
 }
 
 pub fn valve(feeder: Str, low: F64 = 0.0, high: F64 = 100.0, name: Str = "valve") -> Block {

@@ -1,8 +1,9 @@
-// One demand feeds the duty unit "a", and a share of it feeds the standby unit "b".
+// Which ways are left out of a loop's tracking, as the way to a standby unit is.
 import cascade { Controller, Report, Source, lowest, ratio, sensor }
-import ./helpers { hold, slow_regulator, valve }
+import ./helpers { hold, is_about, slow_regulator, valve }
 
-// `a` and `b` are what the units' meters read.
+// One demand feeds the duty unit "a", and a share of it feeds the standby unit "b". The fields of
+// those names are what the units' meters read.
 data Units { controller: Controller, a: F64? = 50.0, b: F64? = 0.0 }
 
 // The operator has just taken the duty unit to manual, and moved it from 50 to 20. The standby's
@@ -92,4 +93,70 @@ test "a loop doesn't track if none of its ways brings a value back" {
   var units = duty_in_manual(:fixed(0.0))
   units.a = none
   check_does_not_track(edit units)
+}
+
+// The inner loop "a" has been in manual at 20 behind a fixed zero, which has just been set to 1.
+fn just_switched_on() -> Controller {
+  var controller = Controller.new([
+    slow_regulator("main", :fixed(50.0)),
+    slow_regulator("a", :from("main")),
+    ratio("stroke", :from("a"), :fixed(0.0)),
+    valve("stroke"),
+  ])
+
+  controller.set_manual("a")
+  controller.set_output("a", 20.0)
+  main = hold(edit controller, 10, [("main", 50.0), ("a", 20.0)]).loops["main"]
+  expect main.mode == :automatic and main.output == 50.0 and main.integral == 50.0
+  controller.set_factor("stroke", 1.0)
+  controller
+}
+
+test "nothing tracks a loop that only drives a fixed zero, so closing at once moves the valve" {
+  var controller = just_switched_on()
+  controller.set_automatic("a")
+  for opening in [20.0, 23.0] {
+    expect hold(edit controller, 1, [("main", 50.0), ("a", 20.0)]).outputs["valve"].value == opening
+  }
+}
+
+test "the valve stays still if a tick passes between changing a fixed zero and closing" {
+  var controller = just_switched_on()
+  open = hold(edit controller, 1, [("main", 50.0), ("a", 20.0)])
+  expect open.loops["main"].mode == :tracking and open.outputs["valve"].value == 20.0
+
+  controller.set_automatic("a")
+  for _ in 0..30 {
+    expect hold(edit controller, 1, [("main", 50.0), ("a", 20.0)]).outputs["valve"].value == 20.0
+  }
+}
+
+// "main" is the setpoint of "a", and the factor in that of "b". Both of those are in manual.
+fn standby_behind_factor() -> Controller {
+  var controller = Controller.new([
+    slow_regulator("main", :fixed(50.0)),
+    slow_regulator("a", :from("main")),
+    valve("a", name: "duty"),
+    slow_regulator("d", :fixed(50.0)),
+    ratio("share", :from("d"), :from("main")),
+    slow_regulator("b", :from("share")),
+    valve("b", name: "standby"),
+  ])
+
+  for name in ["a", "b"] { controller.set_manual(name) }
+  controller
+}
+
+test "a way to a standby unit is left out even if it enters a ratio by the factor" {
+  var controller = standby_behind_factor()
+  loops = hold(edit controller, 10, [("main", 50.0), ("a", 20.0), ("d", 50.0)]).loops
+  expect loops["main"].mode == :tracking and loops["main"].output == 20.0
+  expect loops["d"].mode == :automatic and loops["d"].output == 50.0
+}
+
+test "a way that enters by the factor prevents tracking if its value goes to the input" {
+  var controller = standby_behind_factor()
+  loops = hold(edit controller, 10, [("main", 50.0), ("a", 20.0), ("d", 50.0), ("b", 30.0)]).loops
+  expect loops["main"].mode == :automatic and loops["main"].output == 50.0
+  expect loops["d"].mode == :tracking and is_about(loops["d"].output, 0.6)
 }
