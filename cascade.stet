@@ -9,12 +9,14 @@ pub module
 // A panic would leave a plant without control, so every index and conversion has to be proved.
 must only panic explicitly
 
-import ./control/changes {
+import ./claims/changes {
   changes_only_input, changes_only_loop, has_fixed_input, keeps_settings, loop_named, node_named,
 }
-import ./control/draining { is_not_drained_through_ratio }
-import ./control/freedom { accumulates_error, does_not_wind_up }
-import ./control/judging { are_judged }
+import ./claims/draining { is_not_drained_through_ratio }
+import ./claims/freedom { accumulates_error, does_not_wind_up }
+import ./claims/judging { are_judged }
+import ./claims/tracking { tracks_its_target }
+import ./claims/values { can_run, has_failed, has_true_values, is_true_run }
 import ./control/measurements {
   Measurements, Sensors, refuse_missing_sensors, refuse_unread, safe_outputs_have_sensors,
   sensors_after,
@@ -26,8 +28,6 @@ import ./control/range { Range }
 import ./control/report { has_true_status, names_only, shows_sensors }
 import ./control/selector { Side }
 import ./control/sensor as sensing
-import ./control/tracking { tracks_its_target }
-import ./control/values { can_run, has_failed, has_true_values, is_true_run }
 import ./control/wiring { Node, has_distinct_names, is_in_order, is_wired_as }
 
 pub type Source = wiring.Source

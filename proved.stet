@@ -1,21 +1,21 @@
 // Rules about several calls, which are only here to be proved. Users can't import this file.
 import ./cascade { Controller }
-import ./control/ignoring { differ_only_in_unused, same_runs, sensors_end_alike }
+import ./claims/ignoring { differ_only_in_unused, same_runs, sensors_end_alike }
+import ./claims/smoothness {
+  Start, handing_back_changes_no_output, has_same_outputs, outputs_stay_with_their_loop,
+  resting_outputs_stay,
+}
+import ./claims/tracking {
+  inner_loop_sets_target, is_cascade, is_zeroed, target_of, tracks_its_target,
+  zeroing_takes_fixed_zeros,
+}
+import ./claims/values { is_true_run, reading }
 import ./control/limits { Limits }
 import ./control/passes { run_forward }
 import ./control/pi { Loop, Tuning }
 import ./control/range { Finite }
 import ./control/report { Report, has_true_status }
 import ./control/sensor { Sensor }
-import ./control/smoothness {
-  Start, handing_back_changes_no_output, has_same_outputs, outputs_stay_with_their_loop,
-  resting_outputs_stay,
-}
-import ./control/tracking {
-  inner_loop_sets_target, is_cascade, is_zeroed, target_of, tracks_its_target,
-  zeroing_takes_fixed_zeros,
-}
-import ./control/values { is_true_run, reading }
 import ./control/wiring { Node }
 
 // Whatever the wiring and the measurements, going to manual doesn't move a loop's output.

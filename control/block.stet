@@ -1,5 +1,7 @@
 // The kinds of block: what each makes of its inputs, and what limits it passes back to them.
-import ./freedom { lets_through, opposite }
+import ../claims/freedom { lets_through, opposite }
+import ../claims/tracking { asked_by }
+import ../claims/values { can_respond, output_of, proportional_of }
 import ./limits { Direction, Limits }
 import ./measurements { Measurements }
 import ./pi { Loop, Response }
@@ -9,8 +11,6 @@ import ./ratio { Product, multiply }
 import ./selector { Selection, Side, select }
 import ./signal { Signal }
 import ./span { Span }
-import ./tracking { asked_by }
-import ./values { can_respond, output_of, proportional_of }
 
 pub type Kind = pi(Loop) | ratio | selector(Side) | output(Range)
 

@@ -1,5 +1,5 @@
 // The measurements of one tick, as the blocks may see them.
-import ./judging { are_judged }
+import ../claims/judging { are_judged }
 import ./problem { Problem }
 import ./range { Finite }
 import ./sensor { Sensor }

@@ -1,19 +1,19 @@
 // The two passes of a tick. Values flow forward through the blocks, and then limits flow backward.
 // Neither pass changes anything, and what follows them can't fail, so a refused tick has no effect.
+import ../claims/draining { drives_only_unfixed_ratios, knows_fixed_operands }
+import ../claims/freedom { earlier_blocks_free_nothing, is_free, is_free_from, is_free_through }
+import ../claims/tracking {
+  earlier_blocks_ask_nothing, is_cut_off, only_cut_off_blocks_track, request_from, request_of,
+  request_through,
+}
+import ../claims/values {
+  can_run, equal_products, equal_responses, input_of, is_true_run, unbeaten_is_best, value_of,
+}
 import ./block { Run }
-import ./draining { drives_only_unfixed_ratios, knows_fixed_operands }
-import ./freedom { earlier_blocks_free_nothing, is_free, is_free_from, is_free_through }
 import ./limits { Direction, Limits, unread }
 import ./measurements { Measurements }
 import ./problem { Problem }
 import ./signal { Signal }
-import ./tracking {
-  earlier_blocks_ask_nothing, is_cut_off, only_cut_off_blocks_track, request_from, request_of,
-  request_through,
-}
-import ./values {
-  can_run, equal_products, equal_responses, input_of, is_true_run, unbeaten_is_best, value_of,
-}
 import ./wiring { Node, Wire, is_in_order }
 
 pub fn run_forward(nodes: [Node], measurements: Measurements) -> List<Run> {

@@ -1,10 +1,10 @@
 // What a tick tells its caller.
+import ../claims/freedom { can_move, is_free, is_frozen }
+import ../claims/tracking { target_of }
 import ./block { LoopRun, Run }
-import ./freedom { can_move, is_free, is_frozen }
 import ./limits { Limits }
 import ./measurements { Sensors }
 import ./sensor { SensorStatus }
-import ./tracking { target_of }
 import ./wiring { Node, has_distinct_names }
 
 // Outputs and loops are keyed by the names of their blocks, and sensors by those of their

@@ -1,5 +1,5 @@
 // One declared sensor, which decides whether its readings are to be believed.
-import ./judging { is_judged }
+import ../claims/judging { is_judged }
 import ./range { Finite, Range }
 
 // A sensor is stale while its last good reading stands in for a bad one. Once it has failed, its

@@ -1,11 +1,11 @@
 // Says what it means for a block to be blocked, without using Limits. Only claims use these
 // definitions, and the backward pass is proved to agree with them.
-import ./block { Kind, LoopRun, Run }
-import ./limits { Direction }
-import ./pi { accumulated }
-import ./range { Range }
+import ../control/block { Kind, LoopRun, Run }
+import ../control/limits { Direction }
+import ../control/pi { accumulated }
+import ../control/range { Range }
+import ../control/wiring { Node, is_in_order }
 import ./tracking { is_cut_off, target_of }
-import ./wiring { Node, is_in_order }
 
 // Whether a move in a block's value can get through some reader, and on to an output.
 pub spec fn is_free(nodes: [Node], runs: [Run], at: Int, direction: Direction) -> Bool {

@@ -1,10 +1,10 @@
 // Says that the value of a bad or ignored reading makes no difference. Only claims use these
 // definitions.
-import ./block { Run }
+import ../control/block { Run }
+import ../control/measurements { Measurements, Sensors, sensors_after }
+import ../control/passes { run_forward, run_node }
+import ../control/wiring { Node, is_in_order }
 import ./judging { is_bad, status_of }
-import ./measurements { Measurements, Sensors, sensors_after }
-import ./passes { run_forward, run_node }
-import ./wiring { Node, is_in_order }
 
 // Wherever the two sets of readings differ, both are bad, or both are valid but ignored.
 pub spec fn differ_only_in_unused(

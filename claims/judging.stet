@@ -1,6 +1,6 @@
 // Says what a tick does to each sensor. Only claims use these definitions.
-import ./measurements { Sensors }
-import ./sensor { Sensor, SensorStatus }
+import ../control/measurements { Sensors }
+import ../control/sensor { Sensor, SensorStatus }
 
 pub spec fn is_bad(sensor: Sensor, reading: F64?) -> Bool {
   value = reading else return true

@@ -1,11 +1,11 @@
 // Says what each block's value is in a tick, by following the wires back from it. Only claims use
 // these definitions, and the forward pass is proved to agree with them.
-import ./block { Run }
-import ./measurements { Measurements }
-import ./pi { Loop }
-import ./report { Report }
-import ./selector { Side }
-import ./wiring { Node }
+import ../control/block { Run }
+import ../control/measurements { Measurements }
+import ../control/pi { Loop }
+import ../control/report { Report }
+import ../control/selector { Side }
+import ../control/wiring { Node }
 
 // A measurement as a block's input. One that's missing is NaN here, and so is anything else that
 // has no value.

@@ -1,10 +1,10 @@
 // Says when a loop tracks and what it follows, without using Limits. Only claims use these
 // definitions, and the backward pass is proved to agree with them.
-import ./block { Kind, Run }
+import ../control/block { Kind, Run }
+import ../control/request { Request, Target }
+import ../control/wiring { Node, is_in_order }
 import ./draining { knows_fixed_operands }
 import ./freedom { is_frozen }
-import ./request { Request, Target }
-import ./wiring { Node, is_in_order }
 
 // Whether every way from a block meets a loop in manual, or a fixed zero, before any output.
 pub spec fn is_cut_off(nodes: [Node], at: Int) -> Bool {

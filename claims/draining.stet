@@ -1,10 +1,10 @@
 // Says which loops no limit downstream may drain, from the wiring alone. Only claims use these
 // definitions.
-import ./block { Kind, Run }
-import ./pi { accumulated }
-import ./signal { Signal }
+import ../control/block { Kind, Run }
+import ../control/pi { accumulated }
+import ../control/signal { Signal }
+import ../control/wiring { Node, Wire }
 import ./tracking { target_of }
-import ./wiring { Node, Wire }
 
 // Whether every block that reads this one is a ratio whose other operand isn't fixed.
 pub spec fn drives_only_unfixed_ratios(nodes: [Node], at: Int) -> Bool {

@@ -1,11 +1,11 @@
 // Says which outputs a change of mode must leave still. Only claims use these definitions.
-import ./block { Run }
+import ../control/block { Run }
+import ../control/measurements { Measurements }
+import ../control/report { Report, names_only }
+import ../control/selector { Side }
+import ../control/wiring { Node }
 import ./changes { keeps_settings }
-import ./measurements { Measurements }
-import ./report { Report, names_only }
-import ./selector { Side }
 import ./values { best_of, can_run, equal_products, has_true_values, input_of, value_of }
-import ./wiring { Node }
 
 // What one tick starts from.
 pub spec data Start { nodes: [Node], measurements: Measurements }

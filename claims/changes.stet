@@ -1,6 +1,6 @@
 // Says what each call may change. Only claims use these definitions.
-import ./pi { Loop }
-import ./wiring { Node }
+import ../control/pi { Loop }
+import ../control/wiring { Node }
 
 pub spec fn node_named(nodes: [Node], name: Str) -> Node? {
   nodes[try nodes.find_where(node => node.name == name)]
