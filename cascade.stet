@@ -234,7 +234,7 @@ spec fn is_reported_truly(before: Node, after: Node, seen: Measurements, shown: 
         :handed_back => next.state is not :manual and status.output == control.output
         _ if status.mode == :frozen and control.tuning.safe_output is some(safe) =>
           next.state is not :manual and status.output == safe
-        :starting(held) => next.state is not :manual and status.output == held
+        :following(held) => next.state is not :manual and status.output == held
         :running(_) =>
           next.state is not :manual and (status.mode != :frozen or status.output == control.output)
         :frozen(_) => next.state is not :manual and status.output == control.output

@@ -179,7 +179,7 @@ pub fn closing_a_cascade_is_smooth(
       and before.loops[nodes[inner].name].mode != :automatic
       and reading(seen, follower.measurement).is_finite() {
     controller.wiring()[outer].kind is :pi(next)
-      and next.state is :starting(output)
+      and next.state is :following(output)
       and output == leader.tuning.range.nearest(reading(seen, follower.measurement))
   }
 

@@ -29,7 +29,7 @@ pub spec fn is_not_drained_through_ratio(
 ) -> Bool {
   if not (0 <= at < runs.size and drives_only_unfixed_ratios(nodes, at)) { return true }
   :pi(run) = runs[at] else return true
-  terms = run.response.terms else return true
+  terms = run.response.terms() else return true
   tuning = run.control.tuning
   if target_of(nodes, runs, at) is not none or not tuning.range.has(terms.integral) { return true }
   :pi(control) = after else return false

@@ -111,7 +111,7 @@ pub spec fn opposite(direction: Direction) -> Direction {
 pub spec fn does_not_wind_up(nodes: [Node], runs: [Run], at: Int, after: Kind) -> Bool {
   if not 0 <= at < runs.size { return false }
   :pi(run) = runs[at] else return true
-  terms = run.response.terms else return true
+  terms = run.response.terms() else return true
   :pi(control) = after else return false
   if target_of(nodes, runs, at) is not none { return is_cut_off(nodes, at) }
   :running(integral) = control.state else return false
@@ -130,7 +130,7 @@ pub spec fn accumulates_error(
 ) -> Bool {
   if not 0 <= at < runs.size { return false }
   :pi(run) = runs[at] else return true
-  terms = run.response.terms else return true
+  terms = run.response.terms() else return true
   can_rise = is_free(nodes, runs, at, :up) and can_move(run, :up)
   can_fall = is_free(nodes, runs, at, :down) and can_move(run, :down)
   if not can_rise and not can_fall { return true }

@@ -144,8 +144,9 @@ pub spec fn tracks_its_target(nodes: [Node], runs: [Run], at: Int, after: Kind) 
   target = (if can_follow { target_of(nodes, runs, at) } else { none }) else {
     if not is_frozen(run) { return control.state is :running(_) }
     return match run.control.state {
-      :running(integral) | :frozen(integral) => control.state is :frozen(kept) and kept == integral
-      else => control.state is :starting(output) and output == run.response.output
+      :running(integral) | :frozen(some(integral)) =>
+        control.state is :frozen(some(kept)) and kept == integral
+      else => control.state is :frozen(none) and control.output == run.response.output
     }
   }
 
@@ -154,7 +155,7 @@ pub spec fn tracks_its_target(nodes: [Node], runs: [Run], at: Int, after: Kind) 
     return control.state is :running(integral) and integral == wanted
   }
 
-  control.state is :starting(output) and output == wanted
+  control.state is :following(output) and output == wanted
 }
 
 // Only the blocks after a block can read it.

@@ -72,7 +72,7 @@ pub spec fn output_of(control: Loop, setpoint: F64, measurements: Measurements) 
     :manual | :handed_back => control.output
     _ if is_lost and control.tuning.safe_output is some(safe) => safe
     :frozen(_) => control.output
-    :starting(held) => held
+    :following(held) => held
     :running(_) if is_lost => control.output
     :running(integral) =>
       (integral + proportional_of(control, setpoint, measurements)).clamp(range.low, range.high)
@@ -104,10 +104,10 @@ pub spec fn can_respond(control: Loop, setpoint: F64, measurements: Measurements
   has_term = reading(measurements, control.measurement).is_finite() and proportional.is_finite()
   match control.state {
     :manual => true
-    :handed_back => has_term and (control.output - proportional).is_finite()
-    :starting(held) => has_term and (held - proportional).is_finite()
+    :handed_back | :frozen(none) => has_term and (control.output - proportional).is_finite()
+    :following(held) => has_term and (held - proportional).is_finite()
     :running(_) => has_term
-    :frozen(integral) => has_term
+    :frozen(some(integral)) => has_term
       and ((integral + proportional).clamp(range.low, range.high) == control.output
         or (control.output - proportional).is_finite())
   }
@@ -141,7 +141,7 @@ pub spec fn is_true_run(nodes: [Node], measurements: Measurements, at: Int, run:
           some(used) => used == actual
           none => not actual.is_finite()
         }
-        and if loop_run.response.terms is some(terms) {
+        and if loop_run.response.terms() is some(terms) {
           terms.proportional == proportional_of(loop_run.control, first, measurements)
         } else {
           true

@@ -25,7 +25,6 @@ pub fn Kind.takes(self, input_count: Size) -> Bool {
 // What a block did in one tick.
 pub type Run = pi(LoopRun) | ratio(Product) | selector(Selection) | output(OutputRun)
 
-// A loop that has no measurement is either in manual or frozen.
 pub data LoopRun {
   control: Loop,
   setpoint: Finite,
@@ -33,7 +32,8 @@ pub data LoopRun {
   response: Response,
   commander: Text,
 }
-  where (response.terms is none) == (control.state is :manual or measurement is none),
+  where (response.action is :manual) == (control.state is :manual),
+    (response.action is :frozen(_)) == (control.state is not :manual and measurement is none),
     control.tuning.range.has(response.output)
 
 pub data OutputRun { range: Range, demand: Signal }
@@ -68,7 +68,7 @@ fn run_loop(control: Loop, name: Str, setpoint: Signal, measurements: Measuremen
     result.response.output == output_of(control, setpoint.value, measurements)
   }
 
-  claim if succeeds and result.response.terms is some(terms) {
+  claim if succeeds and result.response.terms() is some(terms) {
     identical(terms.proportional, proportional_of(control, setpoint.value, measurements))
   }
 
@@ -78,7 +78,11 @@ fn run_loop(control: Loop, name: Str, setpoint: Signal, measurements: Measuremen
   is_needed = control.state is not :manual and not measurements.has_failed(control.measurement)
   if is_needed and measurement is none { fail Problem.bad_measurement(control.measurement) }
   response = control.respond(setpoint.value, measurement) else fail Problem.overflow(name)
-  commander: Text = if response.terms is none { name } else { setpoint.commander else name }
+  commander: Text = match response.action {
+    :manual | :frozen(_) => name
+    :controlling(_) => setpoint.commander else name
+  }
+
   LoopRun { control, setpoint: setpoint.value, measurement, response, commander }
 }
 
@@ -97,7 +101,10 @@ pub fn Run.signal(self) -> Signal {
 
 fn LoopRun.signal(self) -> Signal {
   value = @response.output
-  span = if @response.terms is none { Span.only(value) } else { Span.across(@control.tuning.range) }
+  span = match @response.action {
+    :manual | :frozen(_) => Span.only(value)
+    :controlling(_) => Span.across(@control.tuning.range)
+  }
 
   Signal { value, span, commander: @commander, has_loop: true }
 }

@@ -11,18 +11,27 @@ pub data Tuning { gain: Finite, integral_time: Duration, range: Range, safe_outp
   where gain != 0.0 and integral_time > 0s,
     if safe_output is some(safe) { range.has(safe) } else { true }
 
+// What a loop brings to its next tick.
 pub type State =
   | manual
-  | handed_back       // The next tick keeps the output, and picks the integral that leads to it.
-  | starting(Finite)  // The next tick gives this output, and picks the integral that leads to it.
-  | running(Finite)   // This holds the integral.
-  | frozen(Finite)    // This holds the integral that the loop was running with when it froze.
+  | handed_back        // It has left manual since the last tick.
+  | running(Finite)    // This holds its integral.
+  | following(Finite)  // This holds a tracked value, which is due as its next output.
+  | frozen(Finite?)    // This holds its old integral, if it still has one.
+
+fn State.integral(self) -> Finite? {
+  match self {
+    :running(integral) => integral
+    :frozen(kept) => kept
+    :manual | :handed_back | :following(_) => none
+  }
+}
 
 // `measurement` names the one that the loop controls. `output` is the latest, whether it came from
 // a tick or from the operator.
 pub data Loop { measurement: Text, tuning: Tuning, state: State, output: Finite }
   where tuning.range.has(output),
-    if state is :starting(next) { tuning.range.has(next) } else { true }
+    if state is :following(next) { tuning.range.has(next) } else { true }
 
 pub fn Loop.in_manual(self) -> Loop { Loop { ..self, state: :manual } }
 
@@ -30,45 +39,49 @@ pub fn Loop.in_automatic(self) -> Loop {
   if @state is :manual { Loop { ..self, state: :handed_back } } else { self }
 }
 
-// The output of a loop that isn't working one out: its latest, unless it's due to start at another.
-pub fn Loop.held_output(self) -> Finite {
-  if @state is :starting(next) { next } else { @output }
+// The output of a loop that isn't working one out: its latest, unless a tracked value is due.
+fn Loop.held_output(self) -> Finite {
+  if @state is :following(next) { next } else { @output }
 }
 
-// The output of a loop that's frozen. A return from manual never makes an output jump, so a safe
-// output waits for the tick after it.
-fn Loop.frozen_output(self) -> Finite {
-  if @state is :handed_back { @output } else { @tuning.safe_output else @held_output() }
-}
+// A loop's output for one tick, and how it came by it.
+pub data Response { output: Finite, action: Action }
+
+pub type Action = manual | frozen(Fallback) | controlling(Terms)
+
+// What a frozen loop does. It fails safe if it has a safe output, and only tracks if it holds.
+pub type Fallback = hold | fail_safe
 
 pub data Terms { proportional: Finite, integral: Finite }
 
-// A loop's output for one tick. It has no terms while it's in manual or frozen.
-pub data Response { output: Finite, terms: Terms? }
+pub spec fn Response.terms(self) -> Terms? {
+  if @action is :controlling(terms) { terms } else { none }
+}
 
 // Whatever the error, the output is in range, and it doesn't move while the loop is in manual or
 // frozen, or has just stopped being so. The exception is a frozen loop that goes to its safe
 // output.
 pub spec fn Loop.allows(self, response: Response) -> Bool {
-  if response.terms is none
-      and @state is not (:manual | :handed_back)
-      and @tuning.safe_output is some(safe) {
-    return response.output == safe
+  if response.action is :frozen(fallback) {
+    if (fallback is :fail_safe) != (@tuning.safe_output is not none) { return false }
+    if @state is not (:manual | :handed_back) and @tuning.safe_output is some(safe) {
+      return response.output == safe
+    }
   }
 
   @tuning.range.has(response.output) and match @state {
-    :manual => response.output == @output and response.terms is none
-    :handed_back => response.output == @output
-      and if response.terms is some(terms) { terms.integral == @output - terms.proportional }
-    :starting(output) => response.output == output
-      and if response.terms is some(terms) { terms.integral == output - terms.proportional }
-    :running(integral) => if response.terms is some(terms) {
+    :manual => response.output == @output and response.action is :manual
+    :handed_back | :frozen(none) => response.output == @output
+      and if response.terms() is some(terms) { terms.integral == @output - terms.proportional }
+    :following(output) => response.output == output
+      and if response.terms() is some(terms) { terms.integral == output - terms.proportional }
+    :running(integral) => if response.terms() is some(terms) {
       terms.integral == integral
     } else {
       response.output == @output
     }
-    :frozen(integral) => response.output == @output
-      and if response.terms is some(terms) {
+    :frozen(some(integral)) => response.output == @output
+      and if response.terms() is some(terms) {
         still_fits =
           (integral + terms.proportional).clamp(@tuning.range.low, @tuning.range.high) == @output
         terms.integral == if still_fits { integral } else { @output - terms.proportional }
@@ -80,26 +93,39 @@ pub spec fn Loop.allows(self, response: Response) -> Bool {
 // for an F64.
 pub fn Loop.respond(self, setpoint: Finite, measurement: Finite?) -> Response? {
   claim if result is some(response) {
-    @allows(response) and (response.terms is none) == (@state is :manual or measurement is none)
+    @allows(response)
+      and (response.action is :manual) == (@state is :manual)
+      and (response.action is :frozen(_)) == (@state is not :manual and measurement is none)
   }
 
-  held = Response { output: @held_output(), terms: none }
-  if @state is :manual { return held }
-  actual = measurement else return Response { output: @frozen_output(), terms: none }
-  proportional = try Finite.of(@tuning.gain * (setpoint - actual))
-  if @state is :running(integral) | :frozen(integral) {
+  if @state is :manual { return Response { output: @output, action: :manual } }
+  actual = measurement else return @frozen_response()
+  @controlling_response(try Finite.of(@tuning.gain * (setpoint - actual)))
+}
+
+fn Loop.frozen_response(self) -> Response {
+  safe = @tuning.safe_output else return Response { output: @held_output(), action: :frozen(:hold) }
+
+  // A return from manual never makes an output jump, so a safe output waits for the tick after it.
+  output = if @state is :handed_back { @output } else { safe }
+  Response { output, action: :frozen(:fail_safe) }
+}
+
+// A running loop works out its output from its integral. Any other starts from the output that it
+// holds, and picks an integral that leads there.
+fn Loop.controlling_response(self, proportional: Finite) -> Response? {
+  held = @held_output()
+  if @state.integral() is some(integral) {
     output = @tuning.range.nearest(integral + proportional)
 
     // Many integrals give an end of the range. The old one keeps an idle override's margin.
-    if @state is :running(_) or output == held.output {
-      return Response { output, terms: Terms { proportional, integral } }
+    if @state is :running(_) or output == held {
+      return Response { output, action: :controlling(Terms { proportional, integral }) }
     }
   }
 
-  Response {
-    ..held,
-    terms: Terms { proportional, integral: try Finite.of(held.output - proportional) },
-  }
+  terms = Terms { proportional, integral: try Finite.of(held - proportional) }
+  Response { output: held, action: :controlling(terms) }
 }
 
 // The limits on a loop's setpoint, given those on its output. While the output is stuck, the
@@ -139,21 +165,20 @@ pub fn Loop.advanced(self, response: Response, limits: Limits, elapsed: Duration
   require @tuning.range.has(response.output)
 
   claim if limits.request is not :follow(_)
-      and response.terms is some(terms)
+      and response.action is :controlling(terms)
       and result.state is :running(integral) {
     (limits.can_rise() or integral <= terms.integral)
       and (limits.can_fall() or integral >= terms.integral)
   }
 
-  if @state is :manual { return self }
-  stays_safe = response.terms is none and @tuning.safe_output is not none
-  tracking = if stays_safe { none } else { limits.request.target() }
-  state: State = match (tracking, response.terms) {
-    (some(target), some(_)) if target.stands_off => :running(@tuning.range.nearest(target.value))
-    (some(target), _) => :starting(@tuning.range.nearest(target.value))
-    (none, some(terms)) => :running(next_integral(@tuning, terms, limits, elapsed))
-    (none, none) if @state is :running(integral) | :frozen(integral) => :frozen(integral)
-    (none, none) => :starting(response.output)
+  state: State = match (response.action, limits.request) {
+    (:manual, _) => return self
+    (:controlling(_), :follow(target)) if target.stands_off =>
+      :running(@tuning.range.nearest(target.value))
+    (:controlling(_) | :frozen(:hold), :follow(target)) =>
+      :following(@tuning.range.nearest(target.value))
+    (:controlling(terms), _) => :running(next_integral(@tuning, terms, limits, elapsed))
+    (:frozen(_), _) => :frozen(@state.integral())
   }
 
   Loop { ..self, state, output: response.output }
@@ -191,7 +216,7 @@ fn next_integral(tuning: Tuning, terms: Terms, limits: Limits, elapsed: Duration
 
   integral = terms.integral
   share = elapsed.float_seconds() / tuning.integral_time.float_seconds()
-  wanted = unwound(integral + terms.proportional * share, integral, limits, share)
+  wanted = drained(integral + terms.proportional * share, integral, limits, share)
   bounded = tuning.range.nearest(wanted)
   if wanted > integral and bounded > integral and limits.can_rise() { return min(wanted, bounded) }
   if wanted < integral and bounded < integral and limits.can_fall() { return max(wanted, bounded) }
@@ -200,7 +225,7 @@ fn next_integral(tuning: Tuning, terms: Terms, limits: Limits, elapsed: Duration
 
 // An integral that's stranded beyond a limit would delay the loop when it's next needed, just as
 // one that had wound up would. So it drains back to the limit, at the pace of the integral time.
-fn unwound(wanted: F64, integral: Finite, limits: Limits, share: F64) -> F64 {
+fn drained(wanted: F64, integral: Finite, limits: Limits, share: F64) -> F64 {
   pace = min(share, 1.0)
   if limits.ceiling is some(ceiling) and integral > ceiling {
     return min(wanted, integral + (ceiling - integral) * pace)

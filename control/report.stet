@@ -88,7 +88,7 @@ pub spec fn shows(report: Report, name: Str, run: Run, limits: Limits) -> Bool {
       and shown.can_rise == (limits.can_rise() and can_move(loop_run, :up))
       and shown.can_fall == (limits.can_fall() and can_move(loop_run, :down))
       and shown.integral
-        == if shown.mode == :automatic { loop_run.response.terms?.integral } else { none }
+        == if shown.mode == :automatic { loop_run.response.terms()?.integral } else { none }
     :ratio(_) | :selector(_) => true
     :output(output) => report.outputs.get(name) is some(shown)
       and shown.value == output.range.nearest(output.demand.value)
@@ -116,26 +116,26 @@ pub spec fn has_true_status(report: Report, nodes: [Node], runs: [Run], at: Int)
   (shown.mode == :manual) == (run.control.state is :manual)
     and (shown.mode == :frozen) == is_frozen(run)
     and (shown.mode == :automatic) == is_automatic
-    and shown.integral == (if is_automatic { run.response.terms?.integral } else { none })
+    and shown.integral == (if is_automatic { run.response.terms()?.integral } else { none })
     and shown.can_rise == (is_free(nodes, runs, at, :up) and can_move(run, :up))
     and shown.can_fall == (is_free(nodes, runs, at, :down) and can_move(run, :down))
 }
 
 fn status(run: LoopRun, downstream: Limits) -> LoopStatus {
   limits = run.limits(downstream)
-  mode = mode_of(run, limits)
+  (mode, integral): (Mode, F64?) = match run.response.action {
+    :manual => (:manual, none)
+    :frozen(_) => (:frozen, none)
+    :controlling(_) if limits.request is :follow(_) => (:tracking, none)
+    :controlling(terms) => (:automatic, terms.integral)
+  }
+
   LoopStatus {
     mode,
     setpoint: run.setpoint,
     output: run.response.output,
-    integral: if mode == :automatic { run.response.terms?.integral } else { none },
+    integral,
     can_rise: limits.can_rise(),
     can_fall: limits.can_fall(),
   }
-}
-
-fn mode_of(run: LoopRun, limits: Limits) -> Mode {
-  if run.control.state is :manual { return :manual }
-  if run.measurement is none { return :frozen }
-  if limits.request is :follow(_) { :tracking } else { :automatic }
 }

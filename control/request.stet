@@ -14,10 +14,6 @@ pub type Request =
   | withheld        // Some way enters a ratio by its factor, and the value goes to the input.
   | live            // Some way isn't cut off.
 
-pub fn Request.target(self) -> Target? {
-  if self is :follow(target) { target } else { none }
-}
-
 // The request on a signal that goes two ways. The case that's listed later wins.
 pub fn Request.merged(self, other: Request) -> Request {
   match (self, other) {
