@@ -1,22 +1,17 @@
 // Rules about several calls, which are only here to be proved. Users can't import this file.
 import ./cascade { Controller }
+import ./claims/closing { CascadeTick, fails_safe, matching_setpoint_is_due }
 import ./claims/ignoring { differ_only_in_unused, same_runs, sensors_end_alike }
 import ./claims/smoothness {
   Start, handing_back_changes_no_output, has_same_outputs, outputs_stay_with_their_loop,
   resting_outputs_stay,
 }
-import ./claims/tracking {
-  inner_loop_sets_target, is_cascade, is_zeroed, target_of, tracks_its_target,
-  zeroing_takes_fixed_zeros,
-}
-import ./claims/values { is_true_run, reading }
+import ./claims/tracking { is_cascade, target_of }
 import ./control/limits { Limits }
 import ./control/passes { run_forward }
 import ./control/pi { Loop, Tuning }
 import ./control/range { Finite }
-import ./control/report { Report, has_true_status }
 import ./control/sensor { Sensor }
-import ./control/wiring { Node }
 
 // Whatever the wiring and the measurements, going to manual doesn't move a loop's output.
 pub fn going_to_manual_is_smooth(
@@ -135,17 +130,9 @@ pub fn returning_from_manual_disturbs_nothing(
   proof_only(has_same_outputs(actual, expected))
 }
 
-// Whether a block is a loop that has a safe output, and is reported as frozen.
-spec fn fails_safe(node: Node, report: Report) -> Bool {
-  node.kind is :pi(control)
-    and control.tuning.safe_output is not none
-    and report.loops.get(node.name)?.mode == :frozen
-}
-
-// When a cascade is closed again, the outer loop asks for what the inner loop last measured, or as
-// near as its range allows, whatever its own error. The inner loop may have been in manual itself,
-// or tracking one further in. This leaves out an outer loop that fails safe in either tick, or
-// stands off with the inner one, and an inner loop that only drives fixed zeros.
+// When an open cascade is closed, the inner loop's first setpoint matches what it last measured,
+// whatever the outer loop's error. The inner loop may have been in manual itself, or tracking one
+// further in. The outer loop has to have been following it, and mustn't fail safe on closing.
 pub fn closing_a_cascade_is_smooth(
   edit controller: Controller,
   name: Str,
@@ -162,42 +149,15 @@ pub fn closing_a_cascade_is_smooth(
   before = controller.tick(elapsed, first)
   spec seen = controller.seen(first)
   spec runs = run_forward(nodes, seen)
-  spec stands_off = before.loops[nodes[outer].name].mode == :tracking
-    and before.loops[nodes[inner].name].mode == :tracking
-    and target_of(nodes, runs, inner)?.stands_off == true
-  proof inner_loop_sets_target(nodes, runs, outer, inner, outer + 1)
-  proof zeroing_takes_fixed_zeros(nodes, runs, inner)
-  prove is_true_run(nodes, seen, inner, runs[inner]) and has_true_status(before, nodes, runs, inner)
-  prove is_true_run(nodes, seen, outer, runs[outer]) and has_true_status(before, nodes, runs, outer)
-  prove tracks_its_target(nodes, runs, outer, controller.wiring()[outer].kind)
-  prove if nodes[outer].kind is :pi(leader)
-      and nodes[inner].kind is :pi(follower)
-      and before.loops[nodes[outer].name].mode != :manual
-      and not fails_safe(nodes[outer], before)
-      and not stands_off
-      and not is_zeroed(nodes, inner)
-      and before.loops[nodes[inner].name].mode != :automatic
-      and reading(seen, follower.measurement).is_finite() {
-    controller.wiring()[outer].kind is :pi(next)
-      and next.state is :following(output)
-      and output == leader.tuning.range.nearest(reading(seen, follower.measurement))
-  }
+  spec last = CascadeTick { nodes, outer, inner, seen, runs, report: before }
+  proof matching_setpoint_is_due(last, controller.wiring()[outer].kind)
 
   controller.set_automatic(name)
   after = controller.tick(elapsed, second)
   proof_only(
-    if nodes[outer].kind is :pi(leader)
-        and nodes[inner].kind is :pi(follower)
-        and before.loops[nodes[outer].name].mode != :manual
-        and not fails_safe(nodes[outer], before)
-        and not fails_safe(nodes[outer], after)
-        and not stands_off
-        and not is_zeroed(nodes, inner)
-        and before.loops[nodes[inner].name].mode != :automatic
-        and reading(seen, follower.measurement).is_finite() {
-      wanted = leader.tuning.range.nearest(reading(seen, follower.measurement))
-      after.loops[nodes[outer].name].output == wanted
-        and after.loops[nodes[inner].name].setpoint == wanted
+    if last.is_open() and last.outer_follows() and not fails_safe(nodes[outer], after) {
+      after.loops[nodes[outer].name].output == last.matching_setpoint()
+        and after.loops[nodes[inner].name].setpoint == last.matching_setpoint()
     } else {
       true
     }
