@@ -21,7 +21,7 @@ import ./control/measurements {
   Measurements, Sensors, refuse_missing_sensors, refuse_unread, safe_outputs_have_sensors,
   sensors_after,
 }
-import ./control/passes { advance, limits_backward, run_forward }
+import ./control/passes { advance, reply_backward, run_forward }
 import ./control/pi { Loop, Tuning }
 import ./control/problem
 import ./control/range { Range }
@@ -208,10 +208,10 @@ pub fn Controller.tick(edit self, elapsed: Duration, measurements: Map<Text, F64
   if elapsed < 0s { fail Problem.negative_time }
   sensors = sensors_after(@sensors, measurements, elapsed)
   runs = run_forward(@nodes, Measurements { readings: measurements, sensors })
-  limits = limits_backward(@nodes, runs)
-  advance(edit @nodes, runs, limits, elapsed)
+  replies = reply_backward(@nodes, runs)
+  advance(edit @nodes, runs, replies, elapsed)
   @sensors = sensors
-  report.summary(@nodes, runs, limits, @sensors)
+  report.summary(@nodes, runs, replies, @sensors)
 }
 
 // An output is reported within its range. A loop that's in manual or frozen, or has just stopped

@@ -7,10 +7,10 @@ import ./claims/smoothness {
   resting_outputs_stay,
 }
 import ./claims/tracking { is_cascade, target_of }
-import ./control/limits { Limits }
 import ./control/passes { run_forward }
 import ./control/pi { Loop, Tuning }
 import ./control/range { Finite }
+import ./control/reply { Reply }
 import ./control/sensor { Sensor }
 
 // Whatever the wiring and the measurements, going to manual doesn't move a loop's output.
@@ -228,7 +228,7 @@ pub proof fn a_safe_output_waits_for_a_failure(
   control: Loop,
   setpoint: Finite,
   measurement: Finite?,
-  limits: Limits,
+  reply: Reply,
   elapsed: Duration,
 ) {
   require control.state is :manual or measurement is not none
@@ -237,8 +237,8 @@ pub proof fn a_safe_output_waits_for_a_failure(
   claim identical(control.respond(setpoint, measurement), plain.respond(setpoint, measurement))
   claim if control.respond(setpoint, measurement) is some(response) {
     identical(
-      control.advanced(response, limits, elapsed).state,
-      plain.advanced(response, limits, elapsed).state,
+      control.advanced(response, reply, elapsed).state,
+      plain.advanced(response, reply, elapsed).state,
     )
   }
 }

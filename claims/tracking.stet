@@ -1,5 +1,5 @@
-// Says when a loop tracks and what it follows, without using Limits. Only claims use these
-// definitions, and the backward pass is proved to agree with them.
+// Says when a loop tracks and what it follows, by following the wires on from it. Only claims use
+// these definitions, and the backward pass is proved to agree with them.
 import ../control/block { Kind, Run }
 import ../control/request { Request, Target }
 import ../control/wiring { Node, is_in_order }

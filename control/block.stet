@@ -1,4 +1,4 @@
-// The kinds of block: what each makes of its inputs, and what limits it passes back to them.
+// The kinds of block: what each makes of its inputs, and what it passes back to them.
 import ../claims/freedom { lets_through, opposite }
 import ../claims/tracking { asked_by }
 import ../claims/values { can_respond, output_of, proportional_of }
@@ -8,6 +8,8 @@ import ./pi { Loop, Response }
 import ./problem { Problem }
 import ./range { Finite, Range }
 import ./ratio { Product, multiply }
+import ./reply { Reply }
+import ./request { Request }
 import ./selector { Selection, Side, select }
 import ./signal { Signal }
 import ./span { Span }
@@ -109,31 +111,51 @@ fn LoopRun.signal(self) -> Signal {
   Signal { value, span, commander: @commander, has_loop: true }
 }
 
-// The limits on one of a block's inputs, given those that its readers put on its value.
-pub fn Run.input_limits(self, position: Size, downstream: Limits) -> Limits {
+// A block's reply to one of its inputs, given that of its own readers.
+pub fn Run.reply_to(self, position: Size, downstream: Reply) -> Reply {
+  Reply {
+    limits: @input_limits(position, downstream),
+    request: @input_request(position, downstream.request),
+  }
+}
+
+fn Run.input_limits(self, position: Size, downstream: Reply) -> Limits {
   claim every direction: Direction {
     result.allows(direction) == lets_through(
       self,
       position,
       direction,
-      downstream.allows(direction),
-      downstream.allows(opposite(direction)),
+      downstream.limits.allows(direction),
+      downstream.limits.allows(opposite(direction)),
     )
   }
 
-  claim identical(result.request, asked_by(self, position, downstream.request))
   claim if self is :ratio(product) {
     other = if position == 0 { product.factor } else { product.input }
     other.is_fixed or result.never_drains()
   }
 
   match self {
-    :pi(run) => run.control.setpoint_limits(run.limits(downstream), run.measurement)
-    :ratio(product) if position == 0 => product.input_limits(downstream)
-    :ratio(product) => product.factor_limits(downstream)
-    :selector(selection) => selection.input_limits(position, downstream)
+    :pi(run) => run.control.setpoint_limits(
+      run.limits(downstream.limits),
+      run.measurement,
+      is_tracking: downstream.request is :follow(_),
+    )
+    :ratio(product) => product.input_limits(position, downstream.limits)
+    :selector(selection) => selection.input_limits(position, downstream.limits)
     // The plant reads an output too, so no other reader can block it.
     :output(run) => Limits {}.through_range(run.range, run.demand.value)
+  }
+}
+
+fn Run.input_request(self, position: Size, downstream: Request) -> Request {
+  claim identical(result, asked_by(self, position, downstream))
+
+  match self {
+    :pi(run) => run.control.setpoint_request(downstream, run.measurement)
+    :ratio(product) => product.input_request(position, downstream)
+    :selector(selection) => selection.input_request(position, downstream)
+    :output(_) => :live
   }
 }
 
@@ -142,6 +164,6 @@ pub fn LoopRun.limits(self, downstream: Limits) -> Limits {
   downstream.through_range(@control.tuning.range, @response.output)
 }
 
-pub fn LoopRun.advanced(self, downstream: Limits, elapsed: Duration) -> Loop {
-  @control.advanced(@response, @limits(downstream), elapsed)
+pub fn LoopRun.advanced(self, downstream: Reply, elapsed: Duration) -> Loop {
+  @control.advanced(@response, Reply { ..downstream, limits: @limits(downstream.limits) }, elapsed)
 }

@@ -1,14 +1,10 @@
-// What a block tells the block that feeds it, against the flow of the signals.
+// Which moves of a signal are blocked downstream, and where that leaves the integrals behind it.
 import ./range { Range }
-import ./request { Request, Target }
 
 // A ceiling says that raising a signal would move no output, and a floor says the same of lowering
 // it. Each holds the level at which the signal would begin to matter again, which an integral
 // drains to. A ceiling of infinity, or a floor of minus infinity, blocks without draining anything.
-//
-// `request` says whether the loops behind the signal should track.
-pub data Limits { ceiling: F64? = none, floor: F64? = none, request: Request = :live }
-  where request is :live or (ceiling is not none and floor is not none)
+pub data Limits { ceiling: F64? = none, floor: F64? = none }
 
 pub fn Limits.can_rise(self) -> Bool { @ceiling is none }
 pub fn Limits.can_fall(self) -> Bool { @floor is none }
@@ -55,15 +51,14 @@ pub fn Limits.through_range(self, range: Range, value: F64) -> Limits {
   self
 }
 
-// The same limits at another point in the wiring, where convert translates a level. If the signal
-// there moves the opposite way, a ceiling becomes a floor.
+// The same limits at another point in the wiring, where convert translates a level.
 pub fn Limits.mapped(self, is_reversed: Bool, convert: fn(F64) -> F64) -> Limits {
-  ceiling = @ceiling.map(convert)
-  floor = @floor.map(convert)
-  request = @request.mapped(target => Target { ..target, value: convert(target.value) })
-  if is_reversed { return Limits { ceiling: floor, floor: ceiling, request } }
-  Limits { ceiling, floor, request }
+  limits = Limits { ceiling: @ceiling.map(convert), floor: @floor.map(convert) }
+  if is_reversed { limits.reversed() } else { limits }
 }
+
+// For a signal that moves the opposite way, a ceiling becomes a floor.
+pub fn Limits.reversed(self) -> Limits { Limits { ceiling: @floor, floor: @ceiling } }
 
 // Limits that block the same moves, but only hold an integral where it is.
 pub fn Limits.only_holding(self) -> Limits {
@@ -91,7 +86,6 @@ pub fn Limits.merged(self, other: Limits) -> Limits {
   Limits {
     ceiling: combined(@ceiling, other.ceiling, max),
     floor: combined(@floor, other.floor, min),
-    request: @request.merged(other.request),
   }
 }
 
@@ -99,20 +93,7 @@ fn combined(first: F64?, second: F64?, choose: fn(F64, F64) -> F64) -> F64? {
   choose(try first, try second)
 }
 
-pub fn Limits.standing_off(self) -> Limits {
-  Limits { ..self, request: @request.mapped(target => Target { ..target, stands_off: true }) }
-}
-
-pub fn Limits.withholding(self) -> Limits {
-  if @request is :follow(_) { Limits { ..self, request: :withheld } } else { self }
-}
-
 // The limits on a signal that has no effect at any level.
-pub fn dead_end(request: Request) -> Limits {
-  Limits { ceiling: -F64.infinity(), floor: F64.infinity(), request }
-}
+pub const dead_end = Limits { ceiling: -F64.infinity(), floor: F64.infinity() }
 
-pub fn Limits.is_dead_end(self) -> Bool { @ceiling == -F64.infinity() and @floor == F64.infinity() }
-
-// Where merging starts, since merging other limits with these leaves them as they are.
-pub const unread = dead_end(:zeroed)
+pub fn Limits.is_dead_end(self) -> Bool { self == dead_end }

@@ -1,4 +1,4 @@
-// The two passes of a tick. Values flow forward through the blocks, and then limits flow backward.
+// The two passes of a tick. Values flow forward through the blocks, and then replies flow backward.
 // Neither pass changes anything, and what follows them can't fail, so a refused tick has no effect.
 import ../claims/draining { drives_only_unfixed_ratios, knows_fixed_operands }
 import ../claims/freedom { earlier_blocks_free_nothing, is_free, is_free_from, is_free_through }
@@ -10,9 +10,10 @@ import ../claims/values {
   can_run, equal_products, equal_responses, input_of, is_true_run, unbeaten_is_best, value_of,
 }
 import ./block { Run }
-import ./limits { Direction, Limits, unread }
+import ./limits { Direction }
 import ./measurements { Measurements }
 import ./problem { Problem }
+import ./reply { Reply, unread }
 import ./signal { Signal }
 import ./wiring { Node, Wire, is_in_order }
 
@@ -103,9 +104,9 @@ fn carried(wire: Wire, runs: [Run], measurements: Measurements) -> Signal {
   }
 }
 
-// Returns the limits that each block's readers put on it. Its readers all come after it, so they've
-// all had their say by the time that it's reached.
-pub fn limits_backward(nodes: [Node], runs: [Run]) -> List<Limits> {
+// Returns the merged reply of each block's readers. They all come after it, so they've all had
+// their say by the time that it's reached.
+pub fn reply_backward(nodes: [Node], runs: [Run]) -> List<Reply> {
   proved require is_in_order(nodes) and runs.size == nodes.size
   proved require every at, node in nodes { runs[at].is_of(node.kind) }
   proved require every at, node in nodes { knows_fixed_operands(node, runs[at]) }
@@ -113,7 +114,7 @@ pub fn limits_backward(nodes: [Node], runs: [Run]) -> List<Limits> {
   claim result.size == nodes.size
   claim every at in 0..nodes.size {
     every direction: Direction {
-      result[at].allows(direction) == is_free(nodes, runs, at, direction)
+      result[at].limits.allows(direction) == is_free(nodes, runs, at, direction)
     }
   }
 
@@ -124,35 +125,35 @@ pub fn limits_backward(nodes: [Node], runs: [Run]) -> List<Limits> {
 
   claim holds_through_ratios(nodes, result)
 
-  var limits = List.filled(nodes.size, unread)
+  var replies = List.filled(nodes.size, unread)
   for reader, node in reverse nodes {
-    // Each block's limits are those of the readers that have been visited so far.
+    // Each block's reply is that of the readers that have been visited so far.
     invariant every at in 0..nodes.size {
       every direction: Direction {
-        limits[at].allows(direction) == is_free_from(nodes, runs, at, direction, reader)
+        replies[at].limits.allows(direction) == is_free_from(nodes, runs, at, direction, reader)
       }
     }
 
     invariant every at in 0..nodes.size {
-      identical(limits[at].request, request_from(nodes, runs, at, reader))
+      identical(replies[at].request, request_from(nodes, runs, at, reader))
     }
 
-    downstream = limits[reader]
+    downstream = replies[reader]
     for position, wire in node.wires {
       invariant every at in 0..nodes.size {
         every direction: Direction {
-          limits[at].allows(direction)
+          replies[at].limits.allows(direction)
             == (is_free_from(nodes, runs, at, direction, reader + 1)
               or is_free_through(nodes, runs, at, direction, reader, position))
         }
       }
 
       invariant every at in 0..nodes.size {
-        identical(limits[at].request, request_through(nodes, runs, at, reader, position))
+        identical(replies[at].request, request_through(nodes, runs, at, reader, position))
       }
 
       :from(feeder) = wire else continue
-      limits[feeder] = limits[feeder].merged(runs[reader].input_limits(position, downstream))
+      replies[feeder] = replies[feeder].merged(runs[reader].reply_to(position, downstream))
     }
   }
 
@@ -171,27 +172,29 @@ pub fn limits_backward(nodes: [Node], runs: [Run]) -> List<Limits> {
     earlier_blocks_ask_nothing(nodes, runs, at, 0)
   }
 
-  limits
+  replies
 }
 
-spec fn holds_through_ratios(nodes: [Node], limits: [Limits]) -> Bool {
-  every at, downstream in limits {
-    if drives_only_unfixed_ratios(nodes, at) { downstream.never_drains() }
+spec fn holds_through_ratios(nodes: [Node], replies: [Reply]) -> Bool {
+  every at, reply in replies {
+    if drives_only_unfixed_ratios(nodes, at) { reply.limits.never_drains() }
   }
 }
 
 // Lets each loop accumulate its error, now that its limits are known.
-pub fn advance(edit nodes: List<Node>, runs: [Run], limits: [Limits], elapsed: Duration) {
-  proved require runs.size == nodes.size == limits.size
+pub fn advance(edit nodes: List<Node>, runs: [Run], replies: [Reply], elapsed: Duration) {
+  proved require runs.size == nodes.size == replies.size
   proved require every at, node in nodes { runs[at].is_of(node.kind) }
 
   claim nodes.size == (old nodes).size
   claim every at, node in nodes {
-    is_advanced(node, (old nodes)[at], runs[at], limits[at], elapsed)
+    is_advanced(node, (old nodes)[at], runs[at], replies[at], elapsed)
   }
 
   for at, run in runs {
-    if run is :pi(loop_run) { nodes[at].kind = :pi(loop_run.advanced(limits[at], elapsed)) }
+    if run is :pi(loop_run) {
+      nodes[at].kind = :pi(loop_run.advanced(replies[at], elapsed))
+    }
   }
 }
 
@@ -199,12 +202,12 @@ pub spec fn is_advanced(
   after: Node,
   before: Node,
   run: Run,
-  limits: Limits,
+  reply: Reply,
   elapsed: Duration,
 ) -> Bool {
   :pi(loop_run) = run else return identical(after, before)
   after.name == before.name
     and identical(after.wires, before.wires)
     and after.kind is :pi(control)
-    and identical(control, loop_run.advanced(limits, elapsed))
+    and identical(control, loop_run.advanced(reply, elapsed))
 }

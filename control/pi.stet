@@ -5,6 +5,7 @@
 // very tick that it's met.
 import ./limits { Limits, dead_end }
 import ./range { Finite, Range }
+import ./reply { Reply }
 import ./request { Request, Target }
 
 pub data Tuning { gain: Finite, integral_time: Duration, range: Range, safe_output: Finite? = none }
@@ -129,10 +130,15 @@ fn Loop.controlling_response(self, proportional: Finite) -> Response? {
 }
 
 // The limits on a loop's setpoint, given those on its output. While the output is stuck, the
-// measurement is as far as the setpoint can usefully go. If no output would have any effect, no
-// setpoint would either.
-pub fn Loop.setpoint_limits(self, limits: Limits, measurement: Finite?) -> Limits {
-  claim if @state is :manual or measurement is none or limits.request is not :live {
+// measurement is as far as the setpoint can usefully go. The setpoint has no effect at all if the
+// loop is in manual, frozen or tracking, or if no output would have any.
+pub fn Loop.setpoint_limits(
+  self,
+  limits: Limits,
+  measurement: Finite?,
+  is_tracking: Bool,
+) -> Limits {
+  claim if @state is :manual or measurement is none or is_tracking {
     not result.can_rise() and not result.can_fall()
   } else if @tuning.gain > 0.0 {
     result.can_rise() == limits.can_rise() and result.can_fall() == limits.can_fall()
@@ -140,44 +146,41 @@ pub fn Loop.setpoint_limits(self, limits: Limits, measurement: Finite?) -> Limit
     result.can_rise() == limits.can_fall() and result.can_fall() == limits.can_rise()
   }
 
-  if @state is :manual {
-    return dead_end(request_in_manual(limits.request, measurement))
-  }
-
-  actual = measurement else return dead_end(limits.request.silenced())
-  if limits.request is :follow(target) {
-    return dead_end(:follow(Target { ..target, value: actual }))
-  }
-
-  if limits.is_dead_end() { return limits }
+  if @state is :manual or is_tracking or limits.is_dead_end() { return dead_end }
+  actual = measurement else return dead_end
   limits.mapped(is_reversed: @tuning.gain < 0.0, _ => actual)
 }
 
-// A loop in manual asks for its measurement as its setpoint, unless it only drives fixed zeros.
-fn request_in_manual(downstream: Request, measurement: Finite?) -> Request {
-  if downstream is :zeroed { return :zeroed }
-  actual = measurement else return :silent
-  :follow(Target { value: actual })
+// The request on a loop's setpoint, given that on its output. A loop that's in manual or tracking
+// asks for its own measurement, unless it has none, or only drives fixed zeros.
+pub fn Loop.setpoint_request(self, request: Request, measurement: Finite?) -> Request {
+  if request is :zeroed { return :zeroed }
+  match (@state, measurement) {
+    (:manual, some(actual)) => :follow(Target { value: actual })
+    (:manual, none) => :silent
+    (_, some(actual)) => request.mapped(_ => actual)
+    (_, none) => request.silenced()
+  }
 }
 
-// The loop as it is after a tick, where limits includes those of its own range.
-pub fn Loop.advanced(self, response: Response, limits: Limits, elapsed: Duration) -> Loop {
+// The loop as it is after a tick, where the reply's limits include those of its own range.
+pub fn Loop.advanced(self, response: Response, reply: Reply, elapsed: Duration) -> Loop {
   require @tuning.range.has(response.output)
 
-  claim if limits.request is not :follow(_)
+  claim if reply.request is not :follow(_)
       and response.action is :controlling(terms)
       and result.state is :running(integral) {
-    (limits.can_rise() or integral <= terms.integral)
-      and (limits.can_fall() or integral >= terms.integral)
+    (reply.limits.can_rise() or integral <= terms.integral)
+      and (reply.limits.can_fall() or integral >= terms.integral)
   }
 
-  state: State = match (response.action, limits.request) {
+  state: State = match (response.action, reply.request) {
     (:manual, _) => return self
     (:controlling(_), :follow(target)) if target.stands_off =>
       :running(@tuning.range.nearest(target.value))
     (:controlling(_) | :frozen(:hold), :follow(target)) =>
       :following(@tuning.range.nearest(target.value))
-    (:controlling(terms), _) => :running(next_integral(@tuning, terms, limits, elapsed))
+    (:controlling(terms), _) => :running(next_integral(@tuning, terms, reply.limits, elapsed))
     (:frozen(_), _) => :frozen(@state.integral())
   }
 

@@ -7,7 +7,8 @@ fn loop_at(integral: Finite, gain: Finite = 2.0) -> Loop {
 fn Loop.output_for(self, error: Finite) -> F64? { @respond(error, 0.0)?.output }
 
 fn Loop.integral_after(self, error: Finite, limits: Limits, elapsed: Duration = 1s) -> F64? {
-  :running(integral) = @advanced(try @respond(error, 0.0), limits, elapsed).state else return none
+  reply = Reply { limits, request: :live }
+  :running(integral) = @advanced(try @respond(error, 0.0), reply, elapsed).state else return none
   integral
 }
 

@@ -1,6 +1,7 @@
 // Ratio blocks, which multiply an input by a factor. A loop may drive either of the two.
 import ./limits { Limits, dead_end }
 import ./range { Finite }
+import ./request { Request }
 import ./signal { Signal }
 import ./span { Span }
 
@@ -21,18 +22,14 @@ pub fn Product.signal(self) -> Signal {
   }
 }
 
-pub fn Product.input_limits(self, downstream: Limits) -> Limits {
+// The input is at position 0, and the factor at 1.
+pub fn Product.input_limits(self, position: Size, downstream: Limits) -> Limits {
+  if position != 0 { return operand_limits(@input, downstream) }
   if @input.value == 0.0 and @factor.value == 0.0 and not @factor.is_fixed {
     return limits_at_zero(@factor.span, downstream)
   }
 
   operand_limits(@factor, downstream)
-}
-
-pub fn Product.factor_limits(self, downstream: Limits) -> Limits {
-  // If both operands tracked, each would make the whole correction, and they'd never settle.
-  limits = if @input.has_loop { downstream.withholding() } else { downstream }
-  operand_limits(@input, limits)
 }
 
 // The limits on one operand, given the other.
@@ -44,10 +41,7 @@ fn operand_limits(other: Signal, downstream: Limits) -> Limits {
   claim other.is_fixed or result.never_drains()
 
   // Nothing that this operand does can move a product of zero.
-  if other.value == 0.0 {
-    return dead_end(if other.is_fixed { :zeroed } else { downstream.request.silenced() })
-  }
-
+  if other.value == 0.0 { return dead_end }
   limits = downstream.mapped(is_reversed: other.value < 0.0, level => level / other.value)
 
   // A level is only right for the value that it was divided by. An integral that had drained to it
@@ -58,15 +52,19 @@ fn operand_limits(other: Signal, downstream: Limits) -> Limits {
 // When both operands are zero, one has to be left free, or each would wait for the other forever.
 // So the input may leave zero in any way that would be of use once the factor had followed.
 fn limits_at_zero(factor: Span, downstream: Limits) -> Limits {
-  beyond = Limits { ..downstream, request: downstream.request.silenced() }
-  var limits = dead_end(beyond.request)
-  if factor.most > 0.0 {
-    limits = limits.merged(beyond.mapped(is_reversed: false, _ => 0.0).only_holding())
-  }
+  if_positive = if factor.most > 0.0 { downstream.only_holding() } else { dead_end }
+  if_negative = if factor.least < 0.0 { downstream.reversed().only_holding() } else { dead_end }
+  if_positive.merged(if_negative)
+}
 
-  if factor.least < 0.0 {
-    limits = limits.merged(beyond.mapped(is_reversed: true, _ => 0.0).only_holding())
-  }
+// Only one operand tracks: the input if it has a loop behind it, and otherwise the factor.
+pub fn Product.input_request(self, position: Size, downstream: Request) -> Request {
+  if position == 0 { return operand_request(@factor, downstream) }
+  operand_request(@input, if @input.has_loop { downstream.withholding() } else { downstream })
+}
 
-  limits
+// The request on one operand, given the other.
+fn operand_request(other: Signal, downstream: Request) -> Request {
+  if other.value != 0.0 { return downstream.mapped(value => value / other.value) }
+  if other.is_fixed { :zeroed } else { downstream.silenced() }
 }

@@ -2,8 +2,8 @@
 import ../claims/freedom { can_move, is_free, is_frozen }
 import ../claims/tracking { target_of }
 import ./block { LoopRun, Run }
-import ./limits { Limits }
 import ./measurements { Sensors }
+import ./reply { Reply }
 import ./sensor { SensorStatus }
 import ./wiring { Node, has_distinct_names }
 
@@ -37,20 +37,20 @@ pub data LoopStatus {
   can_fall: Bool,
 }
 
-pub fn summary(nodes: [Node], runs: [Run], limits: [Limits], sensors: Sensors) -> Report {
-  proved require runs.size == nodes.size == limits.size and has_distinct_names(nodes)
+pub fn summary(nodes: [Node], runs: [Run], replies: [Reply], sensors: Sensors) -> Report {
+  proved require runs.size == nodes.size == replies.size and has_distinct_names(nodes)
 
-  claim every at, node in nodes { shows(result, node.name, runs[at], limits[at]) }
+  claim every at, node in nodes { shows(result, node.name, runs[at], replies[at]) }
   claim names_only(result, nodes, runs)
   claim shows_sensors(result.sensors, sensors)
 
   var report = Report { outputs: Map(), loops: Map(), sensors: statuses(sensors) }
   for at, node in nodes {
-    invariant every done in 0..at { shows(report, nodes[done].name, runs[done], limits[done]) }
+    invariant every done in 0..at { shows(report, nodes[done].name, runs[done], replies[done]) }
     invariant names_only(report, nodes, runs)
 
     match runs[at] {
-      :pi(run) => report.loops[node.name] = status(run, limits[at])
+      :pi(run) => report.loops[node.name] = status(run, replies[at])
       :ratio(_) | :selector(_) => {}
       :output(_) => {
         signal = runs[at].signal()
@@ -74,7 +74,7 @@ pub spec fn shows_sensors(shown: Map<Text, SensorStatus>, sensors: Sensors) -> B
   every name: Text { shown.get(name) == sensors.get(name)?.status }
 }
 
-pub spec fn shows(report: Report, name: Str, run: Run, limits: Limits) -> Bool {
+pub spec fn shows(report: Report, name: Str, run: Run, reply: Reply) -> Bool {
   match run {
     :pi(loop_run) => report.loops.get(name) is some(shown)
       and shown.setpoint == loop_run.setpoint
@@ -84,9 +84,9 @@ pub spec fn shows(report: Report, name: Str, run: Run, limits: Limits) -> Bool {
       and (shown.mode == :automatic)
         == (loop_run.control.state is not :manual
           and not is_frozen(loop_run)
-          and limits.request is not :follow(_))
-      and shown.can_rise == (limits.can_rise() and can_move(loop_run, :up))
-      and shown.can_fall == (limits.can_fall() and can_move(loop_run, :down))
+          and reply.request is not :follow(_))
+      and shown.can_rise == (reply.limits.can_rise() and can_move(loop_run, :up))
+      and shown.can_fall == (reply.limits.can_fall() and can_move(loop_run, :down))
       and shown.integral
         == if shown.mode == :automatic { loop_run.response.terms()?.integral } else { none }
     :ratio(_) | :selector(_) => true
@@ -121,12 +121,12 @@ pub spec fn has_true_status(report: Report, nodes: [Node], runs: [Run], at: Int)
     and shown.can_fall == (is_free(nodes, runs, at, :down) and can_move(run, :down))
 }
 
-fn status(run: LoopRun, downstream: Limits) -> LoopStatus {
-  limits = run.limits(downstream)
+fn status(run: LoopRun, reply: Reply) -> LoopStatus {
+  limits = run.limits(reply.limits)
   (mode, integral): (Mode, F64?) = match run.response.action {
     :manual => (:manual, none)
     :frozen(_) => (:frozen, none)
-    :controlling(_) if limits.request is :follow(_) => (:tracking, none)
+    :controlling(_) if reply.request is :follow(_) => (:tracking, none)
     :controlling(terms) => (:automatic, terms.integral)
   }
 

@@ -32,8 +32,24 @@ fn lower_target(first: Target, second: Target) -> Target {
   }
 }
 
-pub fn Request.mapped(self, change: fn(Target) -> Target) -> Request {
-  if self is :follow(target) { :follow(change(target)) } else { self }
+// The same request at another point in the wiring, where convert translates the value to follow.
+pub fn Request.mapped(self, convert: fn(F64) -> F64) -> Request {
+  :follow(target) = self else return self
+  :follow(Target { ..target, value: convert(target.value) })
+}
+
+// The request on an input of a selector that isn't its main one. The loops behind it are to take
+// the value as their integral, since an idle override that took it as its output would lose its
+// margin.
+pub fn Request.standing_off(self) -> Request {
+  :follow(target) = self else return self
+  :follow(Target { ..target, stands_off: true })
+}
+
+// The request on a ratio's factor when the value goes to its input. If both operands tracked, each
+// would make the whole correction, and they'd never settle.
+pub fn Request.withholding(self) -> Request {
+  if self is :follow(_) { :withheld } else { self }
 }
 
 // The request behind a frozen loop or a zero that isn't fixed, which let no value back. Either may

@@ -1,12 +1,12 @@
 // Lowest-wins and highest-wins selectors.
 import ./limits { Limits, is_higher_of, is_lower_of }
+import ./request { Request }
 import ./signal { Signal }
 import ./span { Span }
 
 pub type Side = lowest | highest
 
-// `main` is the first input listed that has a loop behind it. When the selector is asked to track,
-// the others stand off, since an idle override that followed the value would lose its margin.
+// `main` is the first input listed that has a loop behind it.
 pub data Selection { side: Side, winner: Size, main: Size?, signal: Signal }
 
 pub fn select(side: Side, inputs: [Signal]) -> Selection {
@@ -118,10 +118,14 @@ pub fn Selection.input_limits(self, position: Size, downstream: Limits) -> Limit
     identical(result.floor, downstream.floor)
   }
 
-  limits = if @main == position { downstream } else { downstream.standing_off() }
-  if position == @winner { return limits }
+  if position == @winner { return downstream }
   match @side {
-    :lowest => limits.with_ceiling(@signal.value)
-    :highest => limits.with_floor(@signal.value)
+    :lowest => downstream.with_ceiling(@signal.value)
+    :highest => downstream.with_floor(@signal.value)
   }
+}
+
+// When the selector is asked to track, its main input follows, and the others stand off.
+pub fn Selection.input_request(self, position: Size, downstream: Request) -> Request {
+  if @main == position { downstream } else { downstream.standing_off() }
 }
