@@ -69,7 +69,7 @@ pub spec fn request_of(nodes: [Node], runs: [Run], at: Int) -> Request {
 pub spec fn request_from(nodes: [Node], runs: [Run], at: Int, first: Int) -> Request {
   decreases (nodes.size - first + 1, 1, 0)
 
-  if not 0 <= first < nodes.size { return :zeroed }
+  if not 0 <= first < nodes.size { return :unread }
   request_through(nodes, runs, at, first, nodes[first].wires.size)
 }
 
@@ -94,6 +94,8 @@ pub spec fn request_through(
 // Either reader can prevent tracking, and one that's zeroed or silent leaves it to the other. Of
 // two values the lower counts, and the block stands off only if both ask for that.
 spec fn asked_by_both(first: Request, second: Request) -> Request {
+  if first is :unread { return second }
+  if second is :unread { return first }
   if first is :live or second is :live { return :live }
   if first is :withheld or second is :withheld { return :withheld }
   if first is :zeroed and second is :zeroed { return :zeroed }
@@ -168,9 +170,10 @@ pub proof fn earlier_blocks_ask_nothing(nodes: [Node], runs: [Run], at: Int, fir
   if first <= at { earlier_blocks_ask_nothing(nodes, runs, at, first + 1) }
 }
 
-// Whether a request is live if one that went into it is, and zeroed only if that one is.
+// Whether a request is live if one that went into it is, and zeroed or unread only if that one is.
 spec fn heeds(whole: Request, part: Request) -> Bool {
-  (whole is :live or part is not :live) and (whole is not :zeroed or part is :zeroed)
+  (whole is :live or part is not :live)
+    and (whole is not (:zeroed | :unread) or part is :zeroed | :unread)
 }
 
 proof fn every_reader_is_heeded(
@@ -258,9 +261,9 @@ pub proof fn zeroing_takes_fixed_zeros(nodes: [Node], runs: [Run], at: Int) {
 
   decreases nodes.size - at
 
-  claim if request_of(nodes, runs, at) is :zeroed { is_zeroed(nodes, at) }
+  claim if request_of(nodes, runs, at) is :zeroed | :unread { is_zeroed(nodes, at) }
 
-  if request_of(nodes, runs, at) is :zeroed {
+  if request_of(nodes, runs, at) is :zeroed | :unread {
     prove every reader in at + 1..nodes.size {
       every position, wire in nodes[reader].wires {
         if wire is :from(feeder) and feeder == at {
@@ -291,7 +294,7 @@ pub proof fn inner_loop_sets_target(
     if first <= inner {
       asked_by(runs[inner], 0, request_of(nodes, runs, inner))
     } else {
-      Request.zeroed
+      Request.unread
     },
   )
 

@@ -13,4 +13,4 @@ pub fn Reply.merged(self, other: Reply) -> Reply {
 }
 
 // Where merging starts, since merging another reply with this one leaves it as it is.
-pub const unread = Reply { limits: dead_end, request: :zeroed }
+pub const unread = Reply { limits: dead_end, request: :unread }

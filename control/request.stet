@@ -8,20 +8,23 @@ pub data Target { value: F64, stands_off: Bool = false }
 // A loop only tracks on :follow. In every case but :live, loops in manual or fixed zeros cut it off
 // from every output.
 pub type Request =
-  | zeroed          // Every way meets a fixed zero.
-  | silent          // No way brings a value back, or prevents tracking.
-  | follow(Target)  // Some way brings a value back, and none prevents tracking.
-  | withheld        // Some way enters a ratio by its factor, and the value goes to the input.
   | live            // Some way isn't cut off.
+  | withheld        // Some way enters a ratio by its factor, and the value goes to the input.
+  | follow(Target)  // Some way brings a value back, and none prevents tracking.
+  | silent          // No way brings a value back, or prevents tracking.
+  | zeroed          // Every way meets a fixed zero.
+  | unread          // No reader has replied yet.
 
-// The request on a signal that goes two ways. The case that's listed later wins.
+// The request on a signal that goes two ways. Of two cases, the one that's listed first wins.
 pub fn Request.merged(self, other: Request) -> Request {
   match (self, other) {
     (:live, _) | (_, :live) => :live
     (:withheld, _) | (_, :withheld) => :withheld
     (:follow(first), :follow(second)) => :follow(lower_target(first, second))
-    (:follow(_), _) | (_, :zeroed) => self
-    else => other
+    (:follow(target), _) | (_, :follow(target)) => :follow(target)
+    (:silent, _) | (_, :silent) => :silent
+    (:zeroed, _) | (_, :zeroed) => :zeroed
+    (:unread, :unread) => :unread
   }
 }
 
@@ -55,5 +58,5 @@ pub fn Request.withholding(self) -> Request {
 // The request behind a frozen loop or a zero that isn't fixed, which let no value back. Either may
 // end in any tick, so it doesn't cut a live way off.
 pub fn Request.silenced(self) -> Request {
-  if self is :follow(_) | :withheld { :silent } else { self }
+  if self is :live | :zeroed { self } else { :silent }
 }
