@@ -148,7 +148,8 @@ pub fn Loop.setpoint_limits(
 
   if @state is :manual or is_tracking or limits.is_dead_end() { return dead_end }
   actual = measurement else return dead_end
-  limits.mapped(is_reversed: @tuning.gain < 0.0, _ => actual)
+  stuck = limits.blocking_with(:drains_to(actual))
+  if @tuning.gain < 0.0 { stuck.reversed() } else { stuck }
 }
 
 // The request on a loop's setpoint, given that on its output. A loop that's in manual or tracking
@@ -207,11 +208,9 @@ fn next_integral(tuning: Tuning, terms: Terms, limits: Limits, elapsed: Duration
   claim if limits.can_fall() { due >= terms.integral or result <= due }
 
   // An integral that's within its limits doesn't drain.
-  claim if (limits.floor else terms.integral)
-      <= terms.integral
-      <= (limits.ceiling else terms.integral) {
-    result == terms.integral or result == due
-  }
+  spec least = if limits.floor is :drains_to(level) { level } else { terms.integral }
+  spec most = if limits.ceiling is :drains_to(level) { level } else { terms.integral }
+  claim if least <= terms.integral <= most { result == terms.integral or result == due }
 
   // However long the tick, the integral is never carried further out of the output's range.
   claim min(terms.integral, tuning.range.low) <= result
@@ -230,11 +229,11 @@ fn next_integral(tuning: Tuning, terms: Terms, limits: Limits, elapsed: Duration
 // one that had wound up would. So it drains back to the limit, at the pace of the integral time.
 fn drained(wanted: F64, integral: Finite, limits: Limits, share: F64) -> F64 {
   pace = min(share, 1.0)
-  if limits.ceiling is some(ceiling) and integral > ceiling {
+  if limits.ceiling is :drains_to(ceiling) and integral > ceiling {
     return min(wanted, integral + (ceiling - integral) * pace)
   }
 
-  if limits.floor is some(floor) and integral < floor {
+  if limits.floor is :drains_to(floor) and integral < floor {
     return max(wanted, integral + (floor - integral) * pace)
   }
 

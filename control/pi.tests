@@ -30,10 +30,10 @@ test "the integral repeats the proportional term once in each integral time" {
 }
 
 test "a limit holds the integral in its own direction only" {
-  expect loop_at(40.0).integral_after(4.0, Limits { ceiling: 45.0 }) == 40.0
-  expect loop_at(40.0).integral_after(-4.0, Limits { ceiling: 45.0 }) == 38.0
-  expect loop_at(40.0).integral_after(-4.0, Limits { floor: 35.0 }) == 40.0
-  expect loop_at(40.0).integral_after(4.0, Limits { floor: 35.0 }) == 42.0
+  expect loop_at(40.0).integral_after(4.0, Limits { ceiling: :drains_to(45.0) }) == 40.0
+  expect loop_at(40.0).integral_after(-4.0, Limits { ceiling: :drains_to(45.0) }) == 38.0
+  expect loop_at(40.0).integral_after(-4.0, Limits { floor: :drains_to(35.0) }) == 40.0
+  expect loop_at(40.0).integral_after(4.0, Limits { floor: :drains_to(35.0) }) == 42.0
 }
 
 test "a long tick doesn't carry the integral out of the range" {
@@ -42,13 +42,13 @@ test "a long tick doesn't carry the integral out of the range" {
 }
 
 test "an integral beyond a limit drains back to it, and no further" {
-  expect loop_at(40.0).integral_after(4.0, Limits { ceiling: 20.0 }) == 35.0
-  expect loop_at(40.0).integral_after(4.0, Limits { ceiling: 20.0 }, 1h) == 20.0
-  expect loop_at(40.0).integral_after(-4.0, Limits { floor: 60.0 }) == 45.0
-  expect loop_at(40.0).integral_after(-4.0, Limits { floor: 60.0 }, 1h) == 60.0
+  expect loop_at(40.0).integral_after(4.0, Limits { ceiling: :drains_to(20.0) }) == 35.0
+  expect loop_at(40.0).integral_after(4.0, Limits { ceiling: :drains_to(20.0) }, 1h) == 20.0
+  expect loop_at(40.0).integral_after(-4.0, Limits { floor: :drains_to(60.0) }) == 45.0
+  expect loop_at(40.0).integral_after(-4.0, Limits { floor: :drains_to(60.0) }, 1h) == 60.0
 }
 
 test "a loop that's blocked both ways keeps its integral" {
-  limits = Limits { ceiling: 20.0, floor: 20.0 }
+  limits = Limits { ceiling: :drains_to(20.0), floor: :drains_to(20.0) }
   expect loop_at(40.0).integral_after(each(-4.0, 4.0), limits) == 40.0
 }

@@ -42,18 +42,19 @@ fn operand_limits(other: Signal, downstream: Limits) -> Limits {
 
   // Nothing that this operand does can move a product of zero.
   if other.value == 0.0 { return dead_end }
-  limits = downstream.mapped(is_reversed: other.value < 0.0, level => level / other.value)
+  limits = downstream.divided(other.value)
 
   // A level is only right for the value that it was divided by. An integral that had drained to it
   // would be far off once that value had changed, as when a flow returns from a trickle.
-  if other.is_fixed { limits } else { limits.only_holding() }
+  if other.is_fixed { limits } else { limits.blocking_with(:holds) }
 }
 
 // When both operands are zero, one has to be left free, or each would wait for the other forever.
 // So the input may leave zero in any way that would be of use once the factor had followed.
 fn limits_at_zero(factor: Span, downstream: Limits) -> Limits {
-  if_positive = if factor.most > 0.0 { downstream.only_holding() } else { dead_end }
-  if_negative = if factor.least < 0.0 { downstream.reversed().only_holding() } else { dead_end }
+  holding = downstream.blocking_with(:holds)
+  if_positive = if factor.most > 0.0 { holding } else { dead_end }
+  if_negative = if factor.least < 0.0 { holding.reversed() } else { dead_end }
   if_positive.merged(if_negative)
 }
 

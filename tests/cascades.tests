@@ -1,4 +1,4 @@
-import cascade { Controller, Problem, output, pi_loop, ratio, sensor }
+import cascade { Controller, Problem, lowest, output, pi_loop, ratio, sensor }
 import ./helpers { hold, is_about, regulator, slow_regulator, valve }
 
 test "an outer loop's output is the inner loop's setpoint in the same tick" {
@@ -75,6 +75,21 @@ test "a cascade that ends at a frozen loop or a zero doesn't keep an integral fr
   var controller = Controller.new(blocks, [sensor("i", 0.0, 100.0)])
   expect is_about(hold(edit controller, 300, readings + [("o", 50.0)]).loops["o"].integral, 50.0)
   expect is_about(hold(edit controller, 1, readings + [("o", 51.0)]).outputs["valve"].value, 49.0)
+}
+
+test "a fixed factor so tiny that both its limits overflow is left out of a drain, as a zero is" {
+  (factor, integral) = each((1e-300, 80.0), (3e-308, 50.0))
+  var controller = Controller.new([
+    slow_regulator("o", :fixed(50.0), bias: 90.0),
+    valve("o", high: 50.0),
+    slow_regulator("m", :from("o")),
+    ratio("tiny", :from("m"), :fixed(factor)),
+    lowest("capped", [:from("tiny"), :fixed(-10.0)]),
+    valve("capped", low: 10.0, name: "other valve"),
+  ])
+
+  report = hold(edit controller, 300, [("o", 50.0), ("m", 80.0)])
+  expect is_about(report.loops["o"].integral, integral)
 }
 
 test "a loop that feeds two valves is held only when both are at their limits" {
