@@ -37,7 +37,7 @@ pub fn select(side: Side, inputs: [Signal]) -> Selection {
       and winner < inputs.size
       and every done in 0..position { prevails(side, inputs, winner, done) }
 
-    if overrides(side, input, inputs[winner]) { winner = position }
+    if outranks(side, input, inputs[winner]) { winner = position }
   }
 
   main = inputs.find_where(input => input.has_loop)
@@ -69,16 +69,23 @@ spec fn prevails(side: Side, inputs: [Signal], first: Int, other: Int) -> Bool {
   if (a.commander is none) != (b.commander is none) { a.commander is none } else { first <= other }
 }
 
-// A loop can't get past an input that can't give way, such as a plain limit or a loop in manual, so
-// that input wins a tie. When both can, one has to be left free, or each would wait for the other
-// forever.
-fn overrides(side: Side, challenger: Signal, leader: Signal) -> Bool {
-  leader_gives_way = can_give_way(side, leader)
-  if challenger.value == leader.value and leader_gives_way != can_give_way(side, challenger) {
-    return leader_gives_way
+// Whether an input wins against the best of those that are listed before it.
+fn outranks(side: Side, challenger: Signal, leader: Signal) -> Bool {
+  if challenger.value != leader.value {
+    return match side {
+      :lowest => challenger.value < leader.value
+      :highest => challenger.value > leader.value
+    }
   }
 
-  beats(side, challenger, leader)
+  // A loop can't get past an input that can't give way, such as a plain limit or a loop in manual,
+  // so that input wins a tie.
+  leader_gives_way = can_give_way(side, leader)
+  if leader_gives_way != can_give_way(side, challenger) { return leader_gives_way }
+
+  // Failing that, an input that no loop drives wins, and then the first listed. One of two loops
+  // has to be left free, or each would wait for the other forever.
+  challenger.commander is none and leader.commander is not none
 }
 
 // Whether loops in automatic could move an input out of the way of one that ties with it.
@@ -86,17 +93,6 @@ fn can_give_way(side: Side, input: Signal) -> Bool {
   match side {
     :lowest => input.span.most > input.value
     :highest => input.span.least < input.value
-  }
-}
-
-fn beats(side: Side, challenger: Signal, leader: Signal) -> Bool {
-  if challenger.value == leader.value {
-    return challenger.commander is none and leader.commander is not none
-  }
-
-  match side {
-    :lowest => challenger.value < leader.value
-    :highest => challenger.value > leader.value
   }
 }
 
