@@ -2,7 +2,7 @@
 // definitions.
 import ../control/block { Run }
 import ../control/measurements { Measurements, Sensors, sensors_after }
-import ../control/passes { run_forward, run_node }
+import ../control/passes { run_node }
 import ../control/wiring { Node, is_in_order }
 import ./judging { is_bad, status_of }
 

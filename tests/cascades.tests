@@ -1,5 +1,5 @@
 import cascade { Controller, Problem, lowest, output, pi_loop, ratio, sensor }
-import ./helpers { hold, is_about, regulator, slow_regulator, valve }
+import ./helpers { Readings, hold, is_about, regulator, slow_regulator, valve }
 
 test "an outer loop's output is the inner loop's setpoint in the same tick" {
   var controller = Controller.new([
@@ -66,7 +66,7 @@ test "a cascade that ends at a frozen loop or a zero doesn't keep an integral fr
     valve("i", name: "other valve"),
   ]
 
-  var readings: List<(Text, F64)> = [("m", 80.0)]
+  var readings: Readings = [("m", 80.0)]
   if not is_frozen {
     blocks.push(ratio("nothing", :from("m"), :fixed(0.0)))
     readings.push(("i", 0.0))

@@ -1,19 +1,11 @@
 // Loops whose own sensor has failed.
-import cascade { Controller, Problem, Report, SensorStatus, lowest, pi_loop, ratio, sensor }
+import cascade { Controller, Problem, SensorStatus, lowest, ratio, sensor }
 import ./heater { Heater, heater_with_override, open_cascade, open_cascade_at }
 import ./helpers { hold, is_about, regulator, valve }
-
-fn single_loop(grace: Duration = 0s, recovery: Duration = 0s) -> Controller {
-  blocks = [pi_loop("a", "x", :fixed(50.0), 1.0, 10s, 0.0, 100.0, bias: 50.0), valve("a")]
-  Controller.new(blocks, [sensor("x", 0.0, 100.0, grace, recovery)])
-}
-
-fn read(edit controller: Controller, x: F64?, ticks: Int = 1) -> Report {
-  hold(edit controller, ticks, if x is some(value) { [("x", value)] } else { [] })
-}
+import ./single_loop { read, sensed_loop }
 
 test "a loop rides out the grace time, freezes, and resumes from the output that it held" {
-  var controller = single_loop(grace: 2s, recovery: 3s)
+  var controller = sensed_loop(grace: 2s, recovery: 3s)
   ticks: List<(F64?, SensorStatus, F64, F64?)> = [
     // These are the reading, the sensor's status, the valve and the loop's integral.
     (40.0, :good, 60.0, 50.0),
@@ -38,7 +30,7 @@ test "a loop rides out the grace time, freezes, and resumes from the output that
 }
 
 test "a loop can start frozen, and an operator has to take it to manual to move it" {
-  var controller = single_loop()
+  var controller = sensed_loop()
   first = read(edit controller, none)
   expect first.loops["a"].mode == :frozen and first.outputs["valve"].value == 50.0
   expect controller.set_output("a", 30.0) fails Problem.not_in_manual("a")
@@ -207,7 +199,7 @@ test "a loop that freezes just after it tracked takes the value, and one that st
 }
 
 test "with no grace time, an instrument that skips ticks leaves its loop where it was" {
-  var controller = single_loop()
+  var controller = sensed_loop()
   for _ in 0..10 {
     expect read(edit controller, 40.0).outputs["valve"].value == 60.0
     expect read(edit controller, none).loops["a"].mode == :frozen

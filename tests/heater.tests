@@ -35,12 +35,7 @@ pub fn heater_with_override(safe: SafeOutputs = SafeOutputs {}) -> Heater {
 }
 
 pub fn Heater.run(edit self, ticks: Int) -> Report {
-  var readings = List<(Text, F64)>()
-  for (name, reading) in [("outlet", @outlet), ("steam", @steam), ("shell", @shell)] {
-    if reading is some(value) { readings.push((name, value)) }
-  }
-
-  hold(edit @controller, ticks, readings)
+  hold(edit @controller, ticks, [("outlet", @outlet), ("steam", @steam), ("shell", @shell)])
 }
 
 // The lowest of temperature and pressure is the setpoint of flow, which is in manual.

@@ -20,9 +20,16 @@ pub fn valve(feeder: Str, low: F64 = 0.0, high: F64 = 100.0, name: Str = "valve"
   output(name, :from(feeder), low, high)
 }
 
+// Each reading has the name of its measurement. One that's none is missing.
+pub type Readings = List<(Text, F64?)>
+
 // Runs some ticks of a second with the same measurements, and returns the last one's report.
-pub fn hold(edit controller: Controller, ticks: Int, readings: List<(Text, F64)>) -> Report {
-  measurements = Map.of_pairs(readings)
+pub fn hold(edit controller: Controller, ticks: Int, readings: Readings) -> Report {
+  var measurements = Map<Text, F64>()
+  for (name, reading) in readings {
+    if reading is some(value) { measurements[name] = value }
+  }
+
   for _ in 1..ticks { _ = controller.tick(1s, measurements) }
   controller.tick(1s, measurements)
 }

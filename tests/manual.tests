@@ -1,16 +1,13 @@
 import cascade { Controller, Problem, lowest }
 import ./helpers { hold, regulator, valve }
-
-fn single_loop() -> Controller {
-  Controller.new([regulator("flow", :fixed(40.0)), valve("flow")])
-}
+import ./single_loop { flow_loop }
 
 fn opening(edit controller: Controller, flow: F64) -> F64 {
   hold(edit controller, 1, [("flow", flow)]).outputs["valve"].value
 }
 
 test "going to manual holds the output until the operator moves it" {
-  var controller = single_loop()
+  var controller = flow_loop()
   expect opening(edit controller, 32.0) == 58.0
   controller.set_manual("flow")
   expect opening(edit controller, 0.0) == 58.0
@@ -20,7 +17,7 @@ test "going to manual holds the output until the operator moves it" {
 }
 
 test "returning from manual causes no jump, in that tick or the next" {
-  var controller = single_loop()
+  var controller = flow_loop()
   controller.set_manual("flow")
   controller.set_output("flow", 20.0)
   _ = hold(edit controller, each(1, 1000), [("flow", 0.0)])
@@ -30,14 +27,14 @@ test "returning from manual causes no jump, in that tick or the next" {
 }
 
 test "a loop that's already automatic isn't disturbed by being told so" {
-  var controller = single_loop()
+  var controller = flow_loop()
   expect opening(edit controller, 40.0) == 50.0
   controller.set_automatic("flow")
   expect opening(edit controller, 30.0) == 60.0
 }
 
 test "a loop in manual can do without its sensor" {
-  var controller = single_loop()
+  var controller = flow_loop()
   controller.set_manual("flow")
   expect opening(edit controller, F64.nan()) == 50.0
   expect hold(edit controller, 1, []).outputs["valve"].value == 50.0
@@ -74,7 +71,7 @@ test "an override still protects the plant from a loop in manual" {
 }
 
 test "an operator's mistakes are refused" {
-  var controller = single_loop()
+  var controller = flow_loop()
   expect controller.set_manual("flwo") fails Problem.unknown_block("flwo")
   expect controller.set_automatic("valve") fails Problem.not_a_loop("valve")
   expect controller.set_output("flow", 20.0) fails Problem.not_in_manual("flow")

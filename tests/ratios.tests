@@ -1,5 +1,5 @@
 import cascade { Controller, Problem, Source, highest, lowest, ratio }
-import ./helpers { hold, is_about, regulator, valve }
+import ./helpers { Readings, hold, is_about, regulator, valve }
 
 fn scaled_loop(factor: Source = :measured("factor")) -> Controller {
   Controller.new([
@@ -89,7 +89,7 @@ test "loops that start from zero on both sides of a ratio don't wait for each ot
     controller.set_automatic(name)
   }
 
-  readings: List<(Text, F64)> = [("demand", 20.0), ("trim", 2.0)]
+  readings: Readings = [("demand", 20.0), ("trim", 2.0)]
   expect hold(edit controller, 1, readings).outputs["valve"].value == 0.0
   expect hold(edit controller, 100, readings).outputs["valve"].value == 100.0
 }

@@ -1,19 +1,10 @@
 // How a failed sensor recovers when its readings have gaps.
-import cascade { Controller, Report, SensorStatus, pi_loop, sensor }
-import ./helpers { hold, valve }
-
-fn safe_loop(grace: Duration = 2s, recovery: Duration = 4s) -> Controller {
-  main = pi_loop("main", "x", :fixed(50.0), 1.0, 10s, 0.0, 100.0, bias: 50.0, safe_output: 0.0)
-  Controller.new([main, valve("main")], [sensor("x", 0.0, 100.0, grace, recovery)])
-}
+import cascade { Controller, Report, SensorStatus }
+import ./helpers { hold }
+import ./single_loop { read, sensed_loop }
 
 fn read_all(edit controller: Controller, readings: [F64?]) -> List<Report> {
-  var reports = List<Report>()
-  for x in readings {
-    reports.push(hold(edit controller, 1, if x is some(value) { [("x", value)] } else { [] }))
-  }
-
-  reports
+  readings.map(x => read(edit controller, x))
 }
 
 fn statuses(reports: [Report]) -> List<SensorStatus> { reports.map(report => report.sensors["x"]) }
@@ -24,14 +15,14 @@ fn spells(counts: [(SensorStatus, Size)]) -> List<SensorStatus> {
 }
 
 test "an instrument that reads in every other tick recovers within seconds of an outage" {
-  var controller = safe_loop(grace: 10s, recovery: 2s)
+  var controller = sensed_loop(grace: 10s, recovery: 2s, safe_output: 0.0)
   _ = read_all(edit controller, [50.0, none, 50.0])
   expect hold(edit controller, 15, []).sensors["x"] == :failed
   expect statuses(read_all(edit controller, [50.0, none, 50.0])) == [:failed, :failed, :good]
 }
 
 test "gaps within the grace time count toward the recovery, which ends on a valid reading" {
-  var controller = safe_loop()
+  var controller = sensed_loop(grace: 2s, recovery: 4s, safe_output: 0.0)
   reports = read_all(edit controller, [50.0, none, none, none, 50.0, none, 50.0, none, 50.0, none])
   expect statuses(reports)
     == spells([(:good, 1), (:stale, 2), (:failed, 5), (:good, 1), (:stale, 1)])
@@ -41,13 +32,13 @@ test "gaps within the grace time count toward the recovery, which ends on a vali
 }
 
 test "an instrument that skips ticks recovers after missing the very first" {
-  var controller = safe_loop()
+  var controller = sensed_loop(grace: 2s, recovery: 4s, safe_output: 0.0)
   reports = read_all(edit controller, [none, 50.0, none, 50.0, none, 50.0])
   expect statuses(reports) == spells([(:failed, 5), (:good, 1)])
 }
 
 test "a gap that outlasts the grace time starts the recovery again, and all bad readings are alike" {
-  var controller = safe_loop()
+  var controller = sensed_loop(grace: 2s, recovery: 4s, safe_output: 0.0)
   readings: List<F64?> = [50.0, none, none, none, 50.0, none, none, none, 50.0, -9999.0, none, 50.0]
   reports = read_all(edit controller, readings)
   expect statuses(reports) == spells([(:good, 1), (:stale, 2), (:failed, 8), (:good, 1)])

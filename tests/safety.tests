@@ -1,19 +1,8 @@
 // Loops that have a safe output.
-import cascade { Block, Controller, Mode, Problem, Report, pi_loop, sensor }
+import cascade { Controller, Mode, Problem, sensor }
 import ./heater { SafeOutputs, heater_with_override, open_cascade_at }
-import ./helpers { hold, regulator, valve }
-
-fn safe_loop(safe_output: F64 = 20.0) -> Block {
-  pi_loop("a", "x", :fixed(50.0), 1.0, 10s, 0.0, 100.0, bias: 50.0, safe_output: safe_output)
-}
-
-fn single_loop(grace: Duration = 0s, recovery: Duration = 0s) -> Controller {
-  Controller.new([safe_loop(), valve("a")], [sensor("x", 0.0, 100.0, grace, recovery)])
-}
-
-fn read(edit controller: Controller, x: F64?) -> Report {
-  hold(edit controller, 1, if x is some(value) { [("x", value)] } else { [] })
-}
+import ./helpers { regulator, valve }
+import ./single_loop { read, regulator_of_x, sensed_loop }
 
 fn opening_at(edit controller: Controller, x: F64?) -> F64 {
   read(edit controller, x).outputs["valve"].value
@@ -21,16 +10,22 @@ fn opening_at(edit controller: Controller, x: F64?) -> F64 {
 
 test "a safe output may be at either end of the loop's range" {
   safe = each(0.0, 100.0)
-  var controller = Controller.new([safe_loop(safe), valve("a")], [sensor("x", 0.0, 100.0)])
+  var controller = sensed_loop(safe_output: safe)
   expect opening_at(edit controller, none) == safe
 }
 
 test "a safe output outside the loop's range is refused" {
-  expect safe_loop(each(-1.0, 101.0, F64.nan(), F64.infinity())) fails Problem.out_of_range("a")
+  safe = each(-1.0, 101.0, F64.nan(), F64.infinity())
+  expect regulator_of_x(safe_output: safe) fails Problem.out_of_range("a")
 }
 
 test "a safe output is refused unless the loop's own measurement has a sensor" {
-  blocks = [safe_loop(), valve("a"), regulator("b", :fixed(50.0)), valve("b", name: "other")]
+  blocks = [
+    regulator_of_x(safe_output: 20.0),
+    valve("a"),
+    regulator("b", :fixed(50.0)),
+    valve("b", name: "other"),
+  ]
   expect Controller.new(blocks) fails Problem.needs_sensor("a")
 
   // Another loop reads "b", and nothing reads the other two.
@@ -40,7 +35,7 @@ test "a safe output is refused unless the loop's own measurement has a sensor" {
 }
 
 test "a loop goes to its safe output once its sensor has failed, and resumes from there" {
-  var controller = single_loop(grace: 2s, recovery: 2s)
+  var controller = sensed_loop(grace: 2s, recovery: 2s, safe_output: 20.0)
   ticks: List<(F64?, Mode, F64, F64?)> = [
     // These are the reading, the loop's mode, the valve and the loop's integral.
     (40.0, :automatic, 60.0, 50.0),
@@ -60,14 +55,15 @@ test "a loop goes to its safe output once its sensor has failed, and resumes fro
 }
 
 test "a loop can start at its safe output, which the valve's travel still limits" {
-  var controller = Controller.new([safe_loop(), valve("a", low: 30.0)], [sensor("x", 0.0, 100.0)])
+  blocks = [regulator_of_x(safe_output: 20.0), valve("a", low: 30.0)]
+  var controller = Controller.new(blocks, [sensor("x", 0.0, 100.0)])
   report = read(edit controller, none)
   expect report.loops["a"].mode == :frozen and report.loops["a"].output == 20.0
   expect report.outputs["valve"].value == 30.0
 }
 
 test "a safe output has no effect in manual" {
-  var controller = single_loop()
+  var controller = sensed_loop(safe_output: 20.0)
   expect opening_at(edit controller, 50.0) == 50.0
   expect opening_at(edit controller, none) == 20.0
   controller.set_manual("a")
@@ -80,7 +76,7 @@ test "a safe output has no effect in manual" {
 
 // The operator has set the output to 35, and handed the loop back after a tick with this reading.
 fn handed_back(x: F64?) -> Controller {
-  var controller = single_loop()
+  var controller = sensed_loop(safe_output: 20.0)
   controller.set_manual("a")
   controller.set_output("a", 35.0)
   _ = read(edit controller, x)
@@ -107,7 +103,7 @@ test "a loop whose sensor recovers just after a return resumes from the operator
 }
 
 test "with no grace time, one missed reading sends a loop to its safe output" {
-  var controller = single_loop()
+  var controller = sensed_loop(safe_output: 20.0)
   expect opening_at(edit controller, 40.0) == 60.0
   for _ in 0..10 {
     expect opening_at(edit controller, none) == 20.0

@@ -1,5 +1,5 @@
 import cascade { Controller, Problem, Source, highest, lowest, pi_loop }
-import ./helpers { hold, is_about, regulator, valve }
+import ./helpers { Readings, hold, is_about, regulator, valve }
 
 fn flow_with_pressure_override() -> Controller {
   Controller.new([
@@ -74,7 +74,7 @@ test "a plain limit that wins, or ties, leaves no loop in command" {
 
 test "loops that tie don't wait for each other" {
   var controller = flow_with_pressure_override()
-  readings: List<(Text, F64)> = [("flow", 30.0), ("pressure", 80.0)]
+  readings: Readings = [("flow", 30.0), ("pressure", 80.0)]
   expect hold(edit controller, 1, readings).outputs["valve"].in_command == "flow"
   expect hold(edit controller, 100, readings).outputs["valve"].value == 100.0
 }
@@ -87,7 +87,7 @@ test "the loser of a highest-wins selector drains up to the winner's value" {
     valve("most"),
   ])
 
-  readings: List<(Text, F64)> = [("level", 50.0), ("minimum flow", 30.0)]
+  readings: Readings = [("level", 50.0), ("minimum flow", 30.0)]
   expect hold(edit controller, 2, readings).loops["minimum flow"].integral == 40.0
   expect is_about(hold(edit controller, 200, readings).loops["minimum flow"].integral, 70.0)
 }
@@ -132,7 +132,7 @@ test "a loop that ties with one that can't follow it is overridden, wherever it'
   ])
 
   if is_manual { controller.set_manual("pressure") }
-  readings: List<(Text, F64)> = [("flow", 20.0), ("pressure", 90.0)]
+  readings: Readings = [("flow", 20.0), ("pressure", 90.0)]
   tied = hold(edit controller, 1, readings)
   expect hold(edit controller, 1, readings).loops["flow"].integral == 40.0
   expect tied.outputs["valve"].in_command == "pressure" and not tied.loops["flow"].can_rise

@@ -1,6 +1,7 @@
 // Declaring sensors, and what stands in for a bad reading.
 import cascade { Controller, Problem, pi_loop, ratio, sensor }
-import ./helpers { hold, is_about, regulator, valve }
+import ./helpers { Readings, hold, is_about, regulator, valve }
+import ./single_loop { read, sensed_loop }
 
 fn dosing() -> Controller {
   blocks = [
@@ -47,11 +48,10 @@ test "a sensor may share a block's name" {
 }
 
 test "an instrument that skips ticks keeps its loop going, within the grace time" {
-  blocks = [pi_loop("a", "x", :fixed(50.0), 1.0, 10s, 0.0, 100.0, bias: 50.0), valve("a")]
-  var controller = Controller.new(blocks, [sensor("x", 0.0, 100.0, grace: 2s, recovery: 3s)])
+  var controller = sensed_loop(grace: 2s, recovery: 3s)
   for tick in 0..9 {
     is_read = tick % 3 == 0
-    report = hold(edit controller, 1, if is_read { [("x", 40.0)] } else { [] })
+    report = read(edit controller, if is_read { 40.0 } else { none })
     expect report.sensors["x"] == if is_read { :good } else { :stale }
     expect report.loops["a"].mode == :automatic
     expect is_about(report.outputs["valve"].value, 60.0 + F64(tick))
@@ -92,6 +92,6 @@ test "a failed sensor's last good reading stands in as a block's input" {
 
 test "an input whose first reading is out of range refuses the tick" {
   var controller = dosing()
-  readings: List<(Text, F64)> = [("water", -9999.0), ("conc", 1.0)]
+  readings: Readings = [("water", -9999.0), ("conc", 1.0)]
   expect hold(edit controller, 1, readings) fails Problem.bad_measurement("water")
 }

@@ -30,10 +30,7 @@ fn duty_in_manual(share: Source, stroke: F64 = 1.0) -> Units {
 }
 
 fn Units.run(edit self, ticks: Int) -> Report {
-  var readings: List<(Text, F64)> = [("main", 50.0), ("ov", 50.0), ("zero", 0.0)]
-  if @a is some(reading) { readings.push(("a", reading)) }
-  if @b is some(reading) { readings.push(("b", reading)) }
-  hold(edit @controller, ticks, readings)
+  hold(edit @controller, ticks, [("main", 50.0), ("ov", 50.0), ("zero", 0.0), ("a", @a), ("b", @b)])
 }
 
 fn check_closes_still(edit units: Units, standby: F64) {

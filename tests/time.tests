@@ -1,13 +1,9 @@
 import cascade { Controller, Problem, Report, lowest, pi_loop }
 import ./helpers { is_about, regulator, valve }
+import ./single_loop { flow_loop }
 
 fn tick(edit controller: Controller, elapsed: Duration, flow: F64) -> Report {
   controller.tick(elapsed, Map<Text, F64>.of_pairs([("flow", flow)]))
-}
-
-// An error of 8 adds 2 to this loop's integral in each second.
-fn single_loop() -> Controller {
-  Controller.new([regulator("flow", :fixed(40.0)), valve("flow")])
 }
 
 // This loop's integral starts 20 above its cap.
@@ -20,14 +16,14 @@ fn capped_loop() -> Controller {
 }
 
 test "a tick accumulates error in proportion to how long it lasts" {
-  var controller = single_loop()
+  var controller = flow_loop()
   (elapsed, added) = each((1us, 0.000_002), (100ms, 0.2), (1500ms, 3.0), (10s, 20.0))
   _ = tick(edit controller, elapsed, 32.0)
   expect is_about(tick(edit controller, 1s, 32.0).loops["flow"].integral, 50.0 + added)
 }
 
 test "ten ticks of 100 ms accumulate as much as one of a second" {
-  var controller = single_loop()
+  var controller = flow_loop()
   for _ in 0..10 { _ = tick(edit controller, 100ms, 32.0) }
   expect is_about(tick(edit controller, 100ms, 32.0).outputs["valve"].value, 60.0)
 }
@@ -47,7 +43,7 @@ test "an integral drains in proportion to how long the tick lasts" {
 }
 
 test "a tick that lasts no time answers its measurements, and accumulates nothing" {
-  var controller = single_loop()
+  var controller = flow_loop()
   expect tick(edit controller, 0s, 32.0).outputs["valve"].value == 58.0
   expect tick(edit controller, 0s, 45.0).outputs["valve"].value == 45.0
   expect tick(edit controller, -1us, 45.0) fails Problem.negative_time

@@ -1,5 +1,5 @@
 import cascade { Controller, Source, highest, lowest, pi_loop, ratio }
-import ./helpers { hold, regulator, valve }
+import ./helpers { Readings, hold, regulator, valve }
 
 test "a cascade that's closed again carries on from where the operator left the plant" {
   var controller = Controller.new([
@@ -9,7 +9,7 @@ test "a cascade that's closed again carries on from where the operator left the 
     valve("inner"),
   ])
 
-  readings: List<(Text, F64)> = [("outer", 80.0), ("middle", 65.0), ("inner", 70.0)]
+  readings: Readings = [("outer", 80.0), ("middle", 65.0), ("inner", 70.0)]
   controller.set_manual("inner")
   controller.set_output("inner", 90.0)
   open = hold(edit controller, 2, readings)
@@ -95,7 +95,7 @@ test "a loop doesn't track while it still drives something else" {
     valve("second", name: "other valve"),
   ])
 
-  readings: List<(Text, F64)> = [("level", 50.0), ("first", 10.0), ("second", 54.0)]
+  readings: Readings = [("level", 50.0), ("first", 10.0), ("second", 54.0)]
   controller.set_manual("first")
   level = hold(edit controller, 3, readings).loops["level"]
   expect level.mode == :automatic and level.integral == 52.0
@@ -148,7 +148,7 @@ test "standing off carries back through a further selector, even to its first in
   ])
 
   controller.set_manual("flow")
-  readings: List<(Text, F64)> = [("main", 0.0), ("first", 0.0), ("second", 0.0), ("flow", 30.0)]
+  readings: Readings = [("main", 0.0), ("first", 0.0), ("second", 0.0), ("flow", 30.0)]
   loops = hold(edit controller, 2, readings).loops
   expect loops["first"].output == 40.0 and loops["second"].output == 50.0
 }
@@ -164,7 +164,7 @@ test "a loop that sets the setpoint of one that stands off stands off from its m
   ])
 
   controller.set_manual("flow")
-  readings: List<(Text, F64)> = [("main", 0.0), ("outer", 0.0), ("override", 70.0), ("flow", 30.0)]
+  readings: Readings = [("main", 0.0), ("outer", 0.0), ("override", 70.0), ("flow", 30.0)]
   outer = hold(edit controller, 2, readings).loops["outer"]
   expect outer.mode == :tracking and outer.output == 80.0
 }
@@ -188,12 +188,7 @@ test "a loop with several readers takes the lowest value, and stands off only if
   is_main_of_second = each(false, true)
   if is_main_of_second { inputs.reverse() }
   (first, second) = each((20.0, 30.0), (30.0, 20.0))
-  readings: List<(Text, F64)> = [
-    ("main", 0.0),
-    ("shared", 0.0),
-    ("first", first),
-    ("second", second),
-  ]
+  readings: Readings = [("main", 0.0), ("shared", 0.0), ("first", first), ("second", second)]
 
   var controller = shared_override(inputs)
   controller.set_manual("first")
