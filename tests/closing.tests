@@ -1,40 +1,14 @@
 // Closing a cascade whose setpoint comes from a selector.
-import cascade { Controller, Report, Source, highest, lowest, pi_loop, ratio, sensor }
+import cascade { Controller, Report, highest, lowest, ratio, sensor }
+import ./heater { open_cascade }
 import ./helpers { hold, is_about, regulator, slow_regulator, valve }
 
-// The outlet is always at its setpoint, and the steam follows the operator's moves.
-data Heater { controller: Controller, steam: F64 = 50.0, shell: F64 = 3.0 }
-
-fn heater_in_manual(inputs: List<Source> = [:from("temperature"), :from("pressure")]) -> Heater {
-  var heater = Heater {
-    controller: Controller.new([
-      pi_loop("temperature", "outlet", :fixed(70.0), 2.0, 40s, 0.0, 100.0, bias: 50.0),
-      pi_loop("pressure", "shell", :fixed(4.0), 20.0, 8s, 0.0, 100.0, bias: 50.0),
-      lowest("target", inputs),
-      pi_loop("flow", "steam", :from("target"), 0.5, 4s, 0.0, 100.0, bias: 50.0),
-      valve("flow"),
-    ]),
-  }
-
-  _ = heater.run(1)
-  heater.controller.set_manual("flow")
-  heater
-}
-
-fn Heater.run(edit self, ticks: Int) -> Report {
-  hold(edit @controller, ticks, [("outlet", 70.0), ("shell", @shell), ("steam", @steam)])
-}
-
-fn Heater.move_to(edit self, opening: F64, ticks: Int) -> Report {
-  @controller.set_output("flow", opening)
-  @steam = opening
-  @run(ticks)
-}
-
 test "the valve stays where the operator left it, after a move past an idle override and back" {
-  var heater = heater_in_manual()
-  _ = heater.move_to(90.0, ticks: 1)
-  open = heater.move_to(40.0, ticks: 3).loops
+  var heater = open_cascade(has_sensors: false)
+  heater.move_to(90.0)
+  _ = heater.run(1)
+  heater.move_to(40.0)
+  open = heater.run(3).loops
   expect open["temperature"].mode == :tracking and open["temperature"].output == 40.0
   expect open["pressure"].mode == :tracking and open["pressure"].output == 60.0
 
@@ -48,9 +22,11 @@ test "the valve stays where the operator left it, after a move past an idle over
 }
 
 test "an override that's listed first loses its margin, and the valve still stays" {
-  var heater = heater_in_manual([:from("pressure"), :from("temperature")])
-  _ = heater.move_to(90.0, ticks: 1)
-  open = heater.move_to(40.0, ticks: 3).loops
+  var heater = open_cascade(has_sensors: false, inputs: [:from("pressure"), :from("temperature")])
+  heater.move_to(90.0)
+  _ = heater.run(1)
+  heater.move_to(40.0)
+  open = heater.run(3).loops
   expect open["temperature"].output == 40.0 and open["pressure"].output == 40.0
 
   heater.controller.set_automatic("flow")
@@ -58,8 +34,9 @@ test "an override that's listed first loses its margin, and the valve still stay
 }
 
 test "the valve stays where the operator left it, above an idle override's old output" {
-  var heater = heater_in_manual()
-  _ = heater.move_to(75.0, ticks: 3)
+  var heater = open_cascade(has_sensors: false)
+  heater.move_to(75.0)
+  _ = heater.run(3)
   heater.controller.set_automatic("flow")
   for _ in 0..20 {
     closed = heater.run(1)
@@ -69,9 +46,10 @@ test "the valve stays where the operator left it, above an idle override's old o
 }
 
 test "an override that's past its limit takes command when the cascade is closed" {
-  var heater = heater_in_manual()
+  var heater = open_cascade(has_sensors: false)
   heater.shell = 4.5
-  open = heater.move_to(60.0, ticks: 3).loops
+  heater.move_to(60.0)
+  open = heater.run(3).loops
   expect open["temperature"].output == 60.0 and open["pressure"].output == 50.0
 
   heater.controller.set_automatic("flow")
@@ -81,9 +59,10 @@ test "an override that's past its limit takes command when the cascade is closed
 }
 
 test "an override stands off even if the main loop is in manual" {
-  var heater = heater_in_manual()
+  var heater = open_cascade(has_sensors: false)
   heater.controller.set_manual("temperature")
-  open = heater.move_to(40.0, ticks: 3).loops
+  heater.move_to(40.0)
+  open = heater.run(3).loops
   expect open["temperature"].output == 50.0
   expect open["pressure"].mode == :tracking and open["pressure"].output == 60.0
 }
@@ -106,17 +85,18 @@ test "standing off carries back through a ratio" {
 
 test "a loop that stands off keeps both its integral and its output within its range" {
   (steam, shell, output) = each((120.0, 4.5, 90.0), (90.0, 3.0, 100.0), (-30.0, 3.0, 20.0))
-  var heater = heater_in_manual()
+  var heater = open_cascade(has_sensors: false)
   heater.steam = steam
   heater.shell = shell
   expect heater.run(2).loops["pressure"].output == output
 }
 
 test "an override that's handed back keeps its output for a tick, and then stands off" {
-  var heater = heater_in_manual()
+  var heater = open_cascade(has_sensors: false)
   heater.controller.set_manual("pressure")
   heater.controller.set_output("pressure", 10.0)
-  _ = heater.move_to(40.0, ticks: 3)
+  heater.move_to(40.0)
+  _ = heater.run(3)
   heater.controller.set_automatic("pressure")
   expect heater.run(1).loops["pressure"].output == 10.0
   expect heater.run(1).loops["pressure"].output == 60.0

@@ -6,28 +6,28 @@ import random { Rng }
 
 // Zero comes up often, so that both of a ratio's operands are sometimes zero at once.
 const numbers = [-4.0, -1.0, 0.0, 0.0, 0.25, 1.0, 2.0, 4.0]
-const sensors: List<Text> = ["a", "b", "c"]
+const meters: List<Text> = ["a", "b", "c"]
 const integral_time = 4s
 const loop_limit = 4.0
 
 fn any_number(edit rng: Rng) -> F64 { numbers[rng.below(numbers.size)] }
 
-fn any_loop(edit rng: Rng, name: Str, sensor: Str, setpoint: Source) -> Block {
+fn any_loop(edit rng: Rng, name: Str, meter: Str, setpoint: Source) -> Block {
   bias = any_number(edit rng)
-  pi_loop(name, sensor, setpoint, 1.0, integral_time, -loop_limit, loop_limit, bias: bias)
+  pi_loop(name, meter, setpoint, 1.0, integral_time, -loop_limit, loop_limit, bias: bias)
 }
 
 // Anything but a :fixed input, even a block that only passes a fixed number on.
 fn any_unfixed(edit rng: Rng, edit blocks: List<Block>) -> Source {
   name = "block {blocks.size}"
-  sensor = sensors[rng.below(sensors.size)]
+  meter = meters[rng.below(meters.size)]
   number = Source.fixed(any_number(edit rng))
   match rng.below(6) {
     0 => blocks.push(lowest(name, [number]))
     1 => blocks.push(output(name, number, -2.0, 2.0))
     2 => blocks.push(ratio(name, number, :fixed(1.0)))
-    3 => blocks.push(any_loop(edit rng, name, sensor, number))
-    else => return :measured(sensor)
+    3 => blocks.push(any_loop(edit rng, name, meter, number))
+    else => return :measured(meter)
   }
 
   :from(name)
@@ -51,7 +51,7 @@ fn add_links(edit rng: Rng, edit blocks: List<Block>, first: Source) -> Source {
       0 => lowest(name, [signal, number])
       1 => highest(name, [signal, number])
       2 => ratio(name, signal, number)
-      else => any_loop(edit rng, name, sensors[rng.below(sensors.size)], signal)
+      else => any_loop(edit rng, name, meters[rng.below(meters.size)], signal)
     })
 
     signal = :from(name)
@@ -82,7 +82,7 @@ fn any_plant(edit rng: Rng) -> Controller {
 fn check_only_error_moves(edit rng: Rng) {
   var controller = any_plant(edit rng), allowed: List<F64>? = none
   for _ in 0..12 {
-    measurements = Map.of(sensors + ["trim"], name => (name, any_number(edit rng)))
+    measurements = Map.of(meters + ["trim"], name => (name, any_number(edit rng)))
     trim = controller.tick(1s, measurements).loops["trim"]
     integral = trim.integral else panic("no loop is in manual")
     if allowed is some(integrals) { expect integrals.has(integral) }
@@ -125,7 +125,7 @@ fn check_dead_end_is_left_out(edit rng: Rng) {
   add_limits(edit rng, edit blocks, fork)
   var plain = Controller.new(blocks), forked = with_dead_end(edit rng, blocks, fork)
   for _ in 0..12 {
-    var measurements = Map.of(sensors + ["trim"], name => (name, any_number(edit rng)))
+    var measurements = Map.of(meters + ["trim"], name => (name, any_number(edit rng)))
     measurements["zero"] = 0.0
     actual = forked.tick(1s, measurements).loops
     for name, status in plain.tick(1s, measurements).loops { expect actual[name] == status }

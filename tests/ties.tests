@@ -15,13 +15,13 @@ const nudge = 1.0 / 1024.0
 // A loop whose error never changes. `start` is the output that the operator gives it.
 data Regulator { name: Text, low: F64, high: F64, start: F64, error: F64, is_manual: Bool }
 
-// `reuses_loops` lets a loop feed more than one input. `gauges` can be added to the blocks, to show
-// what each valve is asked for.
+// `reuses_loops` lets a loop feed more than one input. `demand_outputs` can be added to the
+// blocks, to show what each valve is asked for.
 data Plant {
   reuses_loops: Bool,
   regulators: List<Regulator> = [],
   blocks: List<Block> = [],
-  gauges: List<Block> = [],
+  demand_outputs: List<Block> = [],
 }
 
 fn any_plant(edit rng: Rng, reuses_loops: Bool) -> Plant {
@@ -68,7 +68,7 @@ fn Plant.add_valve(edit self, edit rng: Rng, input: Source) -> Source {
   name = "valve {@blocks.size}"
   (low, high) = ranges[rng.below(ranges.size)]
   @blocks.push(output(name, input, low, high))
-  @gauges.push(output("gauge of {name}", input, -1000.0, 1000.0))
+  @demand_outputs.push(output("demand on {name}", input, -1000.0, 1000.0))
   :from(name)
 }
 
@@ -152,9 +152,9 @@ fn with_output(outputs: [F64], index: Int, value: F64) -> List<F64> {
 }
 
 fn Plant.starts_within_travel(self) -> Bool {
-  var controller = Plant { ..self, blocks: @blocks + @gauges }.started()
+  var controller = Plant { ..self, blocks: @blocks + @demand_outputs }.started()
   outputs = tick(edit controller).outputs
-  outputs.all((name, valve) => (outputs.get("gauge of {name}") else valve).value == valve.value)
+  outputs.all((name, valve) => (outputs.get("demand on {name}") else valve).value == valve.value)
 }
 
 // A loop may accumulate on its way back from beyond a valve's travel, or toward winning at a
