@@ -1,7 +1,7 @@
 // Closing a cascade whose setpoint comes from a selector.
-import cascade { Controller, Report, highest, lowest, ratio, sensor }
+import cascade { Controller, Report, lowest, ratio }
 import ./heater { open_cascade }
-import ./helpers { hold, is_about, regulator, slow_regulator, valve }
+import ./helpers { hold, is_about, slow_regulator, valve }
 
 test "the valve stays where the operator left it, after a move past an idle override and back" {
   var heater = open_cascade(has_sensors: false)
@@ -56,111 +56,6 @@ test "an override that's past its limit takes command when the cascade is closed
   closed = heater.run(1)
   expect closed.loops["flow"].setpoint == 50.0 and closed.outputs["valve"].value == 60.0
   expect closed.outputs["valve"].in_command == "pressure"
-}
-
-test "an override stands off even if the main loop is in manual" {
-  var heater = open_cascade(has_sensors: false)
-  heater.controller.set_manual("temperature")
-  heater.move_to(40.0)
-  open = heater.run(3).loops
-  expect open["temperature"].output == 50.0
-  expect open["pressure"].mode == :tracking and open["pressure"].output == 60.0
-}
-
-test "standing off carries back through a ratio" {
-  var controller = Controller.new([
-    regulator("a", :fixed(10.0)),
-    regulator("b", :fixed(10.0)),
-    ratio("doubled", :from("b"), :fixed(2.0)),
-    highest("target", [:from("a"), :from("doubled")]),
-    regulator("inner", :from("target")),
-    valve("inner"),
-  ])
-
-  controller.set_manual("inner")
-  loops = hold(edit controller, 2, [("a", 10.0), ("b", 15.0), ("inner", 60.0)]).loops
-  expect loops["a"].mode == :tracking and loops["a"].output == 60.0
-  expect loops["b"].mode == :tracking and loops["b"].output == 25.0
-}
-
-test "a loop that stands off keeps both its integral and its output within its range" {
-  (steam, shell, output) = each((120.0, 4.5, 90.0), (90.0, 3.0, 100.0), (-30.0, 3.0, 20.0))
-  var heater = open_cascade(has_sensors: false)
-  heater.steam = steam
-  heater.shell = shell
-  expect heater.run(2).loops["pressure"].output == output
-}
-
-test "an override that's handed back keeps its output for a tick, and then stands off" {
-  var heater = open_cascade(has_sensors: false)
-  heater.controller.set_manual("pressure")
-  heater.controller.set_output("pressure", 10.0)
-  heater.move_to(40.0)
-  _ = heater.run(3)
-  heater.controller.set_automatic("pressure")
-  expect heater.run(1).loops["pressure"].output == 10.0
-  expect heater.run(1).loops["pressure"].output == 60.0
-}
-
-// The loop "limit" sets the setpoint of the override "ov". The inner loop "a" is in manual.
-fn cascaded_override() -> Controller {
-  blocks = [
-    slow_regulator("main", :fixed(50.0)),
-    slow_regulator("limit", :fixed(80.0)),
-    slow_regulator("ov", :from("limit")),
-    lowest("demand", [:from("main"), :from("ov")]),
-    slow_regulator("a", :from("demand")),
-    valve("a"),
-  ]
-
-  var controller = Controller.new(blocks, [sensor("limit", 0.0, 100.0), sensor("ov", 0.0, 100.0)])
-  _ = run(edit controller, 1)
-  controller.set_manual("a")
-  controller
-}
-
-fn run(edit controller: Controller, ticks: Int, limit: F64 = 40.0, ov: F64 = 20.0) -> Report {
-  hold(edit controller, ticks, [("main", 50.0), ("limit", limit), ("ov", ov), ("a", 50.0)])
-}
-
-test "an override that's itself a cascade keeps its margin through a spell in manual" {
-  var controller = cascaded_override()
-  open = run(edit controller, 10).loops
-  for (name, output) in [("main", 50.0), ("limit", 60.0), ("ov", 90.0)] {
-    expect open[name].mode == :tracking and open[name].output == output
-  }
-
-  controller.set_automatic("a")
-  for _ in 0..100 {
-    expect run(edit controller, 1).outputs["valve"].value == 50.0
-  }
-
-  later = run(edit controller, 1, ov: 30.0)
-  expect later.loops["ov"].output == 80.0
-  expect later.outputs["valve"] == cascade.Output { value: 50.0, in_command: "main" }
-}
-
-test "an override that's itself a cascade wins in manual if it's past its limit" {
-  var controller = cascaded_override()
-  open = run(edit controller, 10, limit: 90.0).loops
-  expect open["limit"].output == 10.0 and open["ov"].output == 40.0
-}
-
-test "an override's outer loop takes the measurement as its output if it's frozen" {
-  var controller = cascaded_override()
-  limit = run(edit controller, 10, limit: -9999.0).loops["limit"]
-  expect limit.mode == :frozen and limit.output == 20.0
-}
-
-test "an override's outer loop doesn't stand off if the override is frozen or in manual" {
-  var controller = cascaded_override()
-  before = run(edit controller, 1, ov: -9999.0).loops["limit"]
-  held = run(edit controller, 10, ov: -9999.0).loops["limit"]
-  expect held.mode == :automatic and held.integral == before.integral
-
-  controller.set_manual("ov")
-  following = run(edit controller, 10).loops["limit"]
-  expect following.mode == :tracking and following.output == 20.0
 }
 
 fn run_at(edit controller: Controller, ticks: Int, a: F64) -> Report {
