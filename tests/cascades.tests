@@ -1,5 +1,5 @@
 import cascade { Controller, Problem, lowest, output, pi_loop, ratio, sensor }
-import ./helpers { Readings, hold, is_about, regulator, slow_regulator, valve }
+import ./support/helpers { Readings, hold, is_about, regulator, slow_regulator, valve }
 
 test "an outer loop's output is the inner loop's setpoint in the same tick" {
   var controller = Controller.new([

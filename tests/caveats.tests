@@ -1,6 +1,6 @@
 // Answers that could surprise a user, which README.md warns of, and the ways around them.
 import cascade { Block, Controller, Output, lowest, pi_loop, ratio, sensor }
-import ./helpers { hold, is_about, slow_regulator, valve }
+import ./support/helpers { hold, is_about, slow_regulator, valve }
 
 // The lowest of "main" and the override "ov" drives the valve.
 fn overridden_by(ov: Block) -> List<Block> {

@@ -1,7 +1,7 @@
 // Closing a cascade whose setpoint comes from a selector.
 import cascade { Controller, Report, lowest, ratio }
-import ./heater { open_cascade }
-import ./helpers { hold, is_about, slow_regulator, valve }
+import ./support/heater { open_cascade }
+import ./support/helpers { hold, is_about, slow_regulator, valve }
 
 test "the valve stays where the operator left it, after a move past an idle override and back" {
   var heater = open_cascade(has_sensors: false)

@@ -1,6 +1,6 @@
 // Which limits drain an integral through a ratio, and which only hold it.
 import cascade { Block, Controller, Report, Source, highest, lowest, pi_loop, ratio }
-import ./helpers { hold, is_about, valve }
+import ./support/helpers { hold, is_about, valve }
 
 fn trim() -> Block {
   pi_loop("trim", "conc", :fixed(1.0), 1.0, 10s, 0.0, 5.0, bias: 0.5)

@@ -1,8 +1,8 @@
 // Loops whose own sensor has failed.
 import cascade { Controller, Problem, SensorStatus, lowest, ratio, sensor }
-import ./heater { Heater, heater_with_override, open_cascade, open_cascade_at }
-import ./helpers { hold, is_about, regulator, valve }
-import ./single_loop { read, sensed_loop }
+import ./support/heater { Heater, heater_with_override, open_cascade, open_cascade_at }
+import ./support/helpers { hold, is_about, regulator, valve }
+import ./support/single_loop { read, sensed_loop }
 
 test "a loop rides out the grace time, freezes, and resumes from the output that it held" {
   var controller = sensed_loop(grace: 2s, recovery: 3s)

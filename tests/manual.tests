@@ -1,6 +1,6 @@
 import cascade { Controller, Problem, lowest }
-import ./helpers { hold, regulator, valve }
-import ./single_loop { flow_loop }
+import ./support/helpers { hold, regulator, valve }
+import ./support/single_loop { flow_loop }
 
 fn opening(edit controller: Controller, flow: F64) -> F64 {
   hold(edit controller, 1, [("flow", flow)]).outputs["valve"].value

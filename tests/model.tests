@@ -2,7 +2,7 @@
 // passes and no running order, and answers each question by following the wires.
 import cascade { Block, Controller, LoopStatus, Problem, Report, Source }
 import random { Rng }
-import ./gauge { Gauge, any_gauge, is_valid }
+import ./model/gauge { Gauge, any_gauge, is_valid }
 
 type Shape = regulator(F64) | ratio | lowest | highest | output
 

@@ -1,5 +1,5 @@
 import cascade { Controller, Problem, Source, highest, lowest, ratio }
-import ./helpers { Readings, hold, is_about, regulator, valve }
+import ./support/helpers { Readings, hold, is_about, regulator, valve }
 
 fn scaled_loop(factor: Source = :measured("factor")) -> Controller {
   Controller.new([

@@ -1,7 +1,7 @@
 // How a failed sensor recovers when its readings have gaps.
 import cascade { Controller, Report, SensorStatus }
-import ./helpers { hold }
-import ./single_loop { read, sensed_loop }
+import ./support/helpers { hold }
+import ./support/single_loop { read, sensed_loop }
 
 fn read_all(edit controller: Controller, readings: [F64?]) -> List<Report> {
   readings.map(x => read(edit controller, x))

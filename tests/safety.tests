@@ -1,8 +1,8 @@
 // Loops that have a safe output.
 import cascade { Controller, Mode, Problem, sensor }
-import ./heater { SafeOutputs, heater_with_override, open_cascade_at }
-import ./helpers { regulator, valve }
-import ./single_loop { read, regulator_of_x, sensed_loop }
+import ./support/heater { SafeOutputs, heater_with_override, open_cascade_at }
+import ./support/helpers { regulator, valve }
+import ./support/single_loop { read, regulator_of_x, sensed_loop }
 
 fn opening_at(edit controller: Controller, x: F64?) -> F64 {
   read(edit controller, x).outputs["valve"].value

@@ -1,5 +1,5 @@
 import cascade { Controller, Problem, Source, highest, lowest, pi_loop }
-import ./helpers { Readings, hold, is_about, regulator, valve }
+import ./support/helpers { Readings, hold, is_about, regulator, valve }
 
 fn flow_with_pressure_override() -> Controller {
   Controller.new([

@@ -1,7 +1,7 @@
 // Declaring sensors, and what stands in for a bad reading.
 import cascade { Controller, Problem, pi_loop, ratio, sensor }
-import ./helpers { Readings, hold, is_about, regulator, valve }
-import ./single_loop { read, sensed_loop }
+import ./support/helpers { Readings, hold, is_about, regulator, valve }
+import ./support/single_loop { read, sensed_loop }
 
 fn dosing() -> Controller {
   blocks = [

@@ -1,5 +1,5 @@
 import cascade { Controller, Problem, ratio }
-import ./helpers { hold, regulator, valve }
+import ./support/helpers { hold, regulator, valve }
 
 fn blender() -> Controller {
   Controller.new([

@@ -1,5 +1,5 @@
 import cascade { Controller }
-import ./helpers { regulator, valve }
+import ./support/helpers { regulator, valve }
 
 test "a limit reaches the top of a very deep cascade in one tick" {
   depth = 50_000

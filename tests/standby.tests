@@ -1,6 +1,6 @@
 // Which ways are left out of a loop's tracking, as the way to a standby unit is.
 import cascade { Controller, Report, Source, lowest, ratio, sensor }
-import ./helpers { hold, is_about, slow_regulator, valve }
+import ./support/helpers { hold, is_about, slow_regulator, valve }
 
 // One demand feeds the duty unit "a", and a share of it feeds the standby unit "b". The fields of
 // those names are what the units' meters read.

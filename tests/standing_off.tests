@@ -1,7 +1,7 @@
 // Overrides that stand off while the cascade that they guard is open.
 import cascade { Controller, Report, Source, highest, lowest, ratio, sensor }
-import ./heater { open_cascade }
-import ./helpers { Readings, hold, regulator, slow_regulator, valve }
+import ./support/heater { open_cascade }
+import ./support/helpers { Readings, hold, regulator, slow_regulator, valve }
 
 test "the first loop listed at a selector follows and the other stands off, whichever leads" {
   is_lowest = each(false, true)

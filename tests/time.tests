@@ -1,6 +1,6 @@
 import cascade { Controller, Problem, Report, lowest, pi_loop }
-import ./helpers { is_about, regulator, valve }
-import ./single_loop { flow_loop }
+import ./support/helpers { is_about, regulator, valve }
+import ./support/single_loop { flow_loop }
 
 fn tick(edit controller: Controller, elapsed: Duration, flow: F64) -> Report {
   controller.tick(elapsed, Map<Text, F64>.of_pairs([("flow", flow)]))

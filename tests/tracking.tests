@@ -1,6 +1,6 @@
 // Which outer loops follow an inner loop that's in manual.
 import cascade { Controller, lowest, pi_loop, ratio }
-import ./helpers { Readings, hold, regulator, valve }
+import ./support/helpers { Readings, hold, regulator, valve }
 
 test "a cascade that's closed again carries on from where the operator left the plant" {
   var controller = Controller.new([

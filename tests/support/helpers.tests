@@ -1,3 +1,4 @@
+// Blocks and calls that most of the tests use.
 import cascade { Block, Controller, Report, Source, output, pi_loop }
 
 // A loop from 0 to 100 whose measurement has the loop's own name. In each tick of a second, its
