@@ -64,6 +64,8 @@
   lowest, and it stands off only if all those that bring a value ask for that.
 - A way that meets a fixed zero asks for nothing, even if it passes a loop in manual first. Only a
   ratio's own `:fixed` operand is a fixed zero, and not a block whose value is always zero.
+- A measured zero or a frozen loop may end in any tick, so a way through one prevents tracking,
+  unless there's a loop in manual or a fixed zero beyond it.
 - A selector's main input is the first with a loop behind it even if that loop can't track, as when
   it's in manual or behind an output. The others still stand off. Standing off carries back through
   further selectors and ratios, but not through a loop in manual.

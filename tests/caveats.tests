@@ -1,6 +1,7 @@
 // Answers that could surprise a user, which README.md warns of, and the ways around them.
 import cascade { Block, Controller, Output, lowest, pi_loop, ratio, sensor }
 import ./support/helpers { hold, is_about, slow_regulator, valve }
+import ./support/single_loop { read, sensed_loop }
 
 // The lowest of "main" and the override "ov" drives the valve.
 fn overridden_by(ov: Block) -> List<Block> {
@@ -111,4 +112,17 @@ test "a trim tracks to its top if the pump is in manual during a trickle" {
     report = hold(edit controller, 1, [("trim", 50.0), ("water", water), ("a", 5.0)])
     expect report.outputs["valve"].value == opening
   }
+}
+
+test "a stale reading can run a valve to its end" {
+  var controller = sensed_loop(grace: 30s)
+  _ = read(edit controller, 35.0)
+  report = read(edit controller, none, ticks: 30)
+  expect report.sensors["x"] == :stale and report.outputs["valve"].value == 100.0
+}
+
+test "a very long tick can run a valve to its end" {
+  var controller = sensed_loop()
+  _ = controller.tick(10m, Map<Text, F64>.of_pairs([("x", 49.0)]))
+  expect read(edit controller, 49.0).outputs["valve"].value == 100.0
 }
